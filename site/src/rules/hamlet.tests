@@ -7,6 +7,7 @@
 //   ---------+-----------------+----------o
 //   Depot (0)  South Street (1)  Far Close (5)
 import ./geometry { Point }
+import ./shift { Reading, Shift }
 import ./survey { Street }
 import ./town { Curb, Town }
 
@@ -26,3 +27,34 @@ pub fn down(block: Size) -> Curb { Curb { block, is_forward: true } }
 
 // Going west or north.
 pub fn up(block: Size) -> Curb { Curb { block, is_forward: false } }
+
+// What the truck does on one curb. It crawls while it lifts bins, and otherwise goes at 29 km/h.
+pub data Leg { curb: Curb, lifts: Size = 0, is_fast: Bool = false, is_dark: Bool = false }
+
+// A shift with a reading every five seconds and no wobble. A slow leg takes 60 s, and a fast
+// one 15.
+pub fn shift_of(legs: [Leg]) -> Shift {
+  town = hamlet()
+  var shift = Shift { start: 0, end: 0, readings: [], lifts: [] }
+  for leg in legs {
+    (count, speed) = if leg.is_fast or leg.lifts == 0 { (3, 29) } else { (12, 7) }
+    for i in 0..count {
+      at = town.pose(leg.curb, town.length(leg.curb) * (F64(i) + 0.5) / F64(count)).at
+      if not leg.is_dark {
+        shift.readings.push(Reading { time: shift.end + 5 * i + 2, at, speed })
+      }
+    }
+
+    for i in 0..leg.lifts {
+      shift.lifts.push(shift.end + (i + 1) * count * 5 / (leg.lifts + 1))
+    }
+
+    shift.end += 5 * count
+  }
+
+  shift
+}
+
+pub fn driving(path: [Curb]) -> Shift { shift_of(path.map(curb => Leg { curb })) }
+
+pub fn clockwise() -> List<Curb> { [down(0), up(3), down(2), down(4), up(1), up(0)] }

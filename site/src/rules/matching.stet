@@ -1,0 +1,123 @@
+// Matches a wobbly trail to the streets. Each reading could be from any curb near it, and the
+// Viterbi algorithm picks the sequence that best explains all of them together.
+import json { Json }
+import ./roads { Roads }
+import ./shift { Reading, Shift, Time, longest_silence }
+import ./town { Curb, Town }
+import ./track { Fix, Track }
+
+// A reading that's further than this from every street is ignored.
+pub const search_meters = 45.0
+
+// How far a reading is usually from the truck, and how much the distance between two readings
+// usually differs from the distance driven.
+const wobble_meters = 8.0
+const slack_meters = 8.0
+
+// Across a gap, a shorter way is only slightly more likely than a longer one.
+const gap_slack_meters = 200.0
+
+// The supervisor's word that the truck was on a block from one time to another.
+pub data Pin { from: Time, to: Time, block: Size }
+pub Pin is Json
+
+pub fn Pin.covers(self, time: Time) -> Bool { @from <= time <= @to }
+
+// A place that a reading may have come from.
+data Candidate { reading: Reading, curb: Curb, along: F64, distance: F64 }
+
+// The least cost of any sequence that ends at a candidate, and the one before it in that sequence.
+data Score { cost: F64, previous: Size }
+
+pub fn match_trail(roads: Roads, shift: Shift, pins: [Pin]) -> Track {
+  claim roads.town.connects(result.path) and result.path.first() == roads.town.depot
+  claim every fix in result.fixes { fix.leg < result.path.size }
+
+  var path: List<Curb> = [roads.town.depot], fixes = List<Fix>()
+  for chosen in likeliest(roads, candidates_by_reading(roads.town, shift, pins)) {
+    if path.last() != chosen.curb { roads.drive(edit path, chosen.curb) }
+    fixes.push(Fix { reading: chosen.reading, leg: path.size - 1, along: chosen.along })
+  }
+
+  Track { path, fixes }
+}
+
+// The first and the last are the depot, so a tracker that starts late or dies early leaves a gap.
+fn candidates_by_reading(town: Town, shift: Shift, pins: [Pin]) -> List<List<Candidate>> {
+  var layers: List<List<Candidate>> = [[parked(town, town.depot, 0.0, shift.start)]]
+  for reading in shift.believable_readings() {
+    pin = pins.last_where(it => it.covers(reading.time) and it.block < town.blocks.size)
+    near = candidates(town, reading, pin?.block)
+    if not near.is_empty() { layers.push(near) }
+  }
+
+  layers.push([parked(town, town.depot.opposite(), town.length(town.depot), shift.end)])
+  layers
+}
+
+fn parked(town: Town, curb: Curb, along: F64, time: Time) -> Candidate {
+  reading = Reading { time, at: town.pose(curb, along).at, speed: 0 }
+  Candidate { reading, curb, along, distance: 0.0 }
+}
+
+fn candidates(town: Town, reading: Reading, pinned_block: Size?) -> List<Candidate> {
+  var found = List<Candidate>()
+  for index, block in town.blocks {
+    line = block.forward.line
+    nearest = line.project(reading.at)
+    (along, distance) = (nearest.along, nearest.distance)
+    is_possible = if pinned_block is some(pinned) {
+      index == pinned
+    } else {
+      distance <= search_meters
+    }
+
+    if not is_possible { continue }
+    curb = Curb { block: index, is_forward: true }
+    found.push(Candidate { reading, curb, along, distance })
+    found.push(Candidate { reading, curb: curb.opposite(), along: line.length - along, distance })
+  }
+
+  found
+}
+
+// Picks one candidate from each layer.
+fn likeliest(roads: Roads, layers: [List<Candidate>]) -> List<Candidate> {
+  var scores: List<List<Score>> = [[Score { cost: 0.0, previous: 0 }]]
+  for i in 1..layers.size {
+    next = layers[i].map(to => best_score(roads, layers[i - 1], scores[i - 1], to))
+    scores.push(next)
+  }
+
+  var chosen = List<Candidate>(), at: Size = 0
+  for i in reverse 0..layers.size {
+    chosen.push(layers[i][at])
+    at = scores[i][at].previous
+  }
+
+  chosen.reversed()
+}
+
+fn best_score(roads: Roads, earlier: [Candidate], scores: [Score], to: Candidate) -> Score {
+  var best = Score { cost: F64.infinity(), previous: 0 }
+  for previous, from in earlier {
+    cost = scores[previous].cost + step_cost(roads, from, to)
+    if cost < best.cost { best = Score { cost, previous } }
+  }
+
+  Score { ..best, cost: best.cost + (to.distance / wobble_meters).powi(2) / 2.0 }
+}
+
+// Going backward along a curb counts as a negative distance. A little of that is just wobble, but
+// much of it costs more than taking the opposite curb, and that's how the direction is found.
+fn step_cost(roads: Roads, from: Candidate, to: Candidate) -> F64 {
+  driven = if from.curb == to.curb {
+    to.along - from.along
+  } else {
+    roads.town.length(from.curb) - from.along + roads.distance(from.curb, to.curb) + to.along
+  }
+
+  is_gap = to.reading.time - from.reading.time > longest_silence
+  slack = if is_gap { gap_slack_meters } else { slack_meters }
+  (driven - from.reading.at.distance_to(to.reading.at)).abs() / slack
+}

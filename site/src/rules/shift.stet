@@ -1,0 +1,36 @@
+// What a truck records in a day. Times are in seconds since midnight.
+import ./geometry { Point }
+
+pub type Time = Int where 0 <= it <= 24 * 60 * 60
+
+// Readings come every few seconds. Any longer than this without one is a gap.
+pub const longest_silence = 20
+
+// A reading that's this much further from its neighbors than the truck's speed explains is a stray.
+const stray_meters = 45.0
+
+// The speed is in km/h. It comes from the wheels, so it's right even when the position isn't.
+pub data Reading { time: Time, at: Point, speed: Int }
+
+// The truck is at the depot at `start` and at `end`. The arm logs the time of each lift, but not
+// its place, and goes on doing so while the tracker has no signal.
+pub data Shift { start: Time, end: Time, readings: List<Reading>, lifts: List<Time> }
+
+// The readings that are worth matching, in order of time.
+pub fn Shift.believable_readings(self) -> List<Reading> {
+  readings = @readings.filter(it => @start < it.time < @end).sorted_by(it => it.time)
+  var kept = List<Reading>()
+  for i, reading in readings {
+    is_stray = 0 < i < readings.size - 1
+      and is_leap(readings[i - 1], reading)
+      and is_leap(reading, readings[i + 1])
+    if not is_stray { kept.push(reading) }
+  }
+
+  kept
+}
+
+fn is_leap(from: Reading, to: Reading) -> Bool {
+  driven = F64(max(from.speed, to.speed)) / 3.6 * F64(to.time - from.time)
+  to.time - from.time <= longest_silence and from.at.distance_to(to.at) > driven + stray_meters
+}
