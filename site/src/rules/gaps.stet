@@ -1,0 +1,59 @@
+// Finds the gaps in a track, and every curb that the truck could have been on during one.
+import ./roads { Roads }
+import ./shift { Time }
+import ./town { Curb }
+import ./track { Fix, Track, is_gap }
+
+// The best that a truck can average on these streets, in meters a second, and the least time that
+// it has to stand still for a lift.
+const top_speed = 9.0
+const lift_seconds = 9
+
+pub data Gap { from: Fix, to: Fix, lifts: Size, reach: List<Curb> }
+
+pub fn Gap.seconds(self) -> Int { @to.reading.time - @from.reading.time }
+
+// Whether the matched path runs along a curb during a silence of over 20 seconds.
+pub spec fn is_driven_unseen(track: Track, curb: Curb) -> Bool {
+  any i in 1..track.fixes.size { is_bridged(track, track.fixes[i - 1], track.fixes[i], curb) }
+}
+
+spec fn is_bridged(track: Track, from: Fix, to: Fix, curb: Curb) -> Bool {
+  to.reading.time - from.reading.time > 20
+    and any leg in from.leg..=to.leg { track.path.get(leg) == curb }
+}
+
+pub fn find(roads: Roads, track: Track, lifts: [Time]) -> List<Gap> {
+  claim every curb: Curb {
+    if is_driven_unseen(track, curb) { result.any(gap => gap.reach.has(curb)) }
+  }
+
+  var gaps = List<Gap>()
+  for i in 1..track.fixes.size {
+    (from, to) = (track.fixes[i - 1], track.fixes[i])
+    if is_gap(from, to) { gaps.push(between(roads, track, from, to, lifts)) }
+  }
+
+  gaps
+}
+
+// The matched path takes the shortest way across a gap, but the truck may not have. So the gap also
+// reaches every curb that there was time for, once the lifts have taken their share.
+fn between(roads: Roads, track: Track, from: Fix, to: Fix, lift_times: [Time]) -> Gap {
+  claim every leg in from.leg..=to.leg { result.reach.has(track.path[leg]) }
+
+  lifts = lift_times.count(time => from.reading.time <= time < to.reading.time)
+  range = top_speed * F64(to.reading.time - from.reading.time - lifts * lift_seconds)
+  bridge = track.path[from.leg..to.leg + 1]
+  detours = roads.town.curbs().filter(curb => {
+    not bridge.has(curb) and meters_by_way_of(roads, track, from, curb, to) <= range
+  })
+
+  Gap { from, to, lifts, reach: bridge + detours }
+}
+
+fn meters_by_way_of(roads: Roads, track: Track, from: Fix, curb: Curb, to: Fix) -> F64 {
+  (first, last) = (track.curb(from), track.curb(to))
+  there = roads.town.length(first) - from.along + roads.distance(first, curb)
+  there + roads.town.length(curb) + roads.distance(curb, last) + to.along
+}

@@ -1,0 +1,39 @@
+import ./hamlet { Leg, clockwise, down, driving, hamlet, shift_of, up }
+import ./matching { match_trail }
+import ./shift { Shift }
+
+fn gaps_of(shift: Shift) -> List<Gap> {
+  roads = Roads(hamlet())
+  find(roads, match_trail(roads, shift, []), shift.lifts)
+}
+
+// Once round the square, with no signal on North Street or East Street. That's 125 s in all.
+fn dark_corner() -> Shift {
+  shift_of(clockwise().map(curb => {
+    is_dark = curb.block is 2 | 4
+    Leg { curb, lifts: if is_dark { 4 } else { 0 }, is_dark }
+  }))
+}
+
+expect gaps_of(driving(clockwise())).is_empty()
+
+test "a gap reaches only as far as its lifts leave time for" {
+  // Eight lifts leave 53 s, or 477 m. Far Close and back would make the way 670 m.
+  [gap] = gaps_of(dark_corner()) else panic("there's one gap")
+  expect gap.seconds() == 125 and gap.lifts == 8
+  expect gap.reach == [up(3), down(2), down(4), up(1)]
+
+  [idle] = gaps_of(Shift { ..dark_corner(), lifts: [] }) else panic("there's one gap")
+  expect idle.reach.has(down(5)) and idle.reach.has(up(5))
+}
+
+test "a tracker that dies leaves a gap to the end of the shift" {
+  var shift = driving(clockwise())
+  shift.readings.retain(reading => reading.time < 45)
+  expect gaps_of(shift).map(gap => (gap.from.reading.time, gap.to.reading.time)) == [(42, 90)]
+}
+
+test "a day with no readings could have been spent anywhere" {
+  gaps = gaps_of(Shift { start: 0, end: 3600, readings: [], lifts: [] })
+  expect hamlet().curbs().all(curb => gaps[0].reach.has(curb))
+}
