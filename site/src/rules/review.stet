@@ -1,0 +1,104 @@
+// The whole review of a day, from its record and the supervisor's notes to the return trip. The
+// page shows what `review` returns, so the claims here are the rules that it keeps.
+import ./gaps { Gap, is_driven_unseen }
+import ./lifts { Lift, is_working }
+import ./matching
+import ./notes { Notes }
+import ./roads { Roads }
+import ./shift { Shift }
+import ./town { Curb, Town }
+import ./track { Track }
+import ./trip { Trip }
+import ./verdicts { Finding, Verdict }
+
+pub data Review {
+  track: Track,
+  lifts: List<Lift>,
+  gaps: List<Gap>,
+  verdicts: List<Verdict>,
+  return_trip: Trip,
+}
+
+pub fn Review.verdict(self, curb: Curb) -> Verdict? { @verdicts.first_where(it => it.curb == curb) }
+
+spec fn is_ruled(notes: Notes, curb: Curb, finding: Finding) -> Bool {
+  notes.rulings.any(ruling => ruling.curb == curb and ruling.finding == finding)
+}
+
+spec fn is_listed(trip: Trip, curb: Curb) -> Bool { trip.stops.has(curb) or trip.waiting.has(curb) }
+
+pub fn review(roads: Roads, planned: [Curb], shift: Shift, notes: Notes) -> Review {
+  spec town = roads.town
+
+  // The matched path follows connected streets.
+  claim town.connects(result.track.path)
+
+  // Every planned curb has exactly one status, and no other curb has any.
+  claim every curb: Curb {
+    result.verdicts.count(it => it.curb == curb) == if planned.has(curb) { 1 } else { 0 }
+  }
+
+  // Driving past is never service. A collected curb had a lift while the truck was working along
+  // it, unless the record has a gap there and the supervisor vouches for it.
+  claim every verdict in result.verdicts {
+    if verdict.status == :collected {
+      (any time in shift.lifts { is_working(result.track, verdict.curb, time) })
+        or (result.gaps.any(gap => gap.reach.has(verdict.curb))
+          and is_ruled(notes, verdict.curb, :collected))
+    }
+  }
+
+  // A curb in a gap is unknown, unless its lifts were seen or the supervisor has ruled on it.
+  claim every verdict in result.verdicts {
+    if is_driven_unseen(result.track, verdict.curb)
+        or result.gaps.any(gap => gap.reach.has(verdict.curb)) {
+      verdict.status == :unknown
+        or (verdict.status == :collected
+          and 3 * verdict.evidence.lifts >= 2 * town.bins(verdict.curb))
+        or notes.rulings.any(ruling => ruling.curb == verdict.curb)
+    }
+  }
+
+  // Every miss is on the return list, and nothing that was collected is.
+  claim every verdict in result.verdicts {
+    is_listed(result.return_trip, verdict.curb) == match verdict.status {
+      :missed | :passed => true
+      :unknown => notes.revisits_unknown
+      :collected => false
+    }
+  }
+
+  // The return trip follows connected streets, drives along each stop, and keeps out of closures.
+  claim town.connects(result.return_trip.path)
+  claim every stop in result.return_trip.stops { result.return_trip.path.has(stop) }
+  claim every curb in result.return_trip.path {
+    curb.block == town.depot.block or not notes.closures.any(it => it.block == curb.block)
+  }
+
+  track = matching.match_trail(roads, shift, notes.pins)
+  placed = shift.lifts.map(time => lifts.place(track, time))
+  found = gaps.find(roads, track, shift.lifts)
+  judged = verdicts.judge_all(roads.town, planned, track, placed, found, notes.rulings)
+  return_trip = plan_return(roads.town, judged, notes)
+  Review { track, lifts: placed, gaps: found, verdicts: judged, return_trip }
+}
+
+fn is_owed(verdict: Verdict, notes: Notes) -> Bool {
+  verdict.status.needs_service or (verdict.status == :unknown and notes.revisits_unknown)
+}
+
+// The depot's own drive is always open, or no trip could start.
+fn plan_return(town: Town, judged: [Verdict], notes: Notes) -> Trip {
+  claim every curb: Curb {
+    is_listed(result, curb) == judged.any(it => it.curb == curb and is_owed(it, notes))
+  }
+
+  claim town.connects(result.path) and every stop in result.stops { result.path.has(stop) }
+  claim every curb in result.path {
+    curb.block == town.depot.block or not notes.closures.any(it => it.block == curb.block)
+  }
+
+  owed = judged.filter(it => is_owed(it, notes))
+  closed = notes.closures.map(it => it.block).filter(block => block != town.depot.block)
+  trip.plan(Roads(town, closed: closed), owed.map(it => it.curb))
+}

@@ -1,0 +1,53 @@
+import ./hamlet { Leg, down, hamlet, shift_of, up }
+import ./notes { Closure }
+import ./verdicts { Ruling, Status }
+
+// The truck goes clockwise. It collects West Street, tears down North Street with its arm rattling,
+// collects East Street in the dark and Far Close in the light, and lifts one bin on South Street.
+fn a_bad_day(notes: Notes) -> Review {
+  shift = shift_of([
+    Leg { curb: down(0) },
+    Leg { curb: up(3), lifts: 4 },
+    Leg { curb: down(2), lifts: 4, is_fast: true },
+    Leg { curb: down(4), lifts: 4, is_dark: true },
+    Leg { curb: down(5), lifts: 3 },
+    Leg { curb: up(5), lifts: 4 },
+    Leg { curb: up(1), lifts: 1 },
+    Leg { curb: up(0) },
+  ])
+
+  review(Roads(hamlet()), [up(3), down(3), down(4), up(5), up(1), up(3)], shift, notes)
+}
+
+fn statuses(found: Review) -> List<(Curb, Status)> {
+  found.verdicts.map(it => (it.curb, it.status))
+}
+
+test "each planned curb is judged once, and the far side of a street gets no credit" {
+  expect statuses(a_bad_day(Notes {})) == [
+    (up(3), :collected),
+    (down(3), :missed),
+    (down(4), :unknown),
+    (up(5), :collected),
+    (up(1), :passed),
+  ]
+}
+
+test "the return trip takes in unknown curbs only when it's asked to" {
+  expect a_bad_day(Notes {}).return_trip.stops.map(it => it.index()).sorted() == [3, 6]
+  expect a_bad_day(Notes { revisits_unknown: true }).return_trip.stops.has(down(4))
+}
+
+test "a miss that the supervisor confirms joins the return trip" {
+  ruling = Ruling { curb: down(4), finding: :not_collected, note: "" }
+  expect a_bad_day(Notes { rulings: [ruling] }).return_trip.stops.has(down(4))
+}
+
+test "a miss on a blocked street stays on the list" {
+  back = a_bad_day(Notes { closures: [Closure { block: 3, reason: "Flooded" }] }).return_trip
+  expect back.stops == [up(1)] and back.waiting == [down(3)]
+}
+
+test "any notes at all, even with the depot closed, give a trip that comes home" (notes: Notes) {
+  expect a_bad_day(notes).return_trip.path.last() == up(0)
+}
