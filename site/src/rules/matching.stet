@@ -14,6 +14,9 @@ pub const search_meters = 45.0
 const wobble_meters = 8.0
 const slack_meters = 8.0
 
+// Backing down a whole block has to cost more than the two U-turns that would really explain it.
+const reversing_weight = 4.0
+
 // Across a gap, a shorter way is only slightly more likely than a longer one.
 const gap_slack_meters = 200.0
 
@@ -112,7 +115,8 @@ fn best_score(roads: Roads, earlier: [Candidate], scores: [Score], to: Candidate
 // much of it costs more than taking the opposite curb, and that's how the direction is found.
 fn step_cost(roads: Roads, from: Candidate, to: Candidate) -> F64 {
   driven = if from.curb == to.curb {
-    to.along - from.along
+    progress = to.along - from.along
+    if progress < 0.0 { progress * reversing_weight } else { progress }
   } else {
     roads.town.length(from.curb) - from.along + roads.distance(from.curb, to.curb) + to.along
   }

@@ -16,6 +16,11 @@ test "a dead end is driven in and out" {
   expect matched(driving(path)) == path
 }
 
+test "a block that's driven three times over is three legs, and not one that runs backward" {
+  path = [down(0), down(1), up(1), down(1), up(4), up(2), down(3), up(0)]
+  expect matched(driving(path)) == path
+}
+
 type Wobble = Int where -12 <= it <= 12
 
 test "wobble doesn't change the path" (wobbles: List<(Wobble, Wobble)>) {
