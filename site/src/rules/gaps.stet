@@ -9,6 +9,10 @@ import ./track { Fix, Track, is_gap }
 const top_speed = 9.0
 const lift_seconds = 9
 
+// If the signal goes or returns this near a junction, the truck may have used any street there,
+// whichever one the reading was matched to.
+const corner_meters = 25.0
+
 pub data Gap { from: Fix, to: Fix, lifts: Size, reach: List<Curb> }
 
 pub fn Gap.seconds(self) -> Int { @to.reading.time - @from.reading.time }
@@ -53,7 +57,19 @@ fn between(roads: Roads, track: Track, from: Fix, to: Fix, lift_times: [Time]) -
 }
 
 fn meters_by_way_of(roads: Roads, track: Track, from: Fix, curb: Curb, to: Fix) -> F64 {
-  (first, last) = (track.curb(from), track.curb(to))
-  there = roads.town.length(first) - from.along + roads.distance(first, curb)
-  there + roads.town.length(curb) + roads.distance(curb, last) + to.along
+  there = meters_from(roads, track.curb(from), from.along, curb)
+  there + roads.town.length(curb) + meters_to(roads, curb, track.curb(to), to.along)
+}
+
+// From a place on one curb to the start of another.
+fn meters_from(roads: Roads, first: Curb, along: F64, curb: Curb) -> F64 {
+  onward = roads.town.length(first) - along + roads.distance(first, curb)
+  if along > corner_meters { onward } else { min(onward, roads.distance(first.opposite(), curb)) }
+}
+
+// From the end of one curb to a place on another.
+fn meters_to(roads: Roads, curb: Curb, last: Curb, along: F64) -> F64 {
+  onward = roads.distance(curb, last) + along
+  is_at_corner = roads.town.length(last) - along <= corner_meters
+  if is_at_corner { min(onward, roads.distance(curb, last.opposite())) } else { onward }
 }

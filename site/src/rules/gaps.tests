@@ -1,6 +1,7 @@
+import ./geometry { Point }
 import ./hamlet { Leg, clockwise, down, driving, hamlet, shift_of, up }
 import ./matching { match_trail }
-import ./shift { Shift }
+import ./shift { Reading, Shift }
 
 fn gaps_of(shift: Shift) -> List<Gap> {
   roads = Roads(hamlet())
@@ -25,6 +26,18 @@ test "a gap reaches only as far as its lifts leave time for" {
 
   [idle] = gaps_of(Shift { ..dark_corner(), lifts: [] }) else panic("there's one gap")
   expect idle.reach.has(down(5)) and idle.reach.has(up(5))
+}
+
+test "a gap that begins at a junction reaches down every street there" {
+  // The first fix is matched to West Street, but in 45 s the truck could have gone east instead.
+  fixes = [(0, 0, 5.0), (45, 2, 100.0)].map(((time, leg, along)) => Fix {
+    reading: Reading { time, at: Point(0, 0), speed: 20 },
+    leg,
+    along,
+  })
+
+  gaps = find(Roads(hamlet()), Track { path: [up(3), down(2), down(4)], fixes }, [])
+  expect gaps[0].reach.has(down(1))
 }
 
 test "a tracker that dies leaves a gap to the end of the shift" {

@@ -48,7 +48,7 @@ pub fn match_trail(roads: Roads, shift: Shift, pins: [Pin]) -> Track {
 // The first and the last are the depot, so a tracker that starts late or dies early leaves a gap.
 fn candidates_by_reading(town: Town, shift: Shift, pins: [Pin]) -> List<List<Candidate>> {
   var layers: List<List<Candidate>> = [[parked(town, town.depot, 0.0, shift.start)]]
-  for reading in shift.believable_readings() {
+  for reading in shift.tidy_readings() {
     pin = pins.last_where(it => it.covers(reading.time) and it.block < town.blocks.size)
     near = candidates(town, reading, pin?.block)
     if not near.is_empty() { layers.push(near) }

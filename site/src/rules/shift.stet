@@ -16,18 +16,31 @@ pub data Reading { time: Time, at: Point, speed: Int }
 // its place, and goes on doing so while the tracker has no signal.
 pub data Shift { start: Time, end: Time, readings: List<Reading>, lifts: List<Time> }
 
-// The readings that are worth matching, in order of time.
-pub fn Shift.believable_readings(self) -> List<Reading> {
-  readings = @readings.filter(it => @start < it.time < @end).sorted_by(it => it.time)
+// The shift's readings in order of time. A stray is put back between its neighbors, and not
+// dropped, since its speed may be all that shows that the truck had stopped for a lift.
+pub fn Shift.tidy_readings(self) -> List<Reading> {
+  var readings = @readings.filter(it => @start < it.time < @end).sorted_by(it => it.time)
+  for i in 2..readings.size {
+    (before, reading, after) = (readings[i - 2], readings[i - 1], readings[i])
+    if is_leap(before, reading) and is_leap(reading, after) {
+      readings[i - 1].at = before.at.toward(after.at, 0.5)
+    }
+  }
+
+  // A stray beside a gap has only one neighbor to go by, so it's dropped, and the gap grows.
   var kept = List<Reading>()
   for i, reading in readings {
-    is_stray = 0 < i < readings.size - 1
-      and is_leap(readings[i - 1], reading)
-      and is_leap(reading, readings[i + 1])
+    is_stray =
+      0 < i < readings.size - 1 and is_stray_at_edge(readings[i - 1], reading, readings[i + 1])
     if not is_stray { kept.push(reading) }
   }
 
   kept
+}
+
+fn is_stray_at_edge(earlier: Reading, reading: Reading, later: Reading) -> Bool {
+  (is_leap(earlier, reading) and later.time - reading.time > longest_silence)
+    or (is_leap(reading, later) and reading.time - earlier.time > longest_silence)
 }
 
 fn is_leap(from: Reading, to: Reading) -> Bool {

@@ -1,0 +1,37 @@
+import ./hamlet { Leg, clockwise, down, hamlet, shift_of, up }
+import ./notes { Notes }
+import ./review
+import ./roads { Roads }
+import ./shift { Shift }
+
+fn stretches_in(shift: Shift) -> List<Stretch> {
+  found = review.review(Roads(hamlet()), [], shift, Notes {})
+  of(found.track, found.lifts)
+}
+
+fn lifting_on(lifted: Curb) -> Shift {
+  shift_of(clockwise().map(curb => Leg { curb, lifts: if curb == lifted { 3 } else { 0 } }))
+}
+
+fn doubtful(shift: Shift) -> List<Curb> {
+  stretches_in(shift).filter(it => it.is_doubtful(hamlet())).map(it => it.curb)
+}
+
+test "a stretch has its leg's times, speed and lifts" {
+  north = stretches_in(lifting_on(down(2)))[2]
+  expect (north.curb, north.from(), north.to()) == (down(2), 32, 87)
+  expect north.average_speed() == 7 and north.lifts == 3
+  expect north.other_blocks(hamlet()).is_empty()
+}
+
+test "readings that keep well to one side of their street are doubtful" {
+  var shift = lifting_on(down(2))
+  expect doubtful(shift).is_empty()
+  for edit reading in shift.readings {
+    if 32 <= reading.time <= 87 { reading.at.y -= 15.0 }
+  }
+
+  expect doubtful(shift) == [down(2)]
+}
+
+test "lifts where nobody lives are doubtful" { expect doubtful(lifting_on(up(0))) == [up(0)] }
