@@ -20,12 +20,7 @@ pub data Shift { start: Time, end: Time, readings: List<Reading>, lifts: List<Ti
 // dropped, since its speed may be all that shows that the truck had stopped for a lift.
 pub fn Shift.tidy_readings(self) -> List<Reading> {
   var readings = @readings.filter(it => @start < it.time < @end).sorted_by(it => it.time)
-  for i in 2..readings.size {
-    (before, reading, after) = (readings[i - 2], readings[i - 1], readings[i])
-    if is_leap(before, reading) and is_leap(reading, after) {
-      readings[i - 1].at = before.at.toward(after.at, 0.5)
-    }
-  }
+  for count in 1..=2 { put_back_strays(edit readings, count) }
 
   // A stray beside a gap has only one neighbor to go by, so it's dropped, and the gap grows.
   var kept = List<Reading>()
@@ -36,6 +31,19 @@ pub fn Shift.tidy_readings(self) -> List<Reading> {
   }
 
   kept
+}
+
+// Mends each run of `count` readings that leaps away from the trail and back again.
+fn put_back_strays(edit readings: [Reading], count: Int) {
+  for end in count + 1..readings.size {
+    first = end - count
+    (before, after) = (readings[first - 1], readings[end])
+    if is_leap(before, readings[first]) and is_leap(readings[end - 1], after) {
+      for i in 0..count {
+        readings[first + i].at = before.at.toward(after.at, F64(i + 1) / F64(count + 1))
+      }
+    }
+  }
 }
 
 fn is_stray_at_edge(earlier: Reading, reading: Reading, later: Reading) -> Bool {

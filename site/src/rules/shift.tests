@@ -9,6 +9,10 @@ test "a reading that leaps away and back is put between its neighbors" {
   expect tidied([(5, 0), (10, 25), (15, 200), (20, 75)]) == [(5, 0), (10, 25), (15, 50), (20, 75)]
 }
 
+test "so are two in a row" {
+  expect tidied([(5, 0), (10, 200), (15, 210), (20, 75)]) == [(5, 0), (10, 25), (15, 50), (20, 75)]
+}
+
 test "a stray on either side of a gap is dropped" {
   expect tidied([(5, 0), (10, 200), (60, 900), (65, 300)]) == [(5, 0), (65, 300)]
 }
