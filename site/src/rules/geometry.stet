@@ -51,10 +51,12 @@ pub fn Line.new(take points: List<Point>) -> Line {
 pub fn Line.curve(from: Point, to: Point, bulge: F64) -> Line {
   if bulge == 0.0 { return Line([from, to]) }
 
-  // A cubic Bézier curve goes three quarters of the way to its control points.
+  // A cubic Bézier curve goes three quarters of the way to its control points. They're further
+  // apart for a deeper curve, to keep it round.
+  inset = (1.0 - bulge.abs() / from.distance_to(to)) / 3.0
   heading = direction(from, to)
-  first = Pose { at: from.toward(to, 0.1), heading }.beside(bulge / 0.75)
-  second = Pose { at: from.toward(to, 0.9), heading }.beside(bulge / 0.75)
+  first = Pose { at: from.toward(to, inset), heading }.beside(bulge / 0.75)
+  second = Pose { at: from.toward(to, 1.0 - inset), heading }.beside(bulge / 0.75)
   Line(List.filled_by(17, i => {
     share = F64(i) / 16.0
     middle = first.toward(second, share)
