@@ -11,6 +11,8 @@
   --missed: light-dark(#d62839, #ff6673);
   --unknown: light-dark(#7a55d6, #b39aff);
   --route: light-dark(#1565d8, #6cb0ff);
+  --plan: light-dark(#0e9aa7, #45c9d4);
+  --lift: light-dark(#17694a, #8be6bb);
   --trail: light-dark(#33414f, #d3dde6);
 
   --land: light-dark(#f3efe4, #1c2024);
@@ -44,8 +46,21 @@
 .top h1 { display: flex; align-items: center; gap: 0.6rem; margin: 0 auto 0 0; font-size: 1.3rem }
 .top h1 svg { flex: none; width: 1.5rem; height: 1.5rem; color: var(--primary-text) }
 
+.top select { width: auto }
+
 .stage { display: grid; grid-template-rows: auto minmax(0, 1fr) auto; min-height: 0; background: var(--land) }
 .panel { display: flex; flex-direction: column; min-height: 0; border-left: 1px solid var(--border) }
+
+.map-bar {
+  display: flex;
+  flex-wrap: wrap;
+  align-items: center;
+  justify-content: space-between;
+  gap: 0.3rem 1.5rem;
+  padding: 0.5rem 1rem;
+  border-bottom: 1px solid var(--border);
+  background: var(--background);
+}
 
 /* Each status has its own pattern as well as its own color. */
 .tally { display: flex; flex-wrap: wrap; gap: 0.25rem 1.25rem; margin: 0; padding: 0; list-style: none }

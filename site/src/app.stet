@@ -2,21 +2,33 @@
 import icons { Icon }
 import ./desk
 import ./rules/verdicts { Status }
+import ./sample/days { DayNumber }
+import ./views/layers
 import ./views/map
+import ./views/wording
 
 view Page() {
   <div class="app">
     <header class="top">
       <h1><Icon name={icons.truck}/>"Streets Planned and Driven"</h1>
+      <DayPicker/>
     </header>
     <main>
       <section class="stage" aria-label="Map">
-        <Tally/>
+        <div class="map-bar"><Tally/><layers.Switches/></div>
         <map.TownMap/>
       </section>
       <aside class="panel"></aside>
     </main>
   </div>
+}
+
+view DayPicker() {
+  <select aria-label="Day" value={desk.day_number} on.change={desk.open(value)}>
+    for number in 0..days.day_count {
+      <option value={number}>{wording.day(number)}</option>
+    }
+  </select>
 }
 
 // The counts double as the map's legend.

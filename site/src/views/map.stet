@@ -3,6 +3,7 @@ import extra/zoomable { Zoomable }
 import ../desk
 import ../rules/town { Curb }
 import ../sample/wrenfield
+import ./layers
 import ./scenery
 import ./shapes
 
@@ -16,6 +17,7 @@ pub view TownMap() {
       <scenery.Ground/>
       <scenery.Streets/>
       for curb in desk.town.curbs() key curb { <CurbMark curb={curb}/> }
+      <layers.Layers/>
       <scenery.StreetNames/>
     </svg>
   </Zoomable>
