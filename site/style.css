@@ -13,6 +13,7 @@
   --route: light-dark(#1565d8, #6cb0ff);
   --plan: light-dark(#0e9aa7, #45c9d4);
   --lift: light-dark(#17694a, #8be6bb);
+  --highlight: light-dark(#ffe873, #6b5d12);
   --trail: light-dark(#33414f, #d3dde6);
 
   --land: light-dark(#f3efe4, #1c2024);
@@ -78,3 +79,58 @@
 .tally [data-status="collected"]::before { border-top-width: 2px }
 .tally [data-status="passed"]::before { border-top-style: dashed }
 .tally [data-status="unknown"]::before { border-top-style: dotted }
+
+/* The panel */
+
+.panel-body { display: flex; flex: 1; flex-direction: column; gap: 0.75rem; min-height: 0; padding: 1rem; overflow-y: auto }
+.panel-body[hidden] { display: none }
+.panel-body > * { flex: none; margin: 0 }
+.panel-body h3 { font: 600 1rem var(--font-sans) }
+.lead { color: var(--muted-foreground) }
+.back { align-self: start; margin: -0.4rem 0 0 -0.5rem }
+
+.subject { display: flex; align-items: center; justify-content: space-between; gap: 0.75rem }
+.subject h2 { margin: 0; font-size: 1.45rem }
+.subject + .muted { margin-top: -0.6rem }
+.reason { font-size: 1.05rem }
+
+.report { padding: 0.6rem 0.8rem; border: 0; border-radius: var(--radius); background: var(--secondary); color: inherit }
+
+.status-badge {
+  border: 0;
+  background: color-mix(in srgb, var(--status) 16%, var(--background));
+  color: color-mix(in oklab, var(--status) 62%, var(--foreground));
+  white-space: nowrap;
+}
+
+.marker {
+  display: inline-grid;
+  place-items: center;
+  width: 1.45rem;
+  height: 1.45rem;
+  border-radius: 50%;
+  background: var(--status);
+  color: var(--background);
+  font-size: 0.8rem;
+  font-weight: 700;
+}
+
+/* A list of buttons, each with a marker, a title, a badge and a line of detail. */
+.cards { display: grid; gap: 0.4rem; padding: 0; list-style: none }
+.cards li { margin: 0 }
+
+.cards li > button {
+  display: grid;
+  grid-template-columns: auto 1fr auto;
+  align-items: center;
+  gap: 0.15rem 0.6rem;
+  width: 100%;
+  padding: 0.55rem 0.7rem;
+  border: 1px solid var(--border);
+  border-radius: var(--radius);
+  background: var(--card);
+  text-align: start;
+}
+
+.cards li > button:hover { background: var(--muted); border-color: var(--input) }
+.cards .detail { grid-column: 2 / -1; color: var(--muted-foreground) }

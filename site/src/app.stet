@@ -1,10 +1,12 @@
 // Streets Planned and Driven: where a garbage truck went, and what it collected.
 import icons { Icon }
 import ./desk
+import ./focus
 import ./rules/verdicts { Status }
 import ./sample/days { DayNumber }
 import ./views/layers
 import ./views/map
+import ./views/panel
 import ./views/wording
 
 view Page() {
@@ -18,13 +20,18 @@ view Page() {
         <div class="map-bar"><Tally/><layers.Switches/></div>
         <map.TownMap/>
       </section>
-      <aside class="panel"></aside>
+      <panel.Panel/>
     </main>
   </div>
 }
 
+fn open_day(number: DayNumber) {
+  desk.open(number)
+  focus.clear()
+}
+
 view DayPicker() {
-  <select aria-label="Day" value={desk.day_number} on.change={desk.open(value)}>
+  <select aria-label="Day" value={desk.day_number} on.change={open_day(value)}>
     for number in 0..days.day_count {
       <option value={number}>{wording.day(number)}</option>
     }

@@ -1,35 +1,57 @@
 // The map, with the day's findings drawn over the town.
-import extra/zoomable { Zoomable }
+import ../camera
 import ../desk
+import ../focus
 import ../rules/town { Curb }
-import ../sample/wrenfield
+import ../sample/days { Call }
+import ../sample/wrenfield { height, width }
 import ./layers
 import ./scenery
 import ./shapes
+import ./wording
 
 pub view TownMap() {
-  <Zoomable label="Map of Wrenfield" class="map" fills wheel_zooms most={6.0}>
-    <svg
-      viewBox="0 0 {wrenfield.width} {wrenfield.height}"
-      width={wrenfield.width}
-      height={wrenfield.height}
-    >
+  <camera.Frame>
+    <svg viewBox="0 0 {width} {height}" width={width} height={height}>
       <scenery.Ground/>
+      if focus.curb is some(curb) {
+        <path class="halo" d={shapes.strip(desk.town, curb, offset: 18.0)}/>
+      }
       <scenery.Streets/>
       for curb in desk.town.curbs() key curb { <CurbMark curb={curb}/> }
       <layers.Layers/>
       <scenery.StreetNames/>
+      for i, call in desk.day.calls key i { <CallMark number={i + 1} call={call}/> }
     </svg>
-  </Zoomable>
+  </camera.Frame>
 }
 
+// The keyboard reaches each curb through the list of curbs, so these aren't in the tab order.
 view CurbMark(curb: Curb) {
   live status = desk.findings.verdict(curb)?.status
 
-  <g class="curb" data-status={@status}>
+  <g class="curb" data-status={@status} data-curb={curb.index()} on.click={focus.select(curb)}>
+    <title>"{wording.curb(desk.town, curb)}: {@status?.label else "No homes"}"</title>
+    <path class="target" d={shapes.strip(desk.town, curb, offset: 14.0)}/>
     if @status is not none {
       <path class="houses" d={shapes.houses(desk.town, curb)}/>
       <path class="strip" d={shapes.strip(desk.town, curb)}/>
     }
+  </g>
+}
+
+view CallMark(number: Int, call: Call) {
+  live along = desk.town.side(call.curb).homes[call.home].along
+  live at = desk.town.pose(call.curb, @along).beside(shapes.house_offset + 3.0)
+
+  <g
+    class="pin call"
+    data-status={desk.findings.verdict(call.curb)?.status}
+    transform="translate({@at.x} {@at.y})"
+    on.click={focus.select(call.curb)}
+  >
+    <title>"Call from {call.name}"</title>
+    <circle r="10"/>
+    <text>"{number}"</text>
   </g>
 }

@@ -1,5 +1,36 @@
-// How the page puts things into words.
+// How the page names days, times and places.
 import locale
-import ../sample/days { DayNumber }
+import ../rules/shift { Time }
+import ../rules/town { Compass, Curb, Town }
+import ../sample/days { Call, DayNumber }
 
 pub fn day(number: DayNumber) -> Text { "Monday, {locale.date(days.date_of(number))}" }
+
+pub fn clock(time: Time) -> Text { "{time / 3600}:{(time / 60 % 60).zero_pad(2)}" }
+
+pub fn bins(count: Int) -> Text { count.with_noun("bin", "bins") }
+
+// A curb is known by its house numbers, as in "1–9 Hill Road".
+pub fn curb(town: Town, which: Curb) -> Text {
+  numbers = town.side(which).homes.map(home => home.number)
+  (some(low), some(high)) =
+    (numbers.min(), numbers.max()) else return "{town.street(which)}, {side(town, which)}"
+
+  "{low}–{high} {town.street(which)}"
+}
+
+pub fn side(town: Town, which: Curb) -> Text { "{town.compass(which).name} side" }
+
+table heading_of(side: Compass) -> Str {
+  :south => "east"
+  :west  => "south"
+  :north => "west"
+  :east  => "north"
+}
+
+// The way that a truck is going when it has this curb on its right.
+pub fn heading(town: Town, which: Curb) -> Text { heading_of(town.compass(which)) }
+
+pub fn address(town: Town, call: Call) -> Text {
+  "{town.side(call.curb).homes[call.home].number} {town.street(call.curb)}"
+}

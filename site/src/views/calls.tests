@@ -1,0 +1,33 @@
+import test_tabs { css, open_tab }
+
+with test_tabs
+
+test "each call is answered from the record" {
+  tab = open_tab("/")
+  expect tab.texts(css(".calls strong")) == [
+    "13 Hill Road", "15 Foundry Street", "22 Willow Drive", "9 Medlar Close", "1 Market Street",
+    "19 Orchard Avenue",
+  ]
+
+  expect tab.texts(css(".calls .badge")) == [
+    "It only passed", "It was missed", "Can’t tell yet", "It was missed", "It was missed",
+    "The truck came",
+  ]
+}
+
+test "a call opens its curb, and Back returns to the list" {
+  tab = open_tab("/")
+  tab.click(css(".calls strong", text: "13 Hill Road"))
+  expect tab.is_visible("11–19 Hill Road") and tab.is_visible("5 bins on the south side")
+  expect not tab.is_visible("15 Foundry Street")
+  tab.click("Back")
+  expect tab.is_visible("15 Foundry Street") and tab.count(css(".halo")) == 0
+}
+
+test "opening another day puts the selection away" {
+  tab = open_tab("/")
+  tab.click(css(".pin.call", text: "3"))
+  expect tab.is_visible("20–28 Willow Drive")
+  tab.type("Day", "Monday, Dec 28, 2026")
+  expect not tab.is_visible("20–28 Willow Drive")
+}

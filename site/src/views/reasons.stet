@@ -1,0 +1,49 @@
+// Says in a sentence or two what the record shows about a curb.
+import ../desk
+import ../rules/verdicts { Evidence, Verdict }
+import ../rules/town { Curb }
+import ./wording { clock }
+
+// The cases are in the order in which the rules weigh them.
+pub fn evidence_for(verdict: Verdict) -> Text {
+  (curb, evidence) = (verdict.curb, verdict.evidence)
+  if evidence.has_enough_lifts() { return "{lifted(curb, evidence)}." }
+  if evidence.is_in_gap { return in_gap(curb, evidence) }
+  if evidence.lifts > 0 { return "Only {lifted(curb, evidence)}." }
+  if evidence.is_driven { return drove_past(curb, evidence) }
+  if desk.findings.track.path.has(curb.opposite()) {
+    "The truck only went the other way, so its arm was on the far side of the street."
+  } else {
+    "The truck never came down this block."
+  }
+}
+
+fn lifted(curb: Curb, evidence: Evidence) -> Text {
+  first = desk.findings.lifts.first_where(it => it.place == :at(curb)) else panic("it has a lift")
+  verb = if evidence.lifts == 1 { "was" } else { "were" }
+  "{evidence.lifts} of {wording.bins(evidence.bins)} {verb} lifted at {clock(first.time)}"
+}
+
+fn in_gap(curb: Curb, evidence: Evidence) -> Text {
+  gap = desk.findings.gaps.first_where(it => it.reach.has(curb)) else panic("it's in a gap")
+  (from, to) = (clock(gap.from.reading.time), clock(gap.to.reading.time))
+  silence = "There are no readings from {from} to {to}, when the truck could have been here."
+  if evidence.lifts == 0 {
+    silence
+  } else {
+    "{silence} Outside that gap, {lifted(curb, evidence)}."
+  }
+}
+
+fn drove_past(curb: Curb, evidence: Evidence) -> Text {
+  // A short block can go by between two readings, and then has no stretch.
+  when = if desk.stretches.first_where(it => it.curb == curb) is some(stretch) {
+    " at {clock(stretch.from())}, doing {stretch.average_speed()} km/h"
+  } else {
+    ""
+  }
+
+  if evidence.jolts == 0 { return "The truck drove past{when}, and lifted nothing." }
+  logged = evidence.jolts.with_noun("lift", "lifts")
+  "The truck drove past{when}. Its arm logged {logged}, but no bin can be lifted at that speed."
+}
