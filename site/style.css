@@ -134,3 +134,9 @@
 
 .cards li > button:hover { background: var(--muted); border-color: var(--input) }
 .cards .detail { grid-column: 2 / -1; color: var(--muted-foreground) }
+
+/* Each thing that can be done about the selection. */
+.task { display: grid; gap: 0.55rem; padding-top: 0.85rem; border-top: 1px solid var(--border); outline: none }
+.task > * { margin: 0 }
+.task .row { --gap: 0.5rem }
+.recorded, .detail { overflow-wrap: anywhere }

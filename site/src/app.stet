@@ -1,5 +1,6 @@
 // Streets Planned and Driven: where a garbage truck went, and what it collected.
 import icons { Icon }
+import widgets/tooltips
 import ./desk
 import ./focus
 import ./rules/verdicts { Status }
@@ -14,6 +15,7 @@ view Page() {
     <header class="top">
       <h1><Icon name={icons.truck}/>"Streets Planned and Driven"</h1>
       <DayPicker/>
+      <UndoButtons/>
     </header>
     <main>
       <section class="stage" aria-label="Map">
@@ -22,6 +24,7 @@ view Page() {
       </section>
       <panel.Panel/>
     </main>
+    <tooltips.Tooltips/>
   </div>
 }
 
@@ -36,6 +39,27 @@ view DayPicker() {
       <option value={number}>{wording.day(number)}</option>
     }
   </select>
+}
+
+view UndoButtons() {
+  <button
+    class="ghost icon"
+    aria-label="Undo"
+    data-tip="Undo"
+    disabled={not desk.can_undo}
+    on.click={desk.step_back()}
+  >
+    <Icon name={icons.undo_2}/>
+  </button>
+  <button
+    class="ghost icon"
+    aria-label="Redo"
+    data-tip="Redo"
+    disabled={not desk.can_redo}
+    on.click={desk.step_forward()}
+  >
+    <Icon name={icons.redo_2}/>
+  </button>
 }
 
 // The counts double as the map's legend.

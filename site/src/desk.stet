@@ -1,5 +1,7 @@
-// The supervisor's desk: the day that's open, and its review.
+// The supervisor's desk: the day that's open, her notes on it, and the review that they give.
+import json { Json }
 import storage
+import extra/undo
 import ./rules/notes { Notes }
 import ./rules/review
 import ./rules/roads { Roads }
@@ -7,16 +9,52 @@ import ./rules/stretches as legs
 import ./sample/days { DayNumber }
 import ./sample/wrenfield
 
-pub live town = wrenfield.town()
-live open_roads = Roads(@town)
-pub live route = wrenfield.route(@open_roads)
+data Notebook { days: Map<Int, Notes> = Map() }
+Notebook is Json
+
+// If another tab writes in the notebook, Undo here would erase its work.
+live notebook = storage.slot("notebook", Notebook {}, on.outside_change: @history.clear())
+var history = undo.History<Notes>.new()
 
 // Each tab has its own day open, which lasts through a reload.
 live open_day = storage.slot<DayNumber>("day", 0, area: :session)
 
+pub live town = wrenfield.town()
+live open_roads = Roads(@town)
+pub live route = wrenfield.route(@open_roads)
+
 pub live day_number = @open_day.value
 pub live day = days.make(@town, @route.stops, @day_number)
-pub live findings = review.review(@open_roads, @route.stops, @day.shift, Notes {})
+pub live noted = @notebook.value.days.get(@day_number) else Notes {}
+pub live findings = review.review(@open_roads, @route.stops, @day.shift, @noted)
 pub live stretches = legs.of(@findings.track, @findings.lifts)
 
-pub fn open(number: DayNumber) { @open_day.set(number) }
+pub live can_undo = @history.can_undo()
+pub live can_redo = @history.can_redo()
+
+pub fn open(number: DayNumber) {
+  @open_day.set(number)
+  @history.clear()
+}
+
+// Changes the open day's notes, as one step that can be undone.
+pub fn change(make_change: fn(edit Notes)) {
+  var next = copy @noted
+  @history.change(edit next, it => make_change(edit it))
+  save(next)
+}
+
+pub fn step_back() {
+  var next = copy @noted
+  if @history.undo(edit next) { save(next) }
+}
+
+pub fn step_forward() {
+  var next = copy @noted
+  if @history.redo(edit next) { save(next) }
+}
+
+fn save(next: Notes) {
+  number = @day_number
+  @notebook.change(it => it.days[number] = copy next)
+}

@@ -37,7 +37,7 @@ view CallCard(number: Int, call: Call) {
       <span class="marker" data-status={verdict.status}>"{number}"</span>
       <strong>{wording.address(desk.town, call)}</strong>
       <span class="badge status-badge" data-status={verdict.status}>{answer(verdict.status)}</span>
-      <span class="detail">{reasons.evidence_for(verdict)}</span>
+      <span class="detail">{reasons.reason_for(verdict)}</span>
     </button>
   </li>
 }

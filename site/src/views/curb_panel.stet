@@ -3,6 +3,7 @@ import ../desk
 import ../rules/town { Curb }
 import ./parts { StatusBadge }
 import ./reasons
+import ./ruling_form { RulingForm }
 import ./wording
 
 pub view CurbPanel(curb: Curb) {
@@ -26,4 +27,5 @@ pub view CurbPanel(curb: Curb) {
       "“{call.words}”"
     </blockquote>
   }
+  if @verdict is some(verdict) { <RulingForm verdict={verdict}/> }
 }

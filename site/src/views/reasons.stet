@@ -4,6 +4,12 @@ import ../rules/verdicts { Evidence, Verdict }
 import ../rules/town { Curb }
 import ./wording { clock }
 
+// A ruling is the reason for a status, whatever the record shows.
+pub fn reason_for(verdict: Verdict) -> Text {
+  ruling = verdict.ruling else return evidence_for(verdict)
+  if ruling.note.is_empty() { "This is your own finding." } else { "Your finding: “{ruling.note}”" }
+}
+
 // The cases are in the order in which the rules weigh them.
 pub fn evidence_for(verdict: Verdict) -> Text {
   (curb, evidence) = (verdict.curb, verdict.evidence)

@@ -1,0 +1,61 @@
+// Where the supervisor records what she has found out about a curb.
+import unicode
+import ../desk
+import ../rules/verdicts { Finding, Ruling, Verdict }
+
+table phrase(finding: Finding) -> Str {
+  :collected     => "collected"
+  :not_collected => "not collected"
+}
+
+pub view RulingForm(verdict: Verdict) {
+  <section class="task" tabindex="-1">
+    <h3>"Your finding"</h3>
+    if desk.noted.ruling(verdict.curb) is some(ruling) {
+      <Recorded ruling={ruling} is_followed={verdict.ruling is not none}/>
+    } else if verdict.status.needs_service and not verdict.evidence.allows(:collected) {
+      <p class="muted">
+        "Nothing was lifted here, so this curb can’t be marked as collected. It’s on the return list."
+      </p>
+    } else {
+      <Choices verdict={verdict}/>
+    }
+  </section>
+}
+
+view Recorded(ruling: Ruling, is_followed: Bool) {
+  <p class="recorded">
+    "You marked this curb as {phrase(ruling.finding)}."
+    if not ruling.note.is_empty() { " “{ruling.note}”" }
+  </p>
+  if not is_followed {
+    <p class="alert warning">
+      "That’s set aside, since the path now shows that nothing was lifted here."
+    </p>
+  }
+  <div class="row">
+    <button on.click={desk.change(notes => notes.withdraw(ruling.curb))}>"Withdraw finding"</button>
+  </div>
+}
+
+view Choices(verdict: Verdict) {
+  var note = ""
+
+  fn record(finding: Finding) {
+    ruling = Ruling { curb: verdict.curb, finding, note: unicode.trim(@note) }
+    desk.change(notes => notes.rule(ruling))
+  }
+
+  <input
+    aria-label="How you know"
+    placeholder="How you know, such as “Rang number 22”"
+    maxlength="120"
+    value={edit @note}
+  />
+  <div class="row">
+    if verdict.status != :collected {
+      <button on.click={record(:collected)}>"Mark collected"</button>
+    }
+    <button on.click={record(:not_collected)}>"Mark not collected"</button>
+  </div>
+}
