@@ -140,3 +140,17 @@
 .task > * { margin: 0 }
 .task .row { --gap: 0.5rem }
 .recorded, .detail { overflow-wrap: anywhere }
+
+.panel [role="tablist"] { flex: none; justify-content: space-between; padding: 0 0.75rem; min-height: 3.25rem; align-items: stretch }
+.count { color: var(--muted-foreground); font-variant-numeric: tabular-nums; font-weight: 400 }
+.marker svg { width: 0.85rem; height: 0.85rem }
+.marker.route { --status: var(--route) }
+.options li > button { grid-template-columns: 1fr auto }
+
+.doubt { display: grid; justify-items: start; gap: 0.5rem; padding: 0.7rem 0.8rem; border-radius: var(--radius); background: var(--warning-soft) }
+.doubt p { margin: 0 }
+
+.figures { display: flex; gap: 0.4rem }
+.figures div { flex: 1; padding: 0.5rem 0.7rem; border-radius: var(--radius); background: var(--secondary) }
+.figures dt { margin: 0; color: var(--muted-foreground); font-size: 0.87rem; font-weight: 400 }
+.figures dd { margin: 0; font-size: 1.3rem; font-weight: 600; white-space: nowrap }

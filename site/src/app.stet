@@ -1,5 +1,6 @@
 // Streets Planned and Driven: where a garbage truck went, and what it collected.
 import icons { Icon }
+import widgets/toasts
 import widgets/tooltips
 import ./desk
 import ./focus
@@ -25,6 +26,7 @@ view Page() {
       <panel.Panel/>
     </main>
     <tooltips.Tooltips/>
+    <toasts.ToastList/>
   </div>
 }
 

@@ -5,7 +5,8 @@ import extra/undo
 import ./rules/notes { Notes }
 import ./rules/review
 import ./rules/roads { Roads }
-import ./rules/stretches as legs
+import ./rules/stretches as legs { Stretch }
+import ./rules/verdicts { Verdict }
 import ./sample/days { DayNumber }
 import ./sample/wrenfield
 
@@ -29,8 +30,21 @@ pub live noted = @notebook.value.days.get(@day_number) else Notes {}
 pub live findings = review.review(@open_roads, @route.stops, @day.shift, @noted)
 pub live stretches = legs.of(@findings.track, @findings.lifts)
 
+pub live doubtful_stretches =
+  @stretches.filter(it => it.is_doubtful(@town) and it.pin(@noted.pins) is none)
+
+pub live unsettled = @findings.verdicts.filter(it => it.is_unsettled())
+
 pub live can_undo = @history.can_undo()
 pub live can_redo = @history.can_redo()
+
+// A doubtful stretch that may really have been on this curb's block.
+pub fn stretch_that_may_explain(verdict: Verdict) -> Stretch? {
+  if verdict.status == :collected or verdict.ruling is not none { return none }
+  @doubtful_stretches.first_where(
+    it => it.lifts > 0 and it.other_blocks(@town).has(verdict.curb.block)
+  )
+}
 
 pub fn open(number: DayNumber) {
   @open_day.set(number)

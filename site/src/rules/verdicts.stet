@@ -57,6 +57,11 @@ table status_of(
 // `ruling` is the one that was followed, if any.
 pub data Verdict { curb: Curb, status: Status, evidence: Evidence, ruling: Ruling? }
 
+// Whether the record leaves a question that the supervisor hasn't yet answered.
+pub fn Verdict.is_unsettled(self) -> Bool {
+  @ruling is none and (@status == :unknown or (@status == :passed and @evidence.lifts > 0))
+}
+
 // A ruling that the evidence doesn't allow, as after the path has been corrected, is set aside.
 fn judge(curb: Curb, evidence: Evidence, rulings: [Ruling]) -> Verdict {
   claim result.curb == curb and result.evidence == evidence

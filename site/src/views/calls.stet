@@ -36,8 +36,15 @@ view CallCard(number: Int, call: Call) {
     <button class="plain" on.click={focus.go_to(call.curb)}>
       <span class="marker" data-status={verdict.status}>"{number}"</span>
       <strong>{wording.address(desk.town, call)}</strong>
-      <span class="badge status-badge" data-status={verdict.status}>{answer(verdict.status)}</span>
-      <span class="detail">{reasons.reason_for(verdict)}</span>
+      if desk.stretch_that_may_explain(verdict) is some(stretch) {
+        <span class="badge">"Check first"</span>
+        <span class="detail">{reasons.rival(stretch)}</span>
+      } else {
+        <span class="badge status-badge" data-status={verdict.status}>
+          {answer(verdict.status)}
+        </span>
+        <span class="detail">{reasons.reason_for(verdict)}</span>
+      }
     </button>
   </li>
 }

@@ -10,7 +10,7 @@ test "each call is answered from the record" {
   ]
 
   expect tab.texts(css(".calls .badge")) == [
-    "It only passed", "It was missed", "Can’t tell yet", "It was missed", "It was missed",
+    "It only passed", "Check first", "Can’t tell yet", "It was missed", "It was missed",
     "The truck came",
   ]
 }

@@ -1,5 +1,6 @@
 // All that's known about the selected curb.
 import ../desk
+import ../focus
 import ../rules/town { Curb }
 import ./parts { StatusBadge }
 import ./reasons
@@ -18,6 +19,14 @@ pub view CurbPanel(curb: Curb) {
       "{wording.bins(verdict.evidence.bins)} on the {wording.side(desk.town, curb)}"
     </p>
     <p class="reason">{reasons.evidence_for(verdict)}</p>
+    if desk.stretch_that_may_explain(verdict) is some(stretch) {
+      <div class="doubt">
+        <p>{reasons.rival(stretch)}</p>
+        <button class="primary" on.click={focus.go_to_stretch(stretch)}>
+          "Check that stretch"
+        </button>
+      </div>
+    }
   } else {
     <p class="reason">"Nobody lives on this side, so there’s nothing to collect."</p>
   }
@@ -27,5 +36,29 @@ pub view CurbPanel(curb: Curb) {
       "“{call.words}”"
     </blockquote>
   }
+  <Visits curb={curb}/>
   if @verdict is some(verdict) { <RulingForm verdict={verdict}/> }
+}
+
+// Each time that the truck was seen on the curb's block, going either way.
+view Visits(curb: Curb) {
+  live visits = desk.stretches.filter(it => it.curb.block == curb.block)
+
+  if @visits.is_empty() { return }
+  <section class="task">
+    <h3>"The truck on this block"</h3>
+    <ul class="cards options visits">
+      for visit in @visits key visit.from() {
+        side = if visit.curb == curb { "this side" } else { "far side" }
+        <li>
+          <button class="plain" on.click={focus.go_to_stretch(visit)}>
+            <strong>"{wording.clock(visit.from())}, {side}"</strong>
+            <span class="muted">
+              "{visit.average_speed()} km/h, {visit.lifts.with_noun("lift", "lifts")}"
+            </span>
+          </button>
+        </li>
+      }
+    </ul>
+  </section>
 }

@@ -17,3 +17,9 @@ path { fill: none; stroke-linecap: round; stroke-linejoin: round }
 
 .pin circle { fill: var(--status); stroke: var(--background); stroke-width: 2 }
 .pin text { fill: var(--background); font-size: 12px; font-weight: 700; text-anchor: middle; dominant-baseline: central }
+
+.close-up { pointer-events: none }
+.close-up path { stroke: var(--route) }
+.close-up .lane { stroke-width: 2.2 }
+.close-up .threads { stroke-width: 0.6 }
+.close-up .spots { stroke-width: 4 }

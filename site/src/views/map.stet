@@ -2,6 +2,7 @@
 import ../camera
 import ../desk
 import ../focus
+import ../rules/stretches { Stretch }
 import ../rules/town { Curb }
 import ../sample/days { Call }
 import ../sample/wrenfield { height, width }
@@ -21,7 +22,11 @@ pub view TownMap() {
       for curb in desk.town.curbs() key curb { <CurbMark curb={curb}/> }
       <layers.Layers/>
       <scenery.StreetNames/>
-      for i, call in desk.day.calls key i { <CallMark number={i + 1} call={call}/> }
+      if focus.stretch is some(stretch) {
+        <CloseUp stretch={stretch}/>
+      } else {
+        for i, call in desk.day.calls key i { <CallMark number={i + 1} call={call}/> }
+      }
     </svg>
   </camera.Frame>
 }
@@ -53,5 +58,20 @@ view CallMark(number: Int, call: Call) {
     <title>"Call from {call.name}"</title>
     <circle r="10"/>
     <text>"{number}"</text>
+  </g>
+}
+
+// The selected stretch, with a thread from each reading to the place that it's matched to.
+view CloseUp(stretch: Stretch) {
+  live track = desk.findings.track
+  live fixes = @track.fixes.filter(fix => stretch.covers(fix.reading.time))
+
+  <g class="close-up">
+    <path
+      class="lane"
+      d={shapes.lane(desk.town, [stretch.curb]) + shapes.arrows(desk.town, [stretch.curb])}
+    />
+    <path class="threads" d={shapes.threads(desk.town, @track, @fixes)}/>
+    <path class="spots" d={shapes.dots(stretch.readings.map(it => it.at))}/>
   </g>
 }

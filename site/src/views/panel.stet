@@ -1,19 +1,51 @@
 // The panel beside the map. It has the lists, or else whatever is selected.
 import icons { Icon }
-import ../focus
+import widgets/tabs
+import ../desk
+import ../focus { Tab }
 import ./calls
+import ./checks
 import ./curb_panel { CurbPanel }
+import ./stretch_panel { StretchPanel }
 
 pub view Panel() {
-  <aside class="panel" aria-label="Review">
-    <div class="panel-body" hidden={focus.curb is not none}><calls.Calls/></div>
-    if focus.curb is some(curb) {
-      <div class="panel-body inspector" key={curb}>
+  live is_inspecting = focus.curb is not none or focus.stretch is not none
+
+  <aside class="panel" aria-label="Review" tabindex="-1">
+    // The open tab isn't selected again when it's pressed, but it should still bring its list back.
+    <tabs.Tabs
+      id="lists"
+      aria-label="Lists"
+      items={Tab.all}
+      selected={focus.tab}
+      on.select={focus.open_tab(value)}
+      on.pointerup={focus.clear()}
+    >
+      view label(tab) { "{tab.label} " <span class="count">"{count_in(tab)}"</span> }
+    </tabs.Tabs>
+
+    // The list is only hidden, so that it keeps its order and its filters.
+    <tabs.Panel id="lists" class="panel-body" hidden={@is_inspecting}>
+      match focus.tab {
+        :calls => <calls.Calls/>
+        :checks => <checks.Checks/>
+      }
+    </tabs.Panel>
+    if @is_inspecting {
+      <div class="panel-body inspector" key={focus.selection}>
         <button class="ghost small back" autofocus on.click={focus.clear()}>
           <Icon name={icons.arrow_left}/>"Back"
         </button>
-        <CurbPanel curb={curb}/>
+        if focus.curb is some(curb) { <CurbPanel curb={curb}/> }
+        if focus.stretch is some(stretch) { <StretchPanel stretch={stretch}/> }
       </div>
     }
   </aside>
+}
+
+fn count_in(tab: Tab) -> Int {
+  match tab {
+    :calls => desk.day.calls.size
+    :checks => checks.count
+  }
 }

@@ -1,6 +1,7 @@
 // Says in a sentence or two what the record shows about a curb.
 import ../desk
 import ../rules/verdicts { Evidence, Verdict }
+import ../rules/stretches { Stretch }
 import ../rules/town { Curb }
 import ./wording { clock }
 
@@ -8,6 +9,10 @@ import ./wording { clock }
 pub fn reason_for(verdict: Verdict) -> Text {
   ruling = verdict.ruling else return evidence_for(verdict)
   if ruling.note.is_empty() { "This is your own finding." } else { "Your finding: “{ruling.note}”" }
+}
+
+pub fn rival(stretch: Stretch) -> Text {
+  "The path puts {stretch.lifts.with_noun("lift", "lifts")} on {desk.town.street(stretch.curb)} that may belong here."
 }
 
 // The cases are in the order in which the rules weigh them.

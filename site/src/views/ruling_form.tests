@@ -32,3 +32,10 @@ test "a half-written note doesn't follow her to another curb" {
   click_curb(tab, 11, "Kiln Road")
   expect tab.value("How you know") == ""
 }
+
+test "a double click records a finding, and doesn't take it back" {
+  tab = open_tab("/")
+  click_curb(tab, 22, "Willow Drive")
+  tab.double_click("Mark collected")
+  expect tally(tab) == "69 3 5 2"
+}

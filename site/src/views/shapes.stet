@@ -58,6 +58,11 @@ pub fn lane_between(town: Town, track: Track, from: Fix, to: Fix) -> Text {
   lane(town, track.path[from.leg..to.leg + 1], from: from.along, to: to.along)
 }
 
+// A line from each reading to its place on the path.
+pub fn threads(town: Town, track: Track, fixes: [Fix]) -> Text {
+  fixes.map(fix => line([fix.reading.at, track.pose(town, fix).beside(lane_offset)])).join("")
+}
+
 // The point that's `ahead` of a pose and `right` of it.
 fn near(pose: Pose, ahead: F64, right: F64) -> Point {
   pose.beside(right).plus(pose.heading.times(ahead))

@@ -1,0 +1,61 @@
+import test_tabs { BrowserTab, css, open_tab }
+import ./steps { click_curb, tally }
+
+with test_tabs
+
+fn open_the_lane() -> BrowserTab {
+  tab = open_tab("/")
+  tab.click("To check 5")
+  tab.click(css(".open-checks li:first-child button"))
+  tab
+}
+
+test "the doubtful stretch, the half-done curb and the curbs in the gap are listed" {
+  tab = open_tab("/")
+  tab.click("To check 5")
+  expect tab.texts(css(".open-checks strong")) == [
+    "Tanner’s Lane at 7:16",
+    "11–23 Kiln Road",
+    "20–28 Willow Drive",
+    "10–18 Willow Drive",
+    "1–11 Linden Street",
+  ]
+}
+
+test "moving the stretch gives Foundry Street its lifts back, until the pin is removed" {
+  tab = open_the_lane()
+  tab.click(css("strong", text: "Move to Foundry Street"))
+  expect tally(tab) == "69 3 4 3" and tab.is_visible("11–19 Foundry Street is now collected.")
+  expect tab.texts(css(".subject h2")) == ["Foundry Street"] and tab.is_visible("To check 4")
+  tab.click("Remove pin")
+  expect tally(tab) == "68 3 5 3" and tab.texts(css(".subject h2")) == ["Tanner’s Lane"]
+}
+
+test "keeping the stretch where it is confirms the miss" {
+  tab = open_the_lane()
+  tab.click(css("strong", text: "Keep on Tanner’s Lane"))
+  tab.click("Calls 6")
+  expect tally(tab) == "68 3 5 3" and tab.texts(css(".calls .badge"))[1] == "It was missed"
+}
+
+test "the curb in doubt leads to its stretch" {
+  tab = open_tab("/")
+  click_curb(tab, 11, "Foundry Street")
+  expect tab.texts(css(".visits strong")) == ["7:24, far side"]
+  tab.click("Check that stretch")
+  expect tab.is_visible("The truck lifted 4 bins here, but nobody lives on this side.")
+}
+
+test "once everything is settled, the list says so" {
+  tab = open_the_lane()
+  tab.click(css("strong", text: "Move to Foundry Street"))
+  for _ in 0..4 {
+    tab.click("Back")
+    tab.click(css(".open-checks li:first-child button"))
+    tab.click("Mark collected")
+  }
+
+  tab.click("To check 0")
+  expect tab.is_visible("Nothing is left in doubt. The return trip is ready.")
+  expect tab.count(css(".settled-checks li")) == 5 and tally(tab) == "73 2 4 0"
+}
