@@ -154,3 +154,7 @@
 .figures div { flex: 1; padding: 0.5rem 0.7rem; border-radius: var(--radius); background: var(--secondary) }
 .figures dt { margin: 0; color: var(--muted-foreground); font-size: 0.87rem; font-weight: 400 }
 .figures dd { margin: 0; font-size: 1.3rem; font-weight: 600; white-space: nowrap }
+
+.one-line { display: flex; flex-direction: row; gap: 0.5rem }
+.one-line input { flex: 1; min-width: 0 }
+.cards:empty { display: none }

@@ -35,6 +35,9 @@ pub live doubtful_stretches =
 
 pub live unsettled = @findings.verdicts.filter(it => it.is_unsettled())
 
+// Saved notes could name a block that the town doesn't have.
+pub live closures = @noted.closures.filter(it => it.block < @town.blocks.size)
+
 pub live can_undo = @history.can_undo()
 pub live can_redo = @history.can_redo()
 

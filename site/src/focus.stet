@@ -10,6 +10,7 @@ const close_up = 2.6
 pub table Tab | label: Str {
   calls       | "Calls"
   checks      | "To check"
+  return_trip | "Return trip"
 }
 
 // A stretch is known by a time in it, so it stays selected when it's moved to another street.

@@ -10,6 +10,20 @@ pub data Trip { path: List<Curb>, stops: List<Curb>, waiting: List<Curb> }
 
 pub fn Trip.meters(self, town: Town) -> F64 { @path.sum(curb => town.length(curb)) }
 
+// For each stop, the curbs that the truck only drives along to get there from the stop before.
+pub fn Trip.approaches(self) -> List<List<Curb>> {
+  var approaches = List<List<Curb>>(), approach = List<Curb>()
+  for curb in @path[1..] {
+    if @stops.get(approaches.size) == curb {
+      approaches.push(replace(edit approach, []))
+    } else {
+      approach.push(curb)
+    }
+  }
+
+  approaches
+}
+
 pub fn plan(roads: Roads, curbs: [Curb]) -> Trip {
   spec town = roads.town
 

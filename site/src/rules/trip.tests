@@ -5,6 +5,7 @@ test "a trip goes out, along its stops and home" {
   expect trip.stops == [down(5), up(5)]
   expect trip.path == [down(0), down(1), down(5), up(5), up(1), up(0)]
   expect trip.meters(hamlet()) == 680.0
+  expect trip.approaches() == [[down(1)], []]
 }
 
 test "curbs that follow each other are served in one lap" {

@@ -26,7 +26,7 @@ test "a call opens its curb, and Back returns to the list" {
 
 test "opening another day puts the selection away" {
   tab = open_tab("/")
-  tab.click(css(".pin.call", text: "3"))
+  tab.click(css(".call-marks .pin", text: "3"))
   expect tab.is_visible("20–28 Willow Drive")
   tab.type("Day", "Monday, Dec 28, 2026")
   expect not tab.is_visible("20–28 Willow Drive")

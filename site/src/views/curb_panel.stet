@@ -2,6 +2,7 @@
 import ../desk
 import ../focus
 import ../rules/town { Curb }
+import ./closure_form { ClosureForm }
 import ./parts { StatusBadge }
 import ./reasons
 import ./ruling_form { RulingForm }
@@ -38,6 +39,7 @@ pub view CurbPanel(curb: Curb) {
   }
   <Visits curb={curb}/>
   if @verdict is some(verdict) { <RulingForm verdict={verdict}/> }
+  if curb.block != desk.town.depot.block { <ClosureForm block={curb.block}/> }
 }
 
 // Each time that the truck was seen on the curb's block, going either way.

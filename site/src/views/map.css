@@ -10,16 +10,9 @@ path { fill: none; stroke-linecap: round; stroke-linejoin: round }
 [data-status="passed"] .strip { stroke-dasharray: 11 4; stroke-linecap: butt }
 [data-status="unknown"] .strip { stroke-dasharray: 0 8 }
 
-.curb, .pin { cursor: pointer }
+.curb { cursor: pointer }
 .target { stroke: transparent; stroke-width: 28; stroke-linecap: butt; pointer-events: stroke }
 .curb:hover .target { stroke: color-mix(in srgb, var(--route) 14%, transparent) }
 .halo { stroke: var(--highlight); stroke-width: 38 }
 
-.pin circle { fill: var(--status); stroke: var(--background); stroke-width: 2 }
-.pin text { fill: var(--background); font-size: 12px; font-weight: 700; text-anchor: middle; dominant-baseline: central }
-
-.close-up { pointer-events: none }
-.close-up path { stroke: var(--route) }
-.close-up .lane { stroke-width: 2.2 }
-.close-up .threads { stroke-width: 0.6 }
-.close-up .spots { stroke-width: 4 }
+.faded { opacity: 0.35 }

@@ -2,11 +2,10 @@
 import ../camera
 import ../desk
 import ../focus
-import ../rules/stretches { Stretch }
 import ../rules/town { Curb }
-import ../sample/days { Call }
 import ../sample/wrenfield { height, width }
 import ./layers
+import ./marks
 import ./scenery
 import ./shapes
 import ./wording
@@ -20,13 +19,16 @@ pub view TownMap() {
       }
       <scenery.Streets/>
       for curb in desk.town.curbs() key curb { <CurbMark curb={curb}/> }
-      <layers.Layers/>
-      <scenery.StreetNames/>
+      <g class.faded={focus.stretch is not none or focus.tab == :return_trip}><layers.Layers/></g>
       if focus.stretch is some(stretch) {
-        <CloseUp stretch={stretch}/>
+        <marks.CloseUp stretch={stretch}/>
+      } else if focus.tab == :return_trip {
+        <marks.ReturnTrip/>
       } else {
-        for i, call in desk.day.calls key i { <CallMark number={i + 1} call={call}/> }
+        <marks.Calls/>
       }
+      <scenery.StreetNames/>
+      <marks.Roadblocks/>
     </svg>
   </camera.Frame>
 }
@@ -42,36 +44,5 @@ view CurbMark(curb: Curb) {
       <path class="houses" d={shapes.houses(desk.town, curb)}/>
       <path class="strip" d={shapes.strip(desk.town, curb)}/>
     }
-  </g>
-}
-
-view CallMark(number: Int, call: Call) {
-  live along = desk.town.side(call.curb).homes[call.home].along
-  live at = desk.town.pose(call.curb, @along).beside(shapes.house_offset + 3.0)
-
-  <g
-    class="pin call"
-    data-status={desk.findings.verdict(call.curb)?.status}
-    transform="translate({@at.x} {@at.y})"
-    on.click={focus.select(call.curb)}
-  >
-    <title>"Call from {call.name}"</title>
-    <circle r="10"/>
-    <text>"{number}"</text>
-  </g>
-}
-
-// The selected stretch, with a thread from each reading to the place that it's matched to.
-view CloseUp(stretch: Stretch) {
-  live track = desk.findings.track
-  live fixes = @track.fixes.filter(fix => stretch.covers(fix.reading.time))
-
-  <g class="close-up">
-    <path
-      class="lane"
-      d={shapes.lane(desk.town, [stretch.curb]) + shapes.arrows(desk.town, [stretch.curb])}
-    />
-    <path class="threads" d={shapes.threads(desk.town, @track, @fixes)}/>
-    <path class="spots" d={shapes.dots(stretch.readings.map(it => it.at))}/>
   </g>
 }

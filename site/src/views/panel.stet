@@ -6,6 +6,7 @@ import ../focus { Tab }
 import ./calls
 import ./checks
 import ./curb_panel { CurbPanel }
+import ./return_list
 import ./stretch_panel { StretchPanel }
 
 pub view Panel() {
@@ -29,6 +30,7 @@ pub view Panel() {
       match focus.tab {
         :calls => <calls.Calls/>
         :checks => <checks.Checks/>
+        :return_trip => <return_list.ReturnList/>
       }
     </tabs.Panel>
     if @is_inspecting {
@@ -47,5 +49,6 @@ fn count_in(tab: Tab) -> Int {
   match tab {
     :calls => desk.day.calls.size
     :checks => checks.count
+    :return_trip => return_list.count
   }
 }

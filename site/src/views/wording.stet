@@ -34,3 +34,14 @@ pub fn heading(town: Town, which: Curb) -> Text { heading_of(town.compass(which)
 pub fn address(town: Town, call: Call) -> Text {
   "{town.side(call.curb).homes[call.home].number} {town.street(call.curb)}"
 }
+
+// How to get to a stop, and what to do there.
+pub fn directions(town: Town, approach: [Curb], stop: Curb) -> Text {
+  var streets = List<Text>()
+  for step in approach {
+    if streets.last() != town.street(step) { streets.push(town.street(step)) }
+  }
+
+  work = "Head {heading(town, stop)}, with {bins(town.bins(stop))} on the right."
+  if streets.is_empty() { work } else { "Via {streets.join(", ")}. {work}" }
+}

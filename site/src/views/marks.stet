@@ -1,0 +1,80 @@
+// The marks that go on top of the map: calls, stops, roadblocks and the stretch in close-up.
+import ../desk
+import ../focus
+import ../rules/geometry { Point }
+import ../rules/stretches { Stretch }
+import ../rules/town { Curb }
+import ../rules/verdicts { Status }
+import ./shapes
+
+// A numbered disc, which selects its curb. It has its status's color, or else the route's.
+view Disc(at: Point, number: Int, curb: Curb, status: Status? = none) {
+  <g
+    class="pin"
+    data-status={status}
+    transform="translate({at.x} {at.y})"
+    on.click={focus.select(curb)}
+  >
+    <circle r="10"/>
+    <text>"{number}"</text>
+  </g>
+}
+
+pub view Calls() {
+  <g class="call-marks">
+    for i, call in desk.day.calls key i {
+      along = desk.town.side(call.curb).homes[call.home].along
+      at = desk.town.pose(call.curb, along).beside(shapes.house_offset + 3.0)
+      <Disc
+        at={at}
+        number={i + 1}
+        curb={call.curb}
+        status={desk.findings.verdict(call.curb)?.status}
+      />
+    }
+  </g>
+}
+
+pub view ReturnTrip() {
+  live trip = desk.findings.return_trip
+
+  if @trip.stops.is_empty() { return }
+  <g class="return-trip">
+    <path class="lane" d={shapes.lane(desk.town, @trip.path)}/>
+    <path class="flow" d={shapes.lane(desk.town, @trip.path)}/>
+    for i, curb in @trip.stops key curb {
+      <Disc
+        at={desk.town.middle(curb).beside(shapes.house_offset + 3.0)}
+        number={i + 1}
+        curb={curb}
+      />
+    }
+  </g>
+}
+
+pub view Roadblocks() {
+  for closure in desk.closures key closure.block {
+    curb = Curb { block: closure.block, is_forward: true }
+    at = desk.town.pose(curb, 22.0).at
+    <g class="roadblock" transform="translate({at.x} {at.y})" on.click={focus.select(curb)}>
+      <title>"{desk.town.street(curb)} is blocked"</title>
+      <circle r="10"/>
+      <path d="M-5 0h10"/>
+    </g>
+  }
+}
+
+// The selected stretch, with a thread from each reading to the place that it's matched to.
+pub view CloseUp(stretch: Stretch) {
+  live track = desk.findings.track
+  live fixes = @track.fixes.filter(fix => stretch.covers(fix.reading.time))
+
+  <g class="close-up">
+    <path
+      class="lane"
+      d={shapes.lane(desk.town, [stretch.curb]) + shapes.arrows(desk.town, [stretch.curb])}
+    />
+    <path class="threads" d={shapes.threads(desk.town, @track, @fixes)}/>
+    <path class="spots" d={shapes.dots(stretch.readings.map(it => it.at))}/>
+  </g>
+}

@@ -1,0 +1,118 @@
+// The return trip: its stops in order, and the curbs that have to wait for a street to open.
+import ../desk
+import ../focus
+import ../rules/notes { Closure }
+import ../rules/town { Curb }
+import ../sample/days { Obstacle }
+import ./parts { StatusBadge }
+import ./wording
+
+live trip = desk.findings.return_trip
+
+pub live count = @trip.stops.size + @trip.waiting.size
+
+pub view ReturnList() {
+  if @trip.stops.is_empty() {
+    <p class="empty">
+      if @count == 0 {
+        "No curb needs a return trip."
+      } else {
+        "The truck can’t get to any of these curbs yet."
+      }
+    </p>
+  } else {
+    <dl class="figures">
+      <div><dt>"Stops"</dt><dd>"{@trip.stops.size}"</dd></div>
+      <div><dt>"Bins"</dt><dd>"{@trip.stops.sum(curb => desk.town.bins(curb))}"</dd></div>
+      <div><dt>"Distance"</dt><dd>"{(@trip.meters(desk.town) / 1000.0).to_fixed(1)} km"</dd></div>
+    </dl>
+  }
+  <UnknownSwitch/>
+  for obstacle in desk.day.obstacles key obstacle.block { <ObstacleHint obstacle={obstacle}/> }
+  <ol class="cards stops">
+    for i, curb in @trip.stops key curb {
+      <Stop
+        curb={curb}
+        mark="{i + 1}"
+        detail={wording.directions(desk.town, @trip.approaches()[i], curb)}
+      />
+    }
+  </ol>
+  if not @trip.waiting.is_empty() {
+    <h3>"Still owed, but out of reach"</h3>
+    <ul class="cards waiting">
+      for curb in @trip.waiting key curb { <Stop curb={curb} mark="!" detail={why_waiting(curb)}/> }
+    </ul>
+  }
+  <Closures/>
+}
+
+view UnknownSwitch() {
+  live unknown = desk.findings.verdicts.count(it => it.status == :unknown)
+
+  if @unknown == 0 { return }
+  <label>
+    <input
+      type="checkbox"
+      role="switch"
+      checked={desk.noted.revisits_unknown}
+      on.change={desk.change(notes => notes.revisits_unknown = checked)}
+    />
+    "Also visit the {@unknown.with_noun("unknown curb", "unknown curbs")}"
+  </label>
+}
+
+// The driver's word isn't enough to close a street, since it may have cleared.
+view ObstacleHint(obstacle: Obstacle) {
+  live street = desk.town.blocks[obstacle.block].street
+  live closure = Closure { block: obstacle.block, reason: obstacle.reason }
+
+  if not @trip.path.any(curb => curb.block == obstacle.block) { return }
+  <div class="doubt">
+    <p>"The driver couldn’t get into {@street}. {obstacle.reason}."</p>
+    <button class="small" on.click={desk.change(notes => notes.close(@closure))}>
+      "{@street} is still blocked"
+    </button>
+  </div>
+}
+
+view Stop(curb: Curb, mark: Str, detail: Str) {
+  verdict = desk.findings.verdict(curb) else return
+
+  <li>
+    <button class="plain" on.click={focus.go_to(curb)}>
+      <span class="marker route">{mark}</span>
+      <strong>{wording.curb(desk.town, curb)}</strong>
+      <StatusBadge status={verdict.status}/>
+      <span class="detail">{detail}</span>
+    </button>
+  </li>
+}
+
+fn why_waiting(curb: Curb) -> Text {
+  if desk.noted.closure(curb.block) is none {
+    "Every way to it is blocked."
+  } else {
+    "Its block is closed."
+  }
+}
+
+view Closures() {
+  if desk.closures.is_empty() { return }
+  <h3>"Blocked streets"</h3>
+  <ul class="list closures" tabindex="-1">
+    for closure in desk.closures key closure.block {
+      street = desk.town.blocks[closure.block].street
+      <li>
+        <div class="recorded">{street}<small>{closure.reason}</small></div>
+        <button
+          class="small"
+          aria-label="Reopen {street}"
+          on.click={desk.change(notes => notes.reopen(closure.block))}
+        >
+          "Reopen"
+        </button>
+      </li>
+    }
+  </ul>
+}

@@ -1,0 +1,66 @@
+import test_tabs { BrowserTab, css, open_tab }
+import ./steps { click_curb }
+
+with test_tabs
+
+fn open_trip() -> BrowserTab {
+  tab = open_tab("/")
+  tab.click("Return trip 8")
+  tab
+}
+
+fn block(tab: BrowserTab, number: Int, street: Str) {
+  click_curb(tab, number, street)
+  tab.click("Mark blocked")
+  tab.click("Back")
+}
+
+test "every passed or missed curb is a stop, and the unknown ones can be added" {
+  tab = open_trip()
+  expect tab.texts(css(".stops strong")).sorted() == [
+    "11–19 Foundry Street", "11–19 Hill Road", "11–23 Kiln Road", "1–11 Medlar Close",
+    "1–9 Market Street", "2–10 Market Street", "2–12 Medlar Close", "2–8 Orchard Avenue",
+  ]
+
+  expect tab.count(css(".return-trip .pin")) == 8
+  tab.click("Also visit the 3 unknown curbs")
+  expect tab.is_visible("Return trip 11")
+    and tab.texts(css(".stops strong")).has("20–28 Willow Drive")
+}
+
+test "a blocked street leaves the trip, but its curbs stay on the list" {
+  tab = open_trip()
+  tab.click("Medlar Close is still blocked")
+
+  // The blocks of this trip, measured from the junctions' positions, come to 3,530 m.
+  expect tab.texts(css(".figures dd")) == ["6", "31", "3.5 km"]
+  expect tab.texts(css(".stops .detail"))[3]
+    == "Via Quay Road, Mill Bridge, Mill Road, Orchard Avenue. Head north, with 4 bins on the right."
+  expect tab.texts(css(".waiting strong")) == ["1–11 Medlar Close", "2–12 Medlar Close"]
+  expect tab.is_visible("Return trip 8") and tab.count(css(".roadblock")) == 1
+  tab.click("Reopen Medlar Close")
+  expect tab.count(css(".waiting li")) == 0 and tab.count(css(".roadblock")) == 0
+}
+
+test "a curb behind a blocked street has to wait too" {
+  tab = open_trip()
+  block(tab, 1, "Damson Way")
+  expect tab.texts(css(".waiting .detail"))
+    == ["Every way to it is blocked.", "Every way to it is blocked."]
+}
+
+test "with both ways out of the depot blocked, everything waits" {
+  tab = open_trip()
+  block(tab, 1, "Foundry Street")
+  block(tab, 17, "Westgate")
+  expect tab.is_visible("The truck can’t get to any of these curbs yet.")
+  expect tab.count(css(".waiting li")) == 8 and tab.count(css(".return-trip")) == 0
+}
+
+test "the depot's own drive can't be blocked" {
+  tab = open_trip()
+  click_curb(tab, 1, "Damson Way")
+  expect tab.is_visible("Mark blocked")
+  tab.click(css("[data-curb='0']"))
+  expect not tab.is_visible("Mark blocked")
+}
