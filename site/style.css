@@ -11,7 +11,7 @@
   --missed: light-dark(#d62839, #ff6673);
   --unknown: light-dark(#7a55d6, #b39aff);
   --route: light-dark(#1565d8, #6cb0ff);
-  --plan: light-dark(#0e9aa7, #45c9d4);
+  --plan: light-dark(#6b86e0, #7f97ee);
   --lift: light-dark(#17694a, #8be6bb);
   --highlight: light-dark(#ffe873, #6b5d12);
   --trail: light-dark(#33414f, #d3dde6);
@@ -158,3 +158,8 @@
 .one-line { display: flex; flex-direction: row; gap: 0.5rem }
 .one-line input { flex: 1; min-width: 0 }
 .cards:empty { display: none }
+.panel-body > .curb-table { flex: 0 1 auto; min-height: 0 }
+.table-tools > :first-child { flex: 1; min-width: 0 }
+.curb-table .link { white-space: nowrap; text-decoration: none }
+.curb-table .link:hover { text-decoration: underline }
+.curb-table :is(th, td) { padding-inline: 0.45rem }

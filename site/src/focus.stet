@@ -11,6 +11,7 @@ pub table Tab | label: Str {
   calls       | "Calls"
   checks      | "To check"
   return_trip | "Return trip"
+  curbs       | "Curbs"
 }
 
 // A stretch is known by a time in it, so it stays selected when it's moved to another street.

@@ -37,7 +37,13 @@ pub view TownMap() {
 view CurbMark(curb: Curb) {
   live status = desk.findings.verdict(curb)?.status
 
-  <g class="curb" data-status={@status} data-curb={curb.index()} on.click={focus.select(curb)}>
+  <g
+    class="curb"
+    role="presentation"
+    data-status={@status}
+    data-curb={curb.index()}
+    on.click={focus.select(curb)}
+  >
     <title>"{wording.curb(desk.town, curb)}: {@status?.label else "No homes"}"</title>
     <path class="target" d={shapes.strip(desk.town, curb, offset: 14.0)}/>
     if @status is not none {

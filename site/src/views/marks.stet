@@ -11,6 +11,7 @@ import ./shapes
 view Disc(at: Point, number: Int, curb: Curb, status: Status? = none) {
   <g
     class="pin"
+    role="presentation"
     data-status={status}
     transform="translate({at.x} {at.y})"
     on.click={focus.select(curb)}
@@ -56,7 +57,12 @@ pub view Roadblocks() {
   for closure in desk.closures key closure.block {
     curb = Curb { block: closure.block, is_forward: true }
     at = desk.town.pose(curb, 22.0).at
-    <g class="roadblock" transform="translate({at.x} {at.y})" on.click={focus.select(curb)}>
+    <g
+      class="roadblock"
+      role="presentation"
+      transform="translate({at.x} {at.y})"
+      on.click={focus.select(curb)}
+    >
       <title>"{desk.town.street(curb)} is blocked"</title>
       <circle r="10"/>
       <path d="M-5 0h10"/>

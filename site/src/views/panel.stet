@@ -6,6 +6,7 @@ import ../focus { Tab }
 import ./calls
 import ./checks
 import ./curb_panel { CurbPanel }
+import ./curb_table { CurbTable }
 import ./return_list
 import ./stretch_panel { StretchPanel }
 
@@ -31,6 +32,7 @@ pub view Panel() {
         :calls => <calls.Calls/>
         :checks => <checks.Checks/>
         :return_trip => <return_list.ReturnList/>
+        :curbs => <CurbTable/>
       }
     </tabs.Panel>
     if @is_inspecting {
@@ -50,5 +52,6 @@ fn count_in(tab: Tab) -> Int {
     :calls => desk.day.calls.size
     :checks => checks.count
     :return_trip => return_list.count
+    :curbs => desk.findings.verdicts.size
   }
 }

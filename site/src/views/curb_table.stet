@@ -1,0 +1,85 @@
+// Every planned curb, in the route's order, to search, sort and download.
+import browser
+import csv
+import fields
+import icons { Icon }
+import extra/data_table
+import ../desk
+import ../focus
+import ../rules/verdicts { Status, Verdict }
+import ../sample/days
+import ./parts { StatusBadge }
+import ./reasons
+import ./wording
+
+// `stop` counts from 1, in the planned order, which is also the order of the verdicts.
+pub data Row { stop: Size, name: Text, lifts: Size, bins: Size, status: Status }
+pub Row is fields.Fields
+
+live rows =
+  List.filled_by(desk.findings.verdicts.size, i => row_for(i + 1, desk.findings.verdicts[i]))
+
+fn row_for(stop: Size, verdict: Verdict) -> Row {
+  Row {
+    stop,
+    name: wording.curb(desk.town, verdict.curb),
+    lifts: verdict.evidence.lifts,
+    bins: verdict.evidence.bins,
+    status: verdict.status,
+  }
+}
+
+pub view CurbTable() {
+  live columns = [
+    data_table.column("stop", "#", width: 48, searchable: false),
+    data_table.column("name", "Curb", width: 180),
+    data_table.column("lifts", "Lifts", width: 62, searchable: false),
+    data_table.column(
+      "status",
+      "Status",
+      options: Status.all.map(it => data_table.FilterOption { value: it.name, label: it.label }),
+      width: 92,
+    ),
+  ]
+  live table = data_table.table(@rows, row => "{row.stop}", @columns, is_paged: false)
+
+  <div class="one-line table-tools">
+    <data_table.Search table={@table}/>
+    <data_table.Filter table={@table} field="status"/>
+    <button
+      class="icon"
+      aria-label="Download every curb"
+      data-tip="Download every curb as CSV"
+      on.click={download()}
+    >
+      <Icon name={icons.download}/>
+    </button>
+  </div>
+  <data_table.Table table={@table} label="Planned curbs" class="curb-table" cards={false}>
+    view cell(row, field) {
+      match field {
+        "name" => <button
+          class="link"
+          on.click={focus.go_to(desk.findings.verdicts[row.stop - 1].curb)}
+        >
+          {row.name}
+        </button>
+        "lifts" => "{row.lifts}/{row.bins}"
+        "status" => <StatusBadge status={row.status}/>
+        else => "{row.stop}"
+      }
+    }
+  </data_table.Table>
+}
+
+fn download() {
+  var sheet = csv.Writer.for_people(',')
+  sheet.write_row(["Curb", "Status", "Lifts", "Bins", "Reason"])
+  for i, row in @rows {
+    reason = reasons.reason_for(desk.findings.verdicts[i])
+    sheet.write_row([row.name, row.status.label, "{row.lifts}", "{row.bins}", reason])
+  }
+
+  // The mark at the start tells a spreadsheet that the text is UTF-8.
+  Files.download(File(["\u{feff}{sheet.take_text()}"], "curbs-{days.date_of(desk.day_number)}.csv"))
+}

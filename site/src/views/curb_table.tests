@@ -1,0 +1,36 @@
+import test_tabs { BrowserTab, css, open_tab }
+
+with test_tabs
+
+fn search(words: Str) -> BrowserTab {
+  tab = open_tab("/")
+  tab.click("Curbs 79")
+  tab.type(css(".table-tools input"), words)
+  tab
+}
+
+test "a search finds a street's curbs, with their lifts and statuses" {
+  tab = search("kiln")
+  expect tab.texts(css(".curb-table .link"))
+    == ["1–9 Kiln Road", "11–23 Kiln Road", "12–24 Kiln Road", "2–10 Kiln Road"]
+  expect tab.texts(css(".curb-table .badge")) == ["Collected", "Passed", "Collected", "Collected"]
+  expect tab.is_visible("1/7")
+}
+
+test "a row opens its own curb, and the search is still there afterward" {
+  tab = search("kiln")
+  tab.click("11–23 Kiln Road")
+  expect tab.texts(css(".subject h2")) == ["11–23 Kiln Road"]
+  tab.click("Back")
+  expect tab.count(css(".curb-table .link")) == 4
+}
+
+test "the download has every curb once, whatever the search" {
+  tab = search("kiln")
+  tab.click("Download every curb")
+  [file] = tab.downloads() else panic("one file was downloaded")
+  lines = csv.rows(file.text(), ',')
+  expect file.name == "curbs-2027-01-04.csv"
+  expect lines.size == 80 and Set.of(lines.map(line => copy line[0])).size == 80
+  expect lines.has(["11–23 Kiln Road", "Passed", "1", "7", "Only 1 of 7 bins was lifted at 7:06."])
+}
