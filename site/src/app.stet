@@ -4,11 +4,13 @@ import widgets/toasts
 import widgets/tooltips
 import ./desk
 import ./focus
+import ./replay
 import ./rules/verdicts { Status }
 import ./sample/days { DayNumber }
 import ./views/layers
 import ./views/map
 import ./views/panel
+import ./views/timeline
 import ./views/wording
 
 view Page() {
@@ -22,6 +24,7 @@ view Page() {
       <section class="stage" aria-label="Map">
         <div class="map-bar"><Tally/><layers.Switches/></div>
         <map.TownMap/>
+        <timeline.Timeline/>
       </section>
       <panel.Panel/>
     </main>
@@ -31,6 +34,7 @@ view Page() {
 }
 
 fn open_day(number: DayNumber) {
+  replay.stop()
   desk.open(number)
   focus.clear()
 }

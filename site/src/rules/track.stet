@@ -26,3 +26,21 @@ pub fn Track.around(self, time: Time) -> (Fix, Fix)? {
   next = try @fixes.find_where(fix => fix.reading.time > time)
   if next == 0 { none } else { (@fixes[next - 1], @fixes[next]) }
 }
+
+// Where the truck was at a time, which may fall between two seconds. It's none in a gap.
+pub fn Track.pose_at(self, town: Town, time: F64) -> Pose? {
+  if @fixes.last() is some(last) and time == F64(last.reading.time) { return @pose(town, last) }
+  (before, after) = try @around(try Time.of(try time.floor().to_int()))
+  if is_gap(before, after) { return none }
+
+  // Distances are measured from the start of the earlier fix's curb.
+  share = (time - F64(before.reading.time)) / F64(after.reading.time - before.reading.time)
+  goal = @path[before.leg..after.leg].sum(curb => town.length(curb)) + after.along
+  var along = before.along + (goal - before.along) * share, leg = before.leg
+  while leg < after.leg and along > town.length(@path[leg]) {
+    along -= town.length(@path[leg])
+    leg += 1
+  }
+
+  town.pose(@path[leg], along)
+}

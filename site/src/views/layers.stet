@@ -1,11 +1,12 @@
 // The things that can be drawn over the town, and the switches for them.
 import ../desk
+import ../replay
 import ../rules/gaps { Gap }
 import ../rules/geometry { Point }
 import ../rules/lifts { Lift }
-import ../rules/shift { Reading, longest_silence }
+import ../rules/shift { Reading, Time, longest_silence }
 import ../rules/town { Town }
-import ../rules/track { Track }
+import ../rules/track { Fix, Track }
 import ./shapes
 
 table Layer | label: Str {
@@ -15,12 +16,19 @@ table Layer | label: Str {
   lifts     | "Lifts"
 }
 
-var shown: List<Layer> = [:readings, :lifts]
+var shown: List<Layer> = [:plan, :readings, :lifts]
+
+// A replay draws the day only as far as it has come.
+live latest = replay.fix else desk.findings.track.fixes[desk.findings.track.fixes.size - 1]
+
+fn has_happened(time: Time) -> Bool { time <= @latest.reading.time }
 
 fn set_shown(layer: Layer, is_shown: Bool) {
   @shown.retain(other => other != layer)
   if is_shown { @shown.push(layer) }
 }
+
+pub fn show_matched_path() { set_shown(:matched, true) }
 
 pub view Switches() {
   <fieldset class="switches" aria-label="Show on the map">
@@ -39,7 +47,9 @@ pub view Layers() {
     if @shown.has(:matched) {
       <MatchedPath/>
     }
-    if @shown.has(:readings) { <Trail readings={desk.day.shift.readings}/> }
+    if @shown.has(:readings) {
+      <Trail readings={desk.day.shift.readings.filter(it => has_happened(it.time))}/>
+    }
     if @shown.has(:lifts) { <Lifts/> }
   </g>
 }
@@ -54,24 +64,26 @@ view Plan() {
 // The way across a gap is only a guess, so it's dashed.
 view MatchedPath() {
   live track = desk.findings.track
+  live gaps = desk.findings.gaps.filter(it => has_happened(it.to.reading.time))
+  live finished = desk.stretches.filter(it => has_happened(it.to()))
 
   <g data-layer="matched">
-    <path class="lane" d={seen_lanes(desk.town, @track, desk.findings.gaps)}/>
-    <path class="arrows" d={shapes.arrows(desk.town, desk.stretches.map(it => it.curb))}/>
-    for i, gap in desk.findings.gaps key i {
+    <path class="lane" d={seen_lanes(desk.town, @track, @gaps, @latest)}/>
+    <path class="arrows" d={shapes.arrows(desk.town, @finished.map(it => it.curb))}/>
+    for i, gap in @gaps key i {
       <path class="guess" d={shapes.lane_between(desk.town, @track, gap.from, gap.to)}/>
     }
   </g>
 }
 
-fn seen_lanes(town: Town, track: Track, gaps: [Gap]) -> Text {
+fn seen_lanes(town: Town, track: Track, gaps: [Gap], end: Fix) -> Text {
   var drawn = "", from = track.fixes[0]
   for gap in gaps {
     drawn += shapes.lane_between(town, track, from, gap.from)
     from = gap.to
   }
 
-  drawn + shapes.lane_between(town, track, from, track.fixes[track.fixes.size - 1])
+  drawn + shapes.lane_between(town, track, from, end)
 }
 
 view Trail(readings: List<Reading>) {
@@ -93,7 +105,7 @@ fn unbroken_runs(readings: [Reading]) -> List<List<Point>> {
 }
 
 view Lifts() {
-  live lifts = desk.findings.lifts
+  live lifts = desk.findings.lifts.filter(it => has_happened(it.time))
 
   <g data-layer="lifts">
     <path

@@ -18,8 +18,7 @@ test "every reading is drawn, and the trail is broken at the gap" {
 
 test "the planned route goes down Medlar Close, and the matched path doesn't" {
   tab = open_tab("/")
-  expect tab.count(css(".lane")) == 0
-  tab.click("Planned route")
+  expect tab.count(css("[data-layer=matched] .lane")) == 0
   tab.click("Matched path")
   tab.click("Readings")
   expect tab.count(css(".readings")) == 0
@@ -29,7 +28,7 @@ test "the planned route goes down Medlar Close, and the matched path doesn't" {
 test "the matched path is dashed across the gap" {
   tab = open_tab("/")
   tab.click("Matched path")
-  expect shapes_in(tab, ".lane") == 2 and tab.count(css(".guess")) == 1
+  expect shapes_in(tab, "[data-layer=matched] .lane") == 2 and tab.count(css(".guess")) == 1
 }
 
 fn is_in_medlar_close(tab: BrowserTab, layer: Str) -> Bool {

@@ -8,6 +8,7 @@ import ./layers
 import ./marks
 import ./scenery
 import ./shapes
+import ./truck { Truck }
 import ./wording
 
 pub view TownMap() {
@@ -29,6 +30,7 @@ pub view TownMap() {
       }
       <scenery.StreetNames/>
       <marks.Roadblocks/>
+      <Truck/>
     </svg>
   </camera.Frame>
 }

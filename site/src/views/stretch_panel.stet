@@ -1,6 +1,8 @@
 // One stretch of the matched path, and the streets that it could be moved to.
+import icons { Icon }
 import widgets/toasts
 import ../desk
+import ../replay
 import ../rules/notes { Notes }
 import ../rules/stretches { Stretch }
 import ../rules/town { Curb }
@@ -27,6 +29,11 @@ pub view StretchPanel(stretch: Stretch) {
     <div><dt>"Lifts"</dt><dd>"{stretch.lifts}"</dd></div>
   </dl>
   if @pin is none and stretch.is_doubtful(desk.town) { <p class="reason">{doubt(stretch)}</p> }
+  <div class="row">
+    <button on.click={replay.play_between(stretch.from(), stretch.to())}>
+      <Icon name={icons.play}/>"Watch this stretch"
+    </button>
+  </div>
   <section class="task" tabindex="-1">
     <h3>"Which street was the truck on?"</h3>
     if @pin is some(pin) {
