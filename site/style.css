@@ -163,3 +163,9 @@
 .curb-table .link { white-space: nowrap; text-decoration: none }
 .curb-table .link:hover { text-decoration: underline }
 .curb-table :is(th, td) { padding-inline: 0.45rem }
+
+/* Help */
+
+.help { width: min(38rem, calc(100vw - 2rem)); max-width: none }
+.meanings { display: grid; grid-template-columns: auto 1fr; gap: 0.5rem 0.8rem }
+.meanings > * { margin: 0 }

@@ -1,5 +1,6 @@
 // Streets Planned and Driven: where a garbage truck went, and what it collected.
 import icons { Icon }
+import widgets/shortcuts { Command }
 import widgets/toasts
 import widgets/tooltips
 import ./desk
@@ -7,18 +8,54 @@ import ./focus
 import ./replay
 import ./rules/verdicts { Status }
 import ./sample/days { DayNumber }
+import ./views/help { Help }
 import ./views/layers
 import ./views/map
 import ./views/panel
 import ./views/timeline
 import ./views/wording
 
+type Action = toggle_replay | back | undo | redo | help
+
+live commands: List<Command<Action>> = [
+  Command { id: :toggle_replay, label: "Replay or pause", keys: "p" },
+  Command { id: :back, label: "Back to the list", keys: "escape" },
+  Command { id: :undo, label: "Undo", keys: "mod+z" },
+  Command { id: :redo, label: "Redo", keys: "mod+shift+z" },
+  Command { id: :help, label: "How it works", keys: "?" },
+]
+
+var shows_help = false
+
+fn run(chosen: Action) {
+  match chosen {
+    :toggle_replay => timeline.toggle()
+    :back => focus.go_back()
+    :undo => desk.step_back()
+    :redo => desk.step_forward()
+    :help => @shows_help = true
+  }
+}
+
 view Page() {
-  <div class="app">
+  var listener = shortcuts.Listener()
+
+  <div
+    class="app"
+    on.keydown={if @listener.press(event, @commands) is some(chosen) { run(chosen) }}
+  >
     <header class="top">
       <h1><Icon name={icons.truck}/>"Streets Planned and Driven"</h1>
       <DayPicker/>
       <UndoButtons/>
+      <button
+        class="ghost icon"
+        aria-label="How it works"
+        data-tip="How it works"
+        on.click={run(:help)}
+      >
+        <Icon name={icons.circle_question_mark}/>
+      </button>
     </header>
     <main>
       <section class="stage" aria-label="Map">
@@ -28,6 +65,9 @@ view Page() {
       </section>
       <panel.Panel/>
     </main>
+    if @shows_help {
+      <Help on.close={@shows_help = false}><shortcuts.Sheet commands={@commands}/></Help>
+    }
     <tooltips.Tooltips/>
     <toasts.ToastList/>
   </div>

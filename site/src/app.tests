@@ -1,4 +1,5 @@
 import test_tabs { css, open_tab }
+import ./views/steps { click_curb, tally }
 
 with test_tabs
 
@@ -14,4 +15,30 @@ test "another day can be opened, and is still open after a reload" {
   tab.type("Day", "Monday, Dec 28, 2026")
   tab.reload()
   expect tab.texts(css(".tally li")) == ["73 Collected", "3 Passed", "0 Missed", "3 Unknown"]
+}
+
+test "the keys do what the help says" {
+  tab = open_tab("/")
+  click_curb(tab, 22, "Willow Drive")
+  tab.click("Mark collected")
+  tab.press("ctrl+z")
+  expect tally(tab) == "68 3 5 3"
+  tab.press("ctrl+shift+z")
+  expect tally(tab) == "69 3 5 2"
+  tab.press("escape")
+  expect not tab.is_visible("Back") and tab.is_focused(css("#review"))
+  tab.press("p")
+  expect tab.is_visible("Pause")
+  tab.press("p")
+  tab.press("?")
+  expect tab.count(css(".help .meanings dd")) == 4
+  tab.click("Close")
+  expect tab.count(css(".help")) == 0
+}
+
+test "a p in a note doesn't start the replay" {
+  tab = open_tab("/")
+  click_curb(tab, 22, "Willow Drive")
+  tab.press_in("How you know", "p")
+  expect tab.is_visible("Replay")
 }

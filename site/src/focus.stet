@@ -52,3 +52,10 @@ pub fn clear() {
   if @selection is some(:stretch(_)) { camera.show_all() }
   @selection = none
 }
+
+// The keyboard's focus was in the selection's panel, so it goes to the list that comes back.
+pub fn go_back() {
+  if @selection is none { return }
+  clear()
+  Window.focus("review")
+}

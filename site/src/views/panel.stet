@@ -13,7 +13,7 @@ import ./stretch_panel { StretchPanel }
 pub view Panel() {
   live is_inspecting = focus.curb is not none or focus.stretch is not none
 
-  <aside class="panel" aria-label="Review" tabindex="-1">
+  <aside id="review" class="panel" aria-label="Review" tabindex="-1">
     // The open tab isn't selected again when it's pressed, but it should still bring its list back.
     <tabs.Tabs
       id="lists"
@@ -37,7 +37,7 @@ pub view Panel() {
     </tabs.Panel>
     if @is_inspecting {
       <div class="panel-body inspector" key={focus.selection}>
-        <button class="ghost small back" autofocus on.click={focus.clear()}>
+        <button class="ghost small back" autofocus on.click={focus.go_back()}>
           <Icon name={icons.arrow_left}/>"Back"
         </button>
         if focus.curb is some(curb) { <CurbPanel curb={curb}/> }

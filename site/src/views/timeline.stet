@@ -37,7 +37,7 @@ pub view Timeline() {
 }
 
 // The point of a replay is to watch the path being found, so it turns that layer on.
-fn toggle() {
+pub fn toggle() {
   if replay.second is none { layers.show_matched_path() }
   replay.toggle()
 }

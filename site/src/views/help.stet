@@ -1,0 +1,39 @@
+// Explains the statuses, the marks on the map and the keys.
+import widgets/dialog
+import ../rules/lifts { working_speed }
+import ../rules/shift { longest_silence }
+import ../rules/verdicts { Status }
+import ./parts { StatusBadge }
+
+fn meaning(status: Status) -> Text {
+  match status {
+    :collected => "At least two in three of its bins were lifted, with the curb on the truck’s right and the truck doing {working_speed} km/h or less."
+    :passed => "The truck went along it, but lifted too few bins or none."
+    :missed => "The truck never came, or only went the other way."
+    :unknown => "The readings stop for over {longest_silence} seconds, and there was time for the truck to be there."
+  }
+}
+
+// `children` is the list of keys.
+pub view Help(children: view(), on.close) {
+  <dialog.Dialog class="help" aria-label="How it works" on.close={on.close()}>
+    <h2>"How it works"</h2>
+    <p>
+      "The truck logs a wobbly position every five seconds, and the time of each bin that it lifts. "
+      "The page finds the connected path that best fits those readings, and then judges each side of each block."
+    </p>
+    <dl class="meanings">
+      for status in Status.all {
+        <dt><StatusBadge status={status}/></dt>
+        <dd>{meaning(status)}</dd>
+      }
+    </dl>
+    <p>
+      "Your own finding can settle a curb that’s in doubt. Passed and missed curbs go on the return trip. "
+      "On the map, a green dot is a lift, and × is one that was logged too fast to be real."
+    </p>
+    children()
+    <p class="muted">"Wrenfield, its people and its days are made up. Your notes stay in this browser."</p>
+    <button class="primary" on.click={on.close()}>"Close"</button>
+  </dialog.Dialog>
+}
