@@ -156,7 +156,7 @@
 .figures dd { margin: 0; font-size: 1.3rem; font-weight: 600; white-space: nowrap }
 
 .one-line { display: flex; flex-direction: row; gap: 0.5rem }
-.one-line input { flex: 1; min-width: 0 }
+.one-line :is(input, select) { flex: 1; min-width: 0 }
 .cards:empty { display: none }
 .panel-body > .curb-table { flex: 0 1 auto; min-height: 0 }
 .table-tools > :first-child { flex: 1; min-width: 0 }
@@ -169,3 +169,18 @@
 .help { width: min(38rem, calc(100vw - 2rem)); max-width: none }
 .meanings { display: grid; grid-template-columns: auto 1fr; gap: 0.5rem 0.8rem }
 .meanings > * { margin: 0 }
+
+/* On paper, the map is above the list that's open, with none of the controls. */
+@media print {
+  .app, .app > main, .stage { display: block; height: auto }
+  .app .map { height: 11cm }
+  .panel { border: 0 }
+  .panel-body { overflow: visible }
+  .cards { grid-template-columns: 1fr 1fr }
+  .cards li { break-inside: avoid }
+  .marker, .status-badge { print-color-adjust: exact }
+
+  .app :is(.top button, .map-bar, .timeline, .map button, [role="tablist"], .trip-tools, .one-line, .doubt button, .closures button) {
+    display: none;
+  }
+}

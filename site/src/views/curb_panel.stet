@@ -2,7 +2,7 @@
 import ../desk
 import ../focus
 import ../rules/town { Curb }
-import ./closure_form { ClosureForm }
+import ./closures { ClosureForm }
 import ./parts { StatusBadge }
 import ./reasons
 import ./ruling_form { RulingForm }

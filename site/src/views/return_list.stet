@@ -1,9 +1,13 @@
 // The return trip: its stops in order, and the curbs that have to wait for a street to open.
+import icons { Icon }
+import ../camera
 import ../desk
 import ../focus
+import ../replay
 import ../rules/notes { Closure }
 import ../rules/town { Curb }
 import ../sample/days { Obstacle }
+import ./closures { Closures }
 import ./parts { StatusBadge }
 import ./wording
 
@@ -27,7 +31,12 @@ pub view ReturnList() {
       <div><dt>"Distance"</dt><dd>"{(@trip.meters(desk.town) / 1000.0).to_fixed(1)} km"</dd></div>
     </dl>
   }
-  <UnknownSwitch/>
+  <div class="row trip-tools">
+    <UnknownSwitch/>
+    <button class="small end" disabled={@count == 0} on.click={print_sheet()}>
+      <Icon name={icons.printer}/>"Print"
+    </button>
+  </div>
   for obstacle in desk.day.obstacles key obstacle.block { <ObstacleHint obstacle={obstacle}/> }
   <ol class="cards stops">
     for i, curb in @trip.stops key curb {
@@ -45,6 +54,16 @@ pub view ReturnList() {
     </ul>
   }
   <Closures/>
+}
+
+// The driver's sheet is this list under the whole map, with no replay on it.
+action print_sheet() {
+  skip if running
+
+  camera.show_all()
+  replay.stop()
+  await next_draw()
+  Window.print()
 }
 
 view UnknownSwitch() {
@@ -95,24 +114,4 @@ fn why_waiting(curb: Curb) -> Text {
   } else {
     "Its block is closed."
   }
-}
-
-view Closures() {
-  if desk.closures.is_empty() { return }
-  <h3>"Blocked streets"</h3>
-  <ul class="list closures" tabindex="-1">
-    for closure in desk.closures key closure.block {
-      street = desk.town.blocks[closure.block].street
-      <li>
-        <div class="recorded">{street}<small>{closure.reason}</small></div>
-        <button
-          class="small"
-          aria-label="Reopen {street}"
-          on.click={desk.change(notes => notes.reopen(closure.block))}
-        >
-          "Reopen"
-        </button>
-      </li>
-    }
-  </ul>
 }

@@ -38,7 +38,7 @@ test "a blocked street leaves the trip, but its curbs stay on the list" {
     == "Via Quay Road, Mill Bridge, Mill Road, Orchard Avenue. Head north, with 4 bins on the right."
   expect tab.texts(css(".waiting strong")) == ["1–11 Medlar Close", "2–12 Medlar Close"]
   expect tab.is_visible("Return trip 8") and tab.count(css(".roadblock")) == 1
-  tab.click("Reopen Medlar Close")
+  tab.click("Reopen 1–12 Medlar Close")
   expect tab.count(css(".waiting li")) == 0 and tab.count(css(".roadblock")) == 0
 }
 
@@ -63,4 +63,16 @@ test "the depot's own drive can't be blocked" {
   expect tab.is_visible("Mark blocked")
   tab.click(css("[data-curb='0']"))
   expect not tab.is_visible("Mark blocked")
+}
+
+test "with one bridge closed the trip takes the other, and with both it stays in the old town" {
+  tab = open_trip()
+  expect tab.is_disabled("Add") and tab.has_text(css(".stops"), "Mill Bridge")
+  tab.type("Block to close", "Mill Bridge (no homes)")
+  tab.click("Add")
+  expect not tab.has_text(css(".stops"), "Mill Bridge") and tab.count(css(".stops li")) == 8
+  tab.type("Block to close", "High Bridge (no homes)")
+  tab.click("Add")
+  expect tab.texts(css(".waiting strong"))
+    == ["1–11 Medlar Close", "2–12 Medlar Close", "2–8 Orchard Avenue"]
 }

@@ -1,7 +1,7 @@
 // How the page names days, times and places.
 import locale
 import ../rules/shift { Time }
-import ../rules/town { Compass, Curb, Town }
+import ../rules/town { Block, Compass, Curb, Home, Town }
 import ../sample/days { Call, DayNumber }
 
 pub fn day(number: DayNumber) -> Text { "Monday, {locale.date(days.date_of(number))}" }
@@ -12,11 +12,17 @@ pub fn bins(count: Int) -> Text { count.with_noun("bin", "bins") }
 
 // A curb is known by its house numbers, as in "1–9 Hill Road".
 pub fn curb(town: Town, which: Curb) -> Text {
-  numbers = town.side(which).homes.map(home => home.number)
-  (some(low), some(high)) =
-    (numbers.min(), numbers.max()) else return "{town.street(which)}, {side(town, which)}"
+  numbered(town.side(which).homes, town.street(which)) else "{town.street(which)}, {side(town, which)}"
+}
 
-  "{low}–{high} {town.street(which)}"
+// A block is known by the numbers on both its sides.
+pub fn block(which: Block) -> Text {
+  numbered(which.forward.homes + which.backward.homes, which.street) else "{which.street} (no homes)"
+}
+
+fn numbered(homes: [Home], street: Str) -> Text? {
+  numbers = homes.map(home => home.number)
+  "{try numbers.min()}–{try numbers.max()} {street}"
 }
 
 pub fn side(town: Town, which: Curb) -> Text { "{town.compass(which).name} side" }

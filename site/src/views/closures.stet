@@ -1,0 +1,81 @@
+// Where the supervisor notes the blocks that can't be driven, and opens them again.
+import unicode
+import ../desk
+import ../rules/notes { Closure }
+import ./wording
+
+pub view ClosureForm(block: Size) {
+  <section class="task" tabindex="-1">
+    <h3>"Is this block open?"</h3>
+    if desk.noted.closure(block) is some(closure) {
+      <p class="recorded">
+        "It’s blocked, so the return trip keeps out."
+        if not closure.reason.is_empty() { " “{closure.reason}”" }
+      </p>
+      <div class="row">
+        <button on.click={desk.change(notes => notes.reopen(block))}>"Reopen block"</button>
+      </div>
+    } else {
+      <NewClosure block={block}/>
+    }
+  </section>
+}
+
+view NewClosure(block: Size) {
+  var reason: Text = desk.day.obstacles.first_where(it => it.block == block)?.reason else ""
+
+  fn close() {
+    closure = Closure { block, reason: unicode.trim(@reason) }
+    desk.change(notes => notes.close(closure))
+  }
+
+  <form class="one-line" on.submit={close()}>
+    <input
+      aria-label="What’s in the way"
+      placeholder="What’s in the way"
+      maxlength="120"
+      value={edit @reason}
+    />
+    <button>"Mark blocked"</button>
+  </form>
+}
+
+pub view Closures() {
+  <section class="task" tabindex="-1">
+    <h3>"Blocked streets"</h3>
+    <ul class="list closures">
+      for closure in desk.closures key closure.block {
+        name = wording.block(desk.town.blocks[closure.block])
+        <li>
+          <div class="recorded">{name}<small>{closure.reason}</small></div>
+          <button class="small" aria-label="Reopen {name}" on.click={desk.change(notes => notes.reopen(closure.block))}>
+            "Reopen"
+          </button>
+        </li>
+      }
+    </ul>
+    <BlockChooser/>
+  </section>
+}
+
+// A bridge isn't in the list of curbs, so this is how the keyboard gets to it.
+view BlockChooser() {
+  var chosen: Size? = none
+
+  fn close() {
+    block = replace(edit @chosen, none) else return
+    desk.change(notes => notes.close(Closure { block, reason: "" }))
+  }
+
+  <form class="one-line" on.submit={close()}>
+    <select aria-label="Block to close" value={edit @chosen}>
+      <option value="">"Choose a block…"</option>
+      for index, block in desk.town.blocks key index {
+        if index != desk.town.depot.block and desk.noted.closure(index) is none {
+          <option value={index}>{wording.block(block)}</option>
+        }
+      }
+    </select>
+    <button disabled={@chosen is none}>"Add"</button>
+  </form>
+}
