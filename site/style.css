@@ -34,7 +34,7 @@
 /* The frame */
 
 .app { display: grid; grid-template-rows: auto minmax(0, 1fr); height: 100dvh }
-.app > main { display: grid; grid-template-columns: minmax(0, 1fr) 27rem }
+.app > main { display: grid; grid-template-columns: minmax(0, 1fr) 26rem }
 
 .top {
   display: flex;
@@ -57,30 +57,34 @@
   flex-wrap: wrap;
   align-items: center;
   justify-content: space-between;
-  gap: 0.3rem 1.5rem;
+  gap: 0.3rem 1rem;
   padding: 0.5rem 1rem;
   border-bottom: 1px solid var(--border);
   background: var(--background);
 }
 
 /* Each status has its own pattern as well as its own color. */
-.tally { display: flex; flex-wrap: wrap; gap: 0.25rem 1.25rem; margin: 0; padding: 0; list-style: none }
+.tally { display: flex; flex-wrap: wrap; gap: 0.25rem 0.9rem; margin: 0; padding: 0; list-style: none }
 .tally strong { font-size: 1.25rem; font-variant-numeric: tabular-nums }
 
 .tally li::before {
   content: "";
   display: inline-block;
-  width: 1.4rem;
+  width: 1.1rem;
   margin-right: 0.4rem;
-  border-top: 5px solid var(--status);
+  height: 5px;
+  background: var(--status);
   vertical-align: 0.25em;
 }
 
-.tally [data-status="collected"]::before { border-top-width: 2px }
-.tally [data-status="passed"]::before { border-top-style: dashed }
-.tally [data-status="unknown"]::before { border-top-style: dotted }
+.tally [data-status="collected"]::before { height: 2.5px }
+.tally [data-status="passed"]::before { mask: linear-gradient(90deg, #000 40%, #0000 0 60%, #000 0) }
+.tally [data-status="unknown"]::before { mask: radial-gradient(closest-side circle, #000 95%, #0000) 0 / 33.3% }
 
 /* The panel */
+
+.panel [role="tablist"] { flex: none; justify-content: space-between; padding: 0 0.75rem; min-height: 3.25rem; align-items: stretch }
+.count { color: var(--muted-foreground); font-variant-numeric: tabular-nums; font-weight: 400 }
 
 .panel-body { display: flex; flex: 1; flex-direction: column; gap: 0.75rem; min-height: 0; padding: 1rem; overflow-y: auto }
 .panel-body[hidden] { display: none }
@@ -115,6 +119,9 @@
   font-weight: 700;
 }
 
+.marker svg { width: 0.85rem; height: 0.85rem }
+.marker.route { --status: var(--route) }
+
 /* A list of buttons, each with a marker, a title, a badge and a line of detail. */
 .cards { display: grid; gap: 0.4rem; padding: 0; list-style: none }
 .cards li { margin: 0 }
@@ -134,18 +141,14 @@
 
 .cards li > button:hover { background: var(--muted); border-color: var(--input) }
 .cards .detail { grid-column: 2 / -1; color: var(--muted-foreground) }
+.cards:empty { display: none }
+.options li > button { grid-template-columns: 1fr auto }
 
 /* Each thing that can be done about the selection. */
 .task { display: grid; gap: 0.55rem; padding-top: 0.85rem; border-top: 1px solid var(--border); outline: none }
 .task > * { margin: 0 }
 .task .row { --gap: 0.5rem }
 .recorded, .detail { overflow-wrap: anywhere }
-
-.panel [role="tablist"] { flex: none; justify-content: space-between; padding: 0 0.75rem; min-height: 3.25rem; align-items: stretch }
-.count { color: var(--muted-foreground); font-variant-numeric: tabular-nums; font-weight: 400 }
-.marker svg { width: 0.85rem; height: 0.85rem }
-.marker.route { --status: var(--route) }
-.options li > button { grid-template-columns: 1fr auto }
 
 .doubt { display: grid; justify-items: start; gap: 0.5rem; padding: 0.7rem 0.8rem; border-radius: var(--radius); background: var(--warning-soft) }
 .doubt p { margin: 0 }
@@ -157,7 +160,9 @@
 
 .one-line { display: flex; flex-direction: row; gap: 0.5rem }
 .one-line :is(input, select) { flex: 1; min-width: 0 }
-.cards:empty { display: none }
+
+/* The table of curbs */
+
 .panel-body > .curb-table { flex: 0 1 auto; min-height: 0 }
 .table-tools > :first-child { flex: 1; min-width: 0 }
 .curb-table .link { white-space: nowrap; text-decoration: none }
@@ -169,6 +174,26 @@
 .help { width: min(38rem, calc(100vw - 2rem)); max-width: none }
 .meanings { display: grid; grid-template-columns: auto 1fr; gap: 0.5rem 0.8rem }
 .meanings > * { margin: 0 }
+
+/* On a narrow screen, the panel goes under the map, and the whole page scrolls. */
+@media screen and (max-width: 56rem) {
+  .app, .app > main, .stage { display: block; height: auto }
+  .app .map { height: 75vw; max-height: 70dvh }
+  .panel { min-height: 60dvh; border-top: 1px solid var(--border); border-left: 0 }
+  .panel-body { flex: none; overflow: visible }
+  .panel-body > .curb-table { max-height: 70dvh }
+}
+
+@media screen and (max-width: 38rem) {
+  .top { flex-wrap: wrap }
+  .top h1 { width: 100% }
+  .top select { flex: 1 }
+  .map-bar :is(li, label) { font-size: 0.8rem }
+  .tally { gap: 0.25rem 0.6rem }
+  .tally strong { font-size: 1rem }
+  .tally li::before { width: 0.8rem; margin-right: 0.25rem }
+  .map-bar, .panel-body { padding-inline: 0.6rem }
+}
 
 /* On paper, the map is above the list that's open, with none of the controls. */
 @media print {

@@ -42,3 +42,13 @@ test "a p in a note doesn't start the replay" {
   tab.press_in("How you know", "p")
   expect tab.is_visible("Replay")
 }
+
+test "every list fits a phone" {
+  set_time_limit(120s)
+  tab = open_tab("/")
+  tab.resize(390, 800)
+  for list in ["To check 5", "Return trip 8", "Curbs 79", "Calls 6"] {
+    tab.click(list)
+    expect not tab.overflows_horizontally(css("html"))
+  }
+}

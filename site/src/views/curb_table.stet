@@ -32,13 +32,13 @@ fn row_for(stop: Size, verdict: Verdict) -> Row {
 pub view CurbTable() {
   live columns = [
     data_table.column("stop", "#", width: 48, searchable: false),
-    data_table.column("name", "Curb", width: 180),
-    data_table.column("lifts", "Lifts", width: 62, searchable: false),
+    data_table.column("name", "Curb", width: 166),
+    data_table.column("lifts", "Lifts", width: 58, searchable: false),
     data_table.column(
       "status",
       "Status",
       options: Status.all.map(it => data_table.FilterOption { value: it.name, label: it.label }),
-      width: 92,
+      width: 88,
     ),
   ]
   live table = data_table.table(@rows, row => "{row.stop}", @columns, is_paged: false)

@@ -3,7 +3,7 @@
 [data-layer="matched"] { --ink: var(--route) }
 [data-layer="lifts"] { --ink: var(--lift) }
 
-.switches { display: flex; flex-wrap: wrap; gap: 0.25rem 0.9rem; margin: 0; padding: 0; border: 0 }
+.switches { display: flex; flex-wrap: wrap; gap: 0.25rem 0.7rem; margin: 0; padding: 0; border: 0 }
 .switches label { display: flex; align-items: center; gap: 0.35rem; font-weight: 400; white-space: nowrap }
 .switches input { accent-color: var(--ink); --primary: var(--ink) }
 

@@ -8,9 +8,9 @@ circle { stroke: var(--background); stroke-width: 2 }
 .roadblock circle { fill: var(--foreground) }
 .roadblock path { stroke: var(--background); stroke-width: 3.5 }
 
-/* Dashes run along the return trip, to show which way it goes. */
+/* Dashes run along the return trip to show which way it goes. They soon rest, since each frame repaints the map. */
 .return-trip .lane { stroke-width: 5 }
-.return-trip .flow { stroke: var(--background); stroke-width: 2; stroke-dasharray: 2 14; animation: flow 0.8s linear infinite }
+.return-trip .flow { stroke: var(--background); stroke-width: 2; stroke-dasharray: 2 14; animation: flow 0.8s linear 6 }
 @keyframes flow { to { stroke-dashoffset: -16 } }
 @media (prefers-reduced-motion: reduce) { .return-trip .flow { animation: none } }
 

@@ -24,3 +24,8 @@
 
 .hours { position: relative; height: 1.2rem; color: var(--muted-foreground); font-size: 0.8rem }
 .hours span { position: absolute; padding-left: 0.25rem; border-left: 1px solid var(--border) }
+
+@media (max-width: 38rem) {
+  .controls { flex-wrap: wrap }
+  .caption { order: 1; flex-basis: 100%; margin: 0; font-size: 0.87rem }
+}
