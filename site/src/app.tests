@@ -52,3 +52,22 @@ test "every list fits a phone" {
     expect not tab.overflows_horizontally(css("html"))
   }
 }
+
+test "on every day, each curb has one status, and the return list has all that were passed or missed" {
+  set_time_limit(120s)
+  tab = open_tab("/")
+  mondays = tab.texts(css(".top option"))
+  expect mondays.size == 12
+  for monday in mondays {
+    tab.type("Day", monday)
+    counts = tab.texts(css(".tally strong")).map(it => it.to_int() else panic("it's a count"))
+    expect counts.sum() == 79
+    tab.click("Return trip {counts[1] + counts[2]}")
+    expect tab.count(css(".stops li")) == counts[1] + counts[2]
+  }
+}
+
+test "nothing that someone does at random breaks the page" {
+  set_time_limit(180s)
+  open_tab("/").run_random_steps(60)
+}

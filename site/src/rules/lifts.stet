@@ -13,7 +13,8 @@ pub type Place = at(Curb) | jolt(Curb) | unplaced
 // `fix` is the reading that the place was taken from.
 pub data Lift { time: Time, place: Place, fix: Fix? }
 
-// Whether the readings show the truck working along a curb at this time.
+// Whether the readings show the truck working along a curb at this time. The limits are written out
+// here, so that a slip in the code's own constants can't change the rule too.
 pub spec fn is_working(track: Track, curb: Curb, time: Time) -> Bool {
   any i in 1..track.fixes.size {
     (before, after) = (track.fixes[i - 1], track.fixes[i])

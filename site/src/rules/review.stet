@@ -48,6 +48,16 @@ pub fn review(roads: Roads, planned: [Curb], shift: Shift, notes: Notes) -> Revi
     }
   }
 
+  // Without a ruling, a curb is collected just when two in three of its bins were lifted there, and
+  // it's never called missed if the path runs along it.
+  claim every verdict in result.verdicts {
+    if verdict.ruling is none {
+      lifted = result.lifts.count(lift => lift.place == :at(verdict.curb))
+      (verdict.status == :collected) == (lifted > 0 and 3 * lifted >= 2 * town.bins(verdict.curb))
+        and (verdict.status != :missed or not result.track.path.has(verdict.curb))
+    }
+  }
+
   // A curb in a gap is unknown, unless its lifts were seen or the supervisor has ruled on it.
   claim every verdict in result.verdicts {
     if is_driven_unseen(result.track, verdict.curb)
@@ -66,6 +76,11 @@ pub fn review(roads: Roads, planned: [Curb], shift: Shift, notes: Notes) -> Revi
       :unknown => notes.revisits_unknown
       :collected => false
     }
+  }
+
+  // So is any planned curb that the supervisor says wasn't collected, whatever the record shows.
+  claim every verdict in result.verdicts {
+    if notes.ruling(verdict.curb)?.finding == :not_collected { verdict.status == :missed }
   }
 
   // The return trip follows connected streets, drives along each stop, and keeps out of closures.

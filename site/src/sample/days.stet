@@ -20,6 +20,7 @@ pub data Call { name: Text, curb: Curb, home: Size, words: Text }
 // A block that the driver says the truck couldn't get into.
 pub data Obstacle { block: Size, reason: Text }
 
+// `emptied` is what really happened. The page never looks at it, but the tests do.
 pub data Day { shift: Shift, calls: List<Call>, obstacles: List<Obstacle>, emptied: List<Curb> }
 
 const names: List<Text> = [

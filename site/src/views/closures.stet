@@ -48,7 +48,11 @@ pub view Closures() {
         name = wording.block(desk.town.blocks[closure.block])
         <li>
           <div class="recorded">{name}<small>{closure.reason}</small></div>
-          <button class="small" aria-label="Reopen {name}" on.click={desk.change(notes => notes.reopen(closure.block))}>
+          <button
+            class="small"
+            aria-label="Reopen {name}"
+            on.click={desk.change(notes => notes.reopen(closure.block))}
+          >
             "Reopen"
           </button>
         </li>

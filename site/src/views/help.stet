@@ -33,7 +33,9 @@ pub view Help(children: view(), on.close) {
       "On the map, a green dot is a lift, and × is one that was logged too fast to be real."
     </p>
     children()
-    <p class="muted">"Wrenfield, its people and its days are made up. Your notes stay in this browser."</p>
+    <p class="muted">
+      "Wrenfield, its people and its days are made up. Your notes stay in this browser."
+    </p>
     <button class="primary" on.click={on.close()}>"Close"</button>
   </dialog.Dialog>
 }

@@ -12,12 +12,14 @@ pub fn bins(count: Int) -> Text { count.with_noun("bin", "bins") }
 
 // A curb is known by its house numbers, as in "1–9 Hill Road".
 pub fn curb(town: Town, which: Curb) -> Text {
-  numbered(town.side(which).homes, town.street(which)) else "{town.street(which)}, {side(town, which)}"
+  numbered(town.side(which).homes, town.street(which))
+    else "{town.street(which)}, {side(town, which)}"
 }
 
 // A block is known by the numbers on both its sides.
 pub fn block(which: Block) -> Text {
-  numbered(which.forward.homes + which.backward.homes, which.street) else "{which.street} (no homes)"
+  numbered(which.forward.homes + which.backward.homes, which.street)
+    else "{which.street} (no homes)"
 }
 
 fn numbered(homes: [Home], street: Str) -> Text? {
