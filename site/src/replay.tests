@@ -55,3 +55,12 @@ test "the chart colors the three runs that only passed, and shades the gap" {
   expect tab.count(css(".bar[data-status=passed]")) == 3
   expect tab.attribute(css(".chart .gap"), "width") == "195"
 }
+
+test "the fastest replay runs four minutes each second" {
+  tab = open_tab("/")
+  tab.set_frame_rate(5)
+  tab.type("Replay speed", "240×")
+  tab.click("Replay")
+  wait(2450ms)
+  expect caption(tab).starts_with("7:09")
+}

@@ -31,3 +31,9 @@ test "opening another day puts the selection away" {
   tab.type("Day", "Monday, Dec 28, 2026")
   expect not tab.is_visible("20–28 Willow Drive")
 }
+
+test "the driver's report names the street that was blocked" {
+  expect open_tab("/").is_visible(
+    "The driver: “I did the whole round. I couldn’t get into Medlar Close, though. A moving van was parked across it.”"
+  )
+}

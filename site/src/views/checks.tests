@@ -59,3 +59,12 @@ test "once everything is settled, the list says so" {
   expect tab.is_visible("Nothing is left in doubt. The return trip is ready.")
   expect tab.count(css(".settled-checks li")) == 5 and tally(tab) == "73 2 4 0"
 }
+
+test "a stretch shows its own figures, and how well each street fits" {
+  tab = open_the_lane()
+
+  // The echo pushes the readings 26 m south of a truck that's 2 m right of Foundry Street's middle.
+  // The lane is 42 m away.
+  expect tab.texts(css(".figures dd")) == ["14", "8 km/h", "4"]
+  expect tab.texts(css(".options .muted")) == ["27 m away, has homes", "15 m away, no homes"]
+}

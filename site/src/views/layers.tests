@@ -38,3 +38,11 @@ fn is_in_medlar_close(tab: BrowserTab, layer: Str) -> Bool {
     (x.to_float() else 0.0) > 930.0 and (y.to_float() else 0.0) > 500.0
   })
 }
+
+test "a replay draws only what has happened so far" {
+  tab = open_tab("/")
+  tab.type("Time of day", "{7 * 3600 + 20}")
+
+  // After 20 s, the truck is only just out of the depot's drive.
+  expect shapes_in(tab, ".readings") == 4 and shapes_in(tab, ".lifts") == 0
+}

@@ -76,3 +76,24 @@ test "with one bridge closed the trip takes the other, and with both it stays in
   expect tab.texts(css(".waiting strong"))
     == ["1–11 Medlar Close", "2–12 Medlar Close", "2–8 Orchard Avenue"]
 }
+
+test "the trip on the map runs from the depot and back, and is numbered as the list is" {
+  tab = open_trip()
+  points = (tab.attribute(css(".return-trip .lane"), "d") else "").split('L').list()
+
+  // The depot is at (70, 560). A path keeps 3.5 m to the right, and stops 7 m short.
+  expect points.first() == "M73.1 552.8" and points.last() == "66.1 553.2"
+  expect tab.texts(css(".return-trip .pin")) == tab.texts(css(".stops .marker"))
+  tab.click(css(".return-trip .pin", text: "3"))
+  expect tab.texts(css(".subject h2")) == ["11–23 Kiln Road"]
+}
+
+test "the reason for a closure is kept, and starts as the driver's" {
+  tab = open_trip()
+  click_curb(tab, 1, "Medlar Close")
+  expect tab.value("What’s in the way") == "A moving van was parked across it"
+  tab.type("What’s in the way", "Flooded")
+  tab.press("enter")
+  tab.click("Back")
+  expect tab.texts(css(".closures small")) == ["Flooded"]
+}
