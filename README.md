@@ -70,4 +70,4 @@ The proofs cover calls that return. That a review always finishes without a pani
 | desk, focus, camera, replay | The page's state |
 | app.stet, views/ | What it draws |
 
-The page uses Stet's look, zoomable, data_table, undo, tabs, dialog, toasts, tooltips, shortcuts and icons. It leaves out extra/panes, since the map zooms and the panel has to go under it on a phone, and uploads, since no real truck has a record of a made-up town. The block to close is picked from a plain select in place of a combobox, since the map is the usual way to choose one.
+The page uses Stet's look, zoomable, data_table, undo, tabs, combobox, dialog, toasts, tooltips, shortcuts and icons. It leaves out extra/panes, since the map zooms and the panel has to go under it on a phone, and uploads, since no real truck has a record of a made-up town.

@@ -159,7 +159,8 @@
 .figures dd { margin: 0; font-size: 1.3rem; font-weight: 600; white-space: nowrap }
 
 .one-line { display: flex; flex-direction: row; gap: 0.5rem }
-.one-line :is(input, select) { flex: 1; min-width: 0 }
+.block-chooser input { width: 100% }
+.one-line input { flex: 1; min-width: 0 }
 
 /* The table of curbs */
 
@@ -205,7 +206,7 @@
   .cards li { break-inside: avoid }
   .marker, .status-badge { print-color-adjust: exact }
 
-  .app :is(.top button, .map-bar, .timeline, .map button, [role="tablist"], .trip-tools, .one-line, .doubt button, .closures button) {
+  .app :is(.top button, .map-bar, .timeline, .map button, [role="tablist"], .trip-tools, .block-chooser, .one-line, .doubt button, .closures button) {
     display: none;
   }
 }

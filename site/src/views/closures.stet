@@ -1,5 +1,7 @@
 // Where the supervisor notes the blocks that can't be driven, and opens them again.
+import text_search
 import unicode
+import widgets/combobox
 import ../desk
 import ../rules/notes { Closure }
 import ./wording
@@ -64,22 +66,31 @@ pub view Closures() {
 
 // A bridge isn't in the list of curbs, so this is how the keyboard gets to it.
 view BlockChooser() {
-  var chosen: Size? = none
+  var typed = ""
+  live matches = desk.town.curbs().filter(curb => curb.is_forward and can_close(curb.block, @typed))
 
-  fn close() {
-    block = replace(edit @chosen, none) else return
+  fn close(block: Size) {
     desk.change(notes => notes.close(Closure { block, reason: "" }))
+    @typed = ""
   }
 
-  <form class="one-line" on.submit={close()}>
-    <select aria-label="Block to close" value={edit @chosen}>
-      <option value="">"Choose a block…"</option>
-      for index, block in desk.town.blocks key index {
-        if index != desk.town.depot.block and desk.noted.closure(index) is none {
-          <option value={index}>{wording.block(block)}</option>
-        }
-      }
-    </select>
-    <button disabled={@chosen is none}>"Add"</button>
-  </form>
+  <div class="block-chooser">
+    <combobox.Combobox
+      aria-label="Block to close"
+      placeholder="Type a street to close one of its blocks"
+      text={@typed}
+      options={@matches}
+      no_options="No open block has that name."
+      on.input={@typed = value}
+      on.pick={close(value.block)}
+    >
+      view row(curb) { {wording.block(desk.town.blocks[curb.block])} }
+    </combobox.Combobox>
+  </div>
+}
+
+fn can_close(block: Size, typed: Str) -> Bool {
+  block != desk.town.depot.block
+    and desk.noted.closure(block) is none
+    and text_search.contains(wording.block(desk.town.blocks[block]), typed)
 }

@@ -67,12 +67,12 @@ test "the depot's own drive can't be blocked" {
 
 test "with one bridge closed the trip takes the other, and with both it stays in the old town" {
   tab = open_trip()
-  expect tab.is_disabled("Add") and tab.has_text(css(".stops"), "Mill Bridge")
-  tab.type("Block to close", "Mill Bridge (no homes)")
-  tab.click("Add")
+  expect tab.has_text(css(".stops"), "Mill Bridge")
+  tab.type("Block to close", "mill br")
+  tab.click("Mill Bridge (no homes)")
   expect not tab.has_text(css(".stops"), "Mill Bridge") and tab.count(css(".stops li")) == 8
-  tab.type("Block to close", "High Bridge (no homes)")
-  tab.click("Add")
+  tab.type("Block to close", "high br")
+  tab.click("High Bridge (no homes)")
   expect tab.texts(css(".waiting strong"))
     == ["1–11 Medlar Close", "2–12 Medlar Close", "2–8 Orchard Avenue"]
 }
