@@ -55,7 +55,7 @@ The proofs cover calls that return. That a review always finishes without a pani
 
 ## What's only tested
 
-- That the matched path is the one that the truck took, that every real lift is placed, and how far a gap reaches. The days come from a simulated truck, so the review is marked against the truth on 120 of them. With the doubtful stretches corrected, every status but unknown is right on all of those. It isn't infallible: in a longer trial, about one day in a thousand had a collected curb called passed, because stray readings lost one of its lifts.
+- That the matched path is the one that the truck took, that every real lift is placed, and how far a gap reaches. The days come from a simulated truck, so the review is marked against the truth on 120 of them. With the doubtful stretches corrected, every status but unknown is right on all of those. It isn't infallible: in a trial of 1,500 days, three had a collected curb called passed, since one of its lifts wasn't placed on it. Such a curb is listed under To check, and is on the return trip meanwhile.
 - Which stretches are called doubtful.
 - That a curb is out of reach only when there's really no way to it, which is compared with a flood fill.
 - That the return trip is short. It's found by a heuristic, and may not be the shortest.

@@ -79,7 +79,7 @@
 
 .tally [data-status="collected"]::before { height: 2.5px }
 .tally [data-status="passed"]::before { mask: linear-gradient(90deg, #000 40%, #0000 0 60%, #000 0) }
-.tally [data-status="unknown"]::before { mask: radial-gradient(closest-side circle, #000 95%, #0000) 0 / 33.3% }
+.tally [data-status="unknown"]::before { mask: radial-gradient(circle, #000 2.2px, #0000 2.6px) left / 50% 100% }
 
 /* The panel */
 
