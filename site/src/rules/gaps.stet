@@ -27,7 +27,15 @@ spec fn is_bridged(track: Track, from: Fix, to: Fix, curb: Curb) -> Bool {
     and any leg in from.leg..=to.leg { track.path.get(leg) == curb }
 }
 
+// Whether one fix comes straight after another, and over 20 seconds later.
+pub spec fn is_silence(track: Track, from: Fix, to: Fix) -> Bool {
+  to.reading.time - from.reading.time > 20 and any i in 1..track.fixes.size {
+    identical(from, track.fixes[i - 1]) and identical(to, track.fixes[i])
+  }
+}
+
 pub fn find(roads: Roads, track: Track, lifts: [Time]) -> List<Gap> {
+  claim every gap in result { is_silence(track, gap.from, gap.to) }
   claim every curb: Curb {
     if is_driven_unseen(track, curb) { result.any(gap => gap.reach.has(curb)) }
   }
@@ -44,6 +52,7 @@ pub fn find(roads: Roads, track: Track, lifts: [Time]) -> List<Gap> {
 // The matched path takes the shortest way across a gap, but the truck may not have. So the gap also
 // reaches every curb that there was time for, once the lifts have taken their share.
 fn between(roads: Roads, track: Track, from: Fix, to: Fix, lift_times: [Time]) -> Gap {
+  claim identical(result.from, from) and identical(result.to, to)
   claim every leg in from.leg..=to.leg { result.reach.has(track.path[leg]) }
 
   lifts = lift_times.count(time => from.reading.time <= time < to.reading.time)

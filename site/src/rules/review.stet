@@ -1,6 +1,6 @@
 // The whole review of a day, from its record and the supervisor's notes to the return trip. The
 // page shows what `review` returns, so the claims here are the rules that it keeps.
-import ./gaps { Gap, is_driven_unseen }
+import ./gaps { Gap, is_driven_unseen, is_silence }
 import ./lifts { Lift, is_working }
 import ./matching
 import ./notes { Notes }
@@ -67,6 +67,18 @@ pub fn review(roads: Roads, planned: [Curb], shift: Shift, notes: Notes) -> Revi
           and 3 * verdict.evidence.lifts >= 2 * town.bins(verdict.curb))
         or notes.rulings.any(ruling => ruling.curb == verdict.curb)
     }
+  }
+
+  // No other curb is unknown, and no gap is made up.
+  claim every verdict in result.verdicts {
+    if verdict.status == :unknown { result.gaps.any(gap => gap.reach.has(verdict.curb)) }
+  }
+
+  claim every gap in result.gaps { is_silence(result.track, gap.from, gap.to) }
+
+  // A passed curb was driven in its own direction, which has it on the side of the truck's arm.
+  claim every verdict in result.verdicts {
+    if verdict.status == :passed { result.track.path.has(verdict.curb) }
   }
 
   // Every miss is on the return list, and nothing that was collected is.
