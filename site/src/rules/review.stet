@@ -38,6 +38,12 @@ pub fn review(roads: Roads, planned: [Curb], shift: Shift, notes: Notes) -> Revi
     result.verdicts.count(it => it.curb == curb) == if planned.has(curb) { 1 } else { 0 }
   }
 
+  // The review's lifts are the shift's, one for one, and a curb only gets those that were its own.
+  claim result.lifts.map(lift => lift.time) == shift.lifts
+  claim every lift in result.lifts {
+    if lift.place is :at(curb) { is_working(result.track, curb, lift.time) }
+  }
+
   // Driving past is never service. A collected curb had a lift while the truck was working along
   // it, unless the record has a gap there and the supervisor vouches for it.
   claim every verdict in result.verdicts {
@@ -55,6 +61,15 @@ pub fn review(roads: Roads, planned: [Curb], shift: Shift, notes: Notes) -> Revi
       lifted = result.lifts.count(lift => lift.place == :at(verdict.curb))
       (verdict.status == :collected) == (lifted > 0 and 3 * lifted >= 2 * town.bins(verdict.curb))
         and (verdict.status != :missed or not result.track.path.has(verdict.curb))
+    }
+  }
+
+  // However the lifts are placed, it takes the supervisor's word to call a curb collected when the
+  // arm's own log has too few of them there.
+  claim every verdict in result.verdicts {
+    if verdict.status == :collected and not is_ruled(notes, verdict.curb, :collected) {
+      logged = shift.lifts.count(time => is_working(result.track, verdict.curb, time))
+      3 * logged >= 2 * town.bins(verdict.curb)
     }
   }
 
