@@ -32,12 +32,46 @@ data Candidate { reading: Reading, curb: Curb, along: F64, distance: F64 }
 // The least cost of any sequence that ends at a candidate, and the one before it in that sequence.
 data Score { cost: F64, previous: Size }
 
+// Whether the fixes are the shift's own readings, in order of time. The first and the last stand
+// for the truck at the depot, as the shift starts and ends.
+pub spec fn is_from_shift(fixes: [Fix], shift: Shift) -> Bool {
+  fixes.size >= 2
+    and fixes[0].reading.time == shift.start
+    and fixes[fixes.size - 1].reading.time == shift.end
+    and (every i in 1..fixes.size - 1 { shift.has_logged(fixes[i].reading) })
+    and (every later in 1..fixes.size - 1 {
+      every earlier in 1..later { fixes[earlier].reading.time <= fixes[later].reading.time }
+    })
+}
+
+// Whether the fixes go along the path from one end to the other, and never back to an earlier leg.
+pub spec fn runs_along_path(track: Track) -> Bool {
+  track.fixes.first()?.leg == 0
+    and track.fixes[track.fixes.size - 1].leg == track.path.size - 1
+    and every i in 1..track.fixes.size { track.fixes[i - 1].leg <= track.fixes[i].leg }
+}
+
 pub fn match_trail(roads: Roads, shift: Shift, pins: [Pin]) -> Track {
-  claim roads.town.connects(result.path) and result.path.first() == roads.town.depot
+  claim roads.town.connects(result.path) and roads.town.is_round_trip(result.path)
   claim every fix in result.fixes { fix.leg < result.path.size }
+  claim is_from_shift(result.fixes, shift) and runs_along_path(result)
 
   var path: List<Curb> = [roads.town.depot], fixes = List<Fix>()
-  for chosen in likeliest(roads, candidates_by_reading(roads.town, shift, pins)) {
+  choices = likeliest(roads, candidates_by_reading(roads.town, shift, pins))
+  prove choices[0].curb == roads.town.depot
+  for at, chosen in choices {
+    invariant fixes.size == at and every i, fix in fixes {
+      identical(fix.reading, choices[i].reading) and path.get(fix.leg) == choices[i].curb
+    }
+
+    invariant if at == 0 {
+      path == [roads.town.depot]
+    } else {
+      fixes[0].leg == 0 and fixes[at - 1].leg == path.size - 1
+    }
+
+    invariant every i in 1..at { fixes[i - 1].leg <= fixes[i].leg }
+
     if path.last() != chosen.curb { roads.drive(edit path, chosen.curb) }
     fixes.push(Fix { reading: chosen.reading, leg: path.size - 1, along: chosen.along })
   }
@@ -47,8 +81,29 @@ pub fn match_trail(roads: Roads, shift: Shift, pins: [Pin]) -> Track {
 
 // The first and the last are the depot, so a tracker that starts late or dies early leaves a gap.
 fn candidates_by_reading(town: Town, shift: Shift, pins: [Pin]) -> List<List<Candidate>> {
+  spec last = result.size - 1
+  claim result.size >= 2
+  claim every it in result[0] { it.curb == town.depot and it.reading.time == shift.start }
+  claim every it in result[last] {
+    it.curb == town.depot.opposite() and it.reading.time == shift.end
+  }
+
+  claim every i in 1..last { result[i].all(it => shift.has_logged(it.reading)) }
+  claim every later in 1..last {
+    every earlier in 1..later {
+      result[earlier].all(a => result[later].all(b => a.reading.time <= b.reading.time))
+    }
+  }
+
   var layers: List<List<Candidate>> = [[parked(town, town.depot, 0.0, shift.start)]]
-  for reading in shift.tidy_readings() {
+  readings = shift.tidy_readings()
+  for at, reading in readings {
+    invariant every i in 1..layers.size {
+      every it in layers[i] {
+        every later in at..readings.size { it.reading.time <= readings[later].time }
+      }
+    }
+
     pin = pins.last_where(it => it.covers(reading.time) and it.block < town.blocks.size)
     near = candidates(town, reading, pin?.block)
     if not near.is_empty() { layers.push(near) }
@@ -64,6 +119,8 @@ fn parked(town: Town, curb: Curb, along: F64, time: Time) -> Candidate {
 }
 
 fn candidates(town: Town, reading: Reading, pinned_block: Size?) -> List<Candidate> {
+  claim every it in result { identical(it.reading, reading) }
+
   var found = List<Candidate>()
   for index, block in town.blocks {
     line = block.forward.line
@@ -86,6 +143,9 @@ fn candidates(town: Town, reading: Reading, pinned_block: Size?) -> List<Candida
 
 // Picks one candidate from each layer.
 fn likeliest(roads: Roads, layers: [List<Candidate>]) -> List<Candidate> {
+  claim result.size == layers.size
+  claim every i in 0..layers.size { layers[i].any(it => identical(it, result[i])) }
+
   var scores: List<List<Score>> = [[Score { cost: 0.0, previous: 0 }]]
   for i in 1..layers.size {
     next = layers[i].map(to => best_score(roads, layers[i - 1], scores[i - 1], to))

@@ -2,7 +2,7 @@
 // page shows what `review` returns, so the claims here are the rules that it keeps.
 import ./gaps { Gap, is_driven_unseen, is_silence }
 import ./lifts { Lift, is_working }
-import ./matching
+import ./matching { is_from_shift, runs_along_path }
 import ./notes { Notes }
 import ./roads { Roads }
 import ./shift { Shift }
@@ -30,8 +30,11 @@ spec fn is_listed(trip: Trip, curb: Curb) -> Bool { trip.stops.has(curb) or trip
 pub fn review(roads: Roads, planned: [Curb], shift: Shift, notes: Notes) -> Review {
   spec town = roads.town
 
-  // The matched path follows connected streets.
-  claim town.connects(result.track.path)
+  // The matched path follows connected streets, from the depot and back.
+  claim town.connects(result.track.path) and town.is_round_trip(result.track.path)
+
+  // Its fixes are the shift's readings, with their own times and speeds.
+  claim is_from_shift(result.track.fixes, shift) and runs_along_path(result.track)
 
   // Every planned curb has exactly one status, and no other curb has any.
   claim every curb: Curb {

@@ -57,6 +57,12 @@ pub spec fn Town.connects(self, path: [Curb]) -> Bool {
     and (every i in 1..path.size { @leads_to(path[i - 1], path[i]) })
 }
 
+// Whether a path begins by leaving the depot, and ends by coming back to it.
+pub spec fn Town.is_round_trip(self, path: [Curb]) -> Bool {
+  path.first() == @depot
+    and path.last() == Curb { block: @depot.block, is_forward: not @depot.is_forward }
+}
+
 pub type Compass = north | east | south | west
 
 // The side of its street that a curb is on.
