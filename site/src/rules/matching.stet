@@ -51,10 +51,44 @@ pub spec fn runs_along_path(track: Track) -> Bool {
     and every i in 1..track.fixes.size { track.fixes[i - 1].leg <= track.fixes[i].leg }
 }
 
+// The pin that's in force at a time. A later one wins, and one on a block that doesn't exist is
+// ignored.
+spec fn pin_at(town: Town, pins: [Pin], time: Time) -> Pin? {
+  pins.last_where(pin => pin.from <= time <= pin.to and pin.block < town.blocks.size)
+}
+
+// A pinned reading belongs on its pin's block, and any other on a block within 45 meters of it.
+pub spec fn may_be_on(town: Town, pins: [Pin], reading: Reading, block: Size) -> Bool {
+  if pin_at(town, pins, reading.time) is some(pin) {
+    block == pin.block
+  } else {
+    is_near(town, block, reading)
+  }
+}
+
+// Whether a reading is pinned, or within 45 meters of a street.
+pub spec fn is_usable(town: Town, pins: [Pin], reading: Reading) -> Bool {
+  pin_at(town, pins, reading.time) is not none
+    or any block in 0..town.blocks.size { is_near(town, block, reading) }
+}
+
+spec fn is_near(town: Town, block: Size, reading: Reading) -> Bool {
+  block < town.blocks.size and town.blocks[block].forward.line.project(reading.at).distance <= 45.0
+}
+
 pub fn match_trail(roads: Roads, shift: Shift, pins: [Pin]) -> Track {
   claim roads.town.connects(result.path) and roads.town.is_round_trip(result.path)
   claim every fix in result.fixes { fix.leg < result.path.size }
   claim is_from_shift(result.fixes, shift) and runs_along_path(result)
+  claim every i in 1..result.fixes.size - 1 {
+    may_be_on(roads.town, pins, result.fixes[i].reading, result.path[result.fixes[i].leg].block)
+  }
+
+  claim every reading in shift.tidy_readings() {
+    if is_usable(roads.town, pins, reading) {
+      result.fixes.any(fix => identical(fix.reading, reading))
+    }
+  }
 
   var path: List<Curb> = [roads.town.depot], fixes = List<Fix>()
   choices = likeliest(roads, candidates_by_reading(roads.town, shift, pins))
@@ -95,6 +129,16 @@ fn candidates_by_reading(town: Town, shift: Shift, pins: [Pin]) -> List<List<Can
     }
   }
 
+  claim every i in 1..last {
+    result[i].all(it => may_be_on(town, pins, it.reading, it.curb.block))
+  }
+
+  claim every reading in shift.tidy_readings() {
+    if is_usable(town, pins, reading) {
+      result.any(layer => layer.all(it => identical(it.reading, reading)))
+    }
+  }
+
   var layers: List<List<Candidate>> = [[parked(town, town.depot, 0.0, shift.start)]]
   readings = shift.tidy_readings()
   for at, reading in readings {
@@ -104,8 +148,16 @@ fn candidates_by_reading(town: Town, shift: Shift, pins: [Pin]) -> List<List<Can
       }
     }
 
+    invariant every done in readings[..at] {
+      if is_usable(town, pins, done) {
+        layers.any(layer => layer.all(it => identical(it.reading, done)))
+      }
+    }
+
     pin = pins.last_where(it => it.covers(reading.time) and it.block < town.blocks.size)
+    prove pin == pin_at(town, pins, reading.time)
     near = candidates(town, reading, pin?.block)
+    prove if is_usable(town, pins, reading) { not near.is_empty() }
     if not near.is_empty() { layers.push(near) }
   }
 
@@ -120,6 +172,18 @@ fn parked(town: Town, curb: Curb, along: F64, time: Time) -> Candidate {
 
 fn candidates(town: Town, reading: Reading, pinned_block: Size?) -> List<Candidate> {
   claim every it in result { identical(it.reading, reading) }
+  claim every it in result {
+    if pinned_block is some(pinned) {
+      it.curb.block == pinned
+    } else {
+      is_near(town, it.curb.block, reading)
+    }
+  }
+
+  claim if pinned_block is some(pinned) and pinned < town.blocks.size { not result.is_empty() }
+  claim every block in 0..town.blocks.size {
+    if pinned_block is none and is_near(town, block, reading) { not result.is_empty() }
+  }
 
   var found = List<Candidate>()
   for index, block in town.blocks {

@@ -2,7 +2,7 @@
 // page shows what `review` returns, so the claims here are the rules that it keeps.
 import ./gaps { Gap, is_driven_unseen, is_silence }
 import ./lifts { Lift, is_working }
-import ./matching { is_from_shift, runs_along_path }
+import ./matching { is_from_shift, is_usable, may_be_on, runs_along_path }
 import ./notes { Notes }
 import ./roads { Roads }
 import ./shift { Shift }
@@ -35,6 +35,20 @@ pub fn review(roads: Roads, planned: [Curb], shift: Shift, notes: Notes) -> Revi
 
   // Its fixes are the shift's readings, with their own times and speeds.
   claim is_from_shift(result.track.fixes, shift) and runs_along_path(result.track)
+
+  // A pinned reading lands on its pin's block, and any other near where it was taken.
+  claim every i in 1..result.track.fixes.size - 1 {
+    fix = result.track.fixes[i]
+    result.track.path.get(fix.leg) is some(curb)
+      and may_be_on(town, notes.pins, fix.reading, curb.block)
+  }
+
+  // Once the strays are dealt with, no reading that could be matched is left out.
+  claim every reading in shift.tidy_readings() {
+    if is_usable(town, notes.pins, reading) {
+      result.track.fixes.any(fix => identical(fix.reading, reading))
+    }
+  }
 
   // Every planned curb has exactly one status, and no other curb has any.
   claim every curb: Curb {
