@@ -8,7 +8,7 @@ import ./roads { Roads }
 import ./shift { Shift }
 import ./town { Curb, Town }
 import ./track { Track }
-import ./trip { Trip }
+import ./trip { Trip, ticked_off }
 import ./verdicts { Finding, Verdict }
 
 pub data Review {
@@ -127,8 +127,11 @@ pub fn review(roads: Roads, planned: [Curb], shift: Shift, notes: Notes) -> Revi
     if notes.ruling(verdict.curb)?.finding == :not_collected { verdict.status == :missed }
   }
 
-  // The return trip follows connected streets, drives along each stop, and keeps out of closures.
-  claim town.connects(result.return_trip.path)
+  // The return trip follows connected streets from the depot and back, drives along each stop in
+  // the order of the list, and keeps out of closures.
+  claim town.connects(result.return_trip.path) and town.is_round_trip(result.return_trip.path)
+  claim ticked_off(result.return_trip.stops, result.return_trip.path[1..])
+    == result.return_trip.stops.size
   claim every stop in result.return_trip.stops { result.return_trip.path.has(stop) }
   claim every curb in result.return_trip.path {
     curb.block == town.depot.block or not notes.closures.any(it => it.block == curb.block)
@@ -153,6 +156,7 @@ fn plan_return(town: Town, judged: [Verdict], notes: Notes) -> Trip {
   }
 
   claim town.connects(result.path) and every stop in result.stops { result.path.has(stop) }
+  claim town.is_round_trip(result.path)
   claim every curb in result.path {
     curb.block == town.depot.block or not notes.closures.any(it => it.block == curb.block)
   }

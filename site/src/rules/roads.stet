@@ -69,6 +69,7 @@ pub fn Roads.drive(self, edit path: List<Curb>, goal: Curb) {
   proved require not path.is_empty() and @town.connects(path)
   claim @town.connects(path) and path.last() == goal
   claim path.size > old path.size and path[..old path.size] == old path
+  claim every i in old path.size..path.size - 1 { path[i] != goal }
   claim every i in old path.size..path.size { not @closed.has(path[i].block) }
 
   if not @can_reach(path[path.size - 1], goal) { panic("callers check that there's a way") }

@@ -6,14 +6,42 @@ import ./town { Curb, Town }
 const improving_rounds = 3
 
 // `stops` are the curbs that the trip serves, in order. `waiting` are those that it can't get to.
-pub data Trip { path: List<Curb>, stops: List<Curb>, waiting: List<Curb> }
+pub type Trip {
+  pub readonly path: List<Curb>,
+  pub readonly stops: List<Curb>,
+  pub readonly waiting: List<Curb>,
+}
+  // Once it has left the depot, the truck comes to every stop in the order of the list.
+  claim not @path.is_empty() and ticked_off(@stops, @path[1..]) == @stops.size
+
+// How many stops a driver has done by the end of a path, who only ever looks for the next one.
+pub spec fn ticked_off(stops: [Curb], path: [Curb]) -> Int {
+  claim 0 <= result <= stops.size
+
+  last = path.last() else return 0
+  done = ticked_off(stops, path[..path.size - 1])
+  if done < stops.size and stops[done] == last { done + 1 } else { done }
+}
+
+// The way that a driver goes by taking each approach, and then its stop.
+spec fn followed(approaches: [List<Curb>], stops: [Curb]) -> [Curb] {
+  if approaches.is_empty() or approaches.size > stops.size { return [] }
+  last = approaches.size - 1
+  followed(approaches[..last], stops) + approaches[last] + [stops[last]]
+}
 
 pub fn Trip.meters(self, town: Town) -> F64 { @path.sum(curb => town.length(curb)) }
 
 // For each stop, the curbs that the truck only drives along to get there from the stop before.
 pub fn Trip.approaches(self) -> List<List<Curb>> {
+  claim result.size == @stops.size
+  claim @path[1..].starts_with(followed(result, @stops))
+
   var approaches = List<List<Curb>>(), approach = List<Curb>()
-  for curb in @path[1..] {
+  for at, curb in @path[1..] {
+    invariant approaches.size == ticked_off(@stops, @path[1..][..at])
+    invariant followed(approaches, @stops) + approach == @path[1..][..at]
+
     if @stops.get(approaches.size) == curb {
       approaches.push(replace(edit approach, []))
     } else {
@@ -34,16 +62,35 @@ pub fn plan(roads: Roads, curbs: [Curb]) -> Trip {
   // The truck drives along every stop, with that curb on its right.
   claim every stop in result.stops { result.path.has(stop) }
   claim town.connects(result.path)
-  claim result.path.first() == town.depot and result.path.last() == town.depot.opposite()
+  claim town.is_round_trip(result.path)
   claim every i in 1..result.path.size { not roads.closed.has(result.path[i].block) }
 
   depot = roads.town.depot
   stops = in_good_order(roads, curbs.filter(curb => roads.can_reach(depot, curb)))
   waiting = curbs.filter(curb => not roads.can_reach(depot, curb))
   var path: List<Curb> = [depot]
-  for stop in stops { roads.drive(edit path, stop) }
+  for done, stop in stops {
+    invariant not path.is_empty() and ticked_off(stops, path[1..]) == done
+
+    spec earlier = path[1..]
+    roads.drive(edit path, stop)
+    proof none_ticked_off(stops, earlier, path[1..path.size - 1])
+  }
+
+  spec outward = path[1..]
   roads.drive(edit path, depot.opposite())
+  proof none_ticked_off(stops, outward, path[1..])
   Trip { path, stops, waiting }
+}
+
+// Driving on ticks nothing off until the next stop comes.
+proof fn none_ticked_off(stops: [Curb], path: [Curb], longer: [Curb]) {
+  require path.size <= longer.size and longer[..path.size] == path
+  require ticked_off(stops, path) == stops.size
+    or every i in path.size..longer.size { longer[i] != stops[ticked_off(stops, path)] }
+  claim ticked_off(stops, longer) == ticked_off(stops, path)
+
+  if longer.size > path.size { none_ticked_off(stops, path, longer[..longer.size - 1]) }
 }
 
 // Puts each curb where it adds the least driving, and then gives each a few chances to move. The

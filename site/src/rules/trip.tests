@@ -39,3 +39,9 @@ test "a curb waits just when it's closed or cut off" (
   expect plan(Roads(town, closed: closed), curbs).waiting
     == curbs.filter(curb => closed.has(curb.block) or not reached.has(town.side(curb).from))
 }
+
+test "a stop that's driven along before its turn is part of an earlier stop's approach" {
+  path: List<Curb> = [down(0), down(1), down(5), up(5), up(1), down(1), up(1), up(0)]
+  trip = Trip { path, stops: [down(5), down(1)], waiting: [] }
+  expect trip.approaches() == [[down(1)], [up(5), up(1)]]
+}

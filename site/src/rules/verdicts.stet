@@ -22,7 +22,25 @@ pub Ruling is Json
 // `lifts` counts only those at working speed, and `is_driven` only the curb's own direction.
 pub data Evidence { bins: Size, lifts: Size, jolts: Size, is_driven: Bool, is_in_gap: Bool }
 
+pub spec fn Evidence.is_true_of(
+  self,
+  curb: Curb,
+  town: Town,
+  track: Track,
+  lifts: [Lift],
+  gaps: [Gap],
+) -> Bool {
+  town.has(curb)
+    and @bins == town.bins(curb)
+    and @lifts == lifts.count(lift => lift.place == :at(curb))
+    and @jolts == lifts.count(lift => lift.place == :jolt(curb))
+    and @is_driven == track.path.has(curb)
+    and @is_in_gap == gaps.any(gap => gap.reach.has(curb))
+}
+
 fn gather(town: Town, track: Track, lifts: [Lift], gaps: [Gap], curb: Curb) -> Evidence {
+  claim result.is_true_of(curb, town, track, lifts, gaps)
+
   Evidence {
     bins: town.bins(curb),
     lifts: lifts.count(lift => lift.place == :at(curb)),
@@ -90,9 +108,8 @@ pub fn judge_all(
     every earlier in 0..later { result[earlier].curb != result[later].curb }
   }
 
-  claim every it in result {
-    identical(it, judge(it.curb, gather(town, track, lifts, gaps, it.curb), rulings))
-  }
+  claim every it in result { it.evidence.is_true_of(it.curb, town, track, lifts, gaps) }
+  claim every it in result { identical(it, judge(it.curb, it.evidence, rulings)) }
 
   var verdicts = List<Verdict>()
   for curb in planned {
