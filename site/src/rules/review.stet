@@ -8,7 +8,7 @@ import ./roads { Roads }
 import ./shift { Shift }
 import ./town { Curb, Town }
 import ./track { Track }
-import ./trip { Trip, ticked_off }
+import ./trip { Trip }
 import ./verdicts { Finding, Verdict }
 
 pub data Review {
@@ -26,6 +26,12 @@ spec fn is_ruled(notes: Notes, curb: Curb, finding: Finding) -> Bool {
 }
 
 spec fn is_listed(trip: Trip, curb: Curb) -> Bool { trip.stops.has(curb) or trip.waiting.has(curb) }
+
+spec fn is_open_way(town: Town, notes: Notes, way: [Curb]) -> Bool {
+  town.is_way_out(way, []) and every curb in way {
+    curb.block == town.depot.block or not notes.closures.any(it => it.block == curb.block)
+  }
+}
 
 pub fn review(roads: Roads, planned: [Curb], shift: Shift, notes: Notes) -> Review {
   spec town = roads.town
@@ -127,14 +133,17 @@ pub fn review(roads: Roads, planned: [Curb], shift: Shift, notes: Notes) -> Revi
     if notes.ruling(verdict.curb)?.finding == :not_collected { verdict.status == :missed }
   }
 
-  // The return trip follows connected streets from the depot and back, drives along each stop in
-  // the order of the list, and keeps out of closures.
+  // The return trip follows connected streets from the depot and back, drives along each stop, and
+  // keeps out of closures. Trip's own claim adds that it takes the stops in the order of the list.
   claim town.connects(result.return_trip.path) and town.is_round_trip(result.return_trip.path)
-  claim ticked_off(result.return_trip.stops, result.return_trip.path[1..])
-    == result.return_trip.stops.size
   claim every stop in result.return_trip.stops { result.return_trip.path.has(stop) }
   claim every curb in result.return_trip.path {
     curb.block == town.depot.block or not notes.closures.any(it => it.block == curb.block)
+  }
+
+  // A curb on the list is a stop, and isn't left waiting, if any open way leads to it.
+  claim every way: List<Curb> {
+    if is_open_way(town, notes, way) { not result.return_trip.waiting.has(way[way.size - 1]) }
   }
 
   track = matching.match_trail(roads, shift, notes.pins)
@@ -159,6 +168,10 @@ fn plan_return(town: Town, judged: [Verdict], notes: Notes) -> Trip {
   claim town.is_round_trip(result.path)
   claim every curb in result.path {
     curb.block == town.depot.block or not notes.closures.any(it => it.block == curb.block)
+  }
+
+  claim every way: List<Curb> {
+    if is_open_way(town, notes, way) { not result.waiting.has(way[way.size - 1]) }
   }
 
   owed = judged.filter(it => is_owed(it, notes))

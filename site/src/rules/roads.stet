@@ -32,6 +32,8 @@ fn exits(town: Town, closed: [Size], curb: Curb) -> List<Curb> {
     town.has(next) and town.leads_to(curb, next) and not closed.has(next.block)
   }
 
+  claim has_exits(town, closed, result, curb)
+
   town.curbs().filter(next => town.leads_to(curb, next) and not closed.has(next.block))
 }
 
@@ -62,6 +64,52 @@ fn centimeters(meters: F64) -> u32 { u32((meters * 100.0).round().to_int_clamped
 pub fn Roads.distance(self, from: Curb, to: Curb) -> F64 { @between[from.index()][to.index()] }
 
 pub fn Roads.can_reach(self, from: Curb, to: Curb) -> Bool { @distance(from, to) < no_way }
+
+// Every curb that a truck can get to once it has left the depot. It's found without the distances,
+// so that a slip in those can't leave a curb out.
+pub fn Roads.within_reach(self) -> List<Curb> {
+  claim every way: List<Curb> {
+    if @town.is_way_out(way, @closed) { result.has(way[way.size - 1]) }
+  }
+
+  var reached = exits(@town, @closed, @town.depot), done = 0
+  while done < reached.size {
+    invariant 0 <= done <= reached.size and has_exits(@town, @closed, reached, @town.depot)
+    invariant every i in 0..done { has_exits(@town, @closed, reached, reached[i]) }
+
+    reached += exits(@town, @closed, reached[done]).filter(next => not reached.has(next))
+    done += 1
+  }
+
+  prove every way: List<Curb> {
+    if @town.is_way_out(way, @closed) { reached.has(way[way.size - 1]) }
+  } by {
+    stays_within(@town, @closed, reached, way)
+  }
+
+  reached
+}
+
+spec fn has_exits(town: Town, closed: [Size], reached: [Curb], curb: Curb) -> Bool {
+  every next: Curb {
+    if town.has(curb)
+        and town.has(next)
+        and town.leads_to(curb, next)
+        and not closed.has(next.block) {
+      reached.has(next)
+    }
+  }
+}
+
+// No way leads out of a set of curbs that has all of their exits.
+proof fn stays_within(town: Town, closed: [Size], reached: [Curb], way: [Curb]) {
+  require town.is_way_out(way, closed) and has_exits(town, closed, reached, town.depot)
+  require every curb in reached { has_exits(town, closed, reached, curb) }
+  claim reached.has(way[way.size - 1])
+
+  if way.size > 2 { stays_within(town, closed, reached, way[..way.size - 1]) }
+  prove has_exits(town, closed, reached, way[way.size - 2])
+}
 
 // Extends a path by the shortest way to `goal`, and along it. The distances only steer: each step
 // is chosen from the exits of the one before, so the path can't jump, even if they're wrong.

@@ -34,8 +34,18 @@ pub fn Town.side(self, curb: Curb) -> read Side {
 
 pub fn Town.curbs(self) -> List<Curb> {
   claim every curb in result { @has(curb) }
+  claim every curb: Curb {
+    if @has(curb) { result.has(curb) }
+  }
 
-  List.filled_by(@blocks.size * 2, i => Curb { block: i / 2, is_forward: i % 2 == 0 })
+  all = List.filled_by(@blocks.size * 2, i => Curb { block: i / 2, is_forward: i % 2 == 0 })
+  prove every curb: Curb {
+    if @has(curb) { all.has(curb) }
+  } by {
+    prove all[curb.block * 2] == curb or all[curb.block * 2 + 1] == curb
+  }
+
+  all
 }
 
 pub fn Town.street(self, curb: Curb) -> Str { @blocks[curb.block].street }
@@ -61,6 +71,14 @@ pub spec fn Town.connects(self, path: [Curb]) -> Bool {
 pub spec fn Town.is_round_trip(self, path: [Curb]) -> Bool {
   path.first() == @depot
     and path.last() == Curb { block: @depot.block, is_forward: not @depot.is_forward }
+}
+
+// Whether a truck could leave the depot and go on along this path, with some blocks closed.
+pub spec fn Town.is_way_out(self, path: [Curb], closed: [Size]) -> Bool {
+  path.size >= 2
+    and path[0] == @depot
+    and @connects(path)
+    and every i in 1..path.size { not closed.has(path[i].block) }
 }
 
 pub type Compass = north | east | south | west

@@ -57,7 +57,11 @@ pub fn plan(roads: Roads, curbs: [Curb]) -> Trip {
 
   // No curb is dropped, listed twice or made up.
   claim is_permutation(result.stops + result.waiting, curbs)
-  claim every curb in result.waiting { not roads.can_reach(town.depot, curb) }
+
+  // A curb waits only if there's no way to it at all.
+  claim every way: List<Curb> {
+    if town.is_way_out(way, roads.closed) { not result.waiting.has(way[way.size - 1]) }
+  }
 
   // The truck drives along every stop, with that curb on its right.
   claim every stop in result.stops { result.path.has(stop) }
@@ -66,8 +70,9 @@ pub fn plan(roads: Roads, curbs: [Curb]) -> Trip {
   claim every i in 1..result.path.size { not roads.closed.has(result.path[i].block) }
 
   depot = roads.town.depot
-  stops = in_good_order(roads, curbs.filter(curb => roads.can_reach(depot, curb)))
-  waiting = curbs.filter(curb => not roads.can_reach(depot, curb))
+  reachable = roads.within_reach()
+  stops = in_good_order(roads, curbs.filter(curb => reachable.has(curb)))
+  waiting = curbs.filter(curb => not reachable.has(curb))
   var path: List<Curb> = [depot]
   for done, stop in stops {
     invariant not path.is_empty() and ticked_off(stops, path[1..]) == done
