@@ -12,8 +12,11 @@ import ./views/help { Help }
 import ./views/layers
 import ./views/map
 import ./views/panel
+import ./views/return_list { BrowserPrinter, Printer }
 import ./views/timeline
 import ./views/wording
+
+with Printer = BrowserPrinter {}
 
 type Action = toggle_replay | back | undo | redo | help
 

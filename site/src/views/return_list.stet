@@ -56,6 +56,17 @@ pub view ReturnList() {
   <Closures/>
 }
 
+// A test can't see the browser's print dialog, so that's behind a port.
+pub port Printer {
+  print()
+}
+
+pub data BrowserPrinter {}
+
+pub BrowserPrinter is Printer {
+  fn print(self) { Window.print() }
+}
+
 // The driver's sheet is this list under the whole map, with no replay on it.
 action print_sheet() {
   skip if running
@@ -63,7 +74,7 @@ action print_sheet() {
   camera.show_all()
   replay.stop()
   await next_draw()
-  Window.print()
+  Printer.print()
 }
 
 view UnknownSwitch() {
