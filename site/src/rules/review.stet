@@ -77,6 +77,20 @@ pub fn review(roads: Roads, planned: [Curb], shift: Shift, notes: Notes) -> Revi
     }
   }
 
+  // A ruling that's followed is the supervisor's own, on that curb. Her word that it was collected
+  // is taken if it had a lift or is in a gap.
+  claim every verdict in result.verdicts {
+    if verdict.ruling is some(ruling) { notes.rulings.has(ruling) and ruling.curb == verdict.curb }
+  }
+
+  claim every verdict in result.verdicts {
+    is_credible = result.lifts.count(lift => lift.place == :at(verdict.curb)) > 0
+      or result.gaps.any(gap => gap.reach.has(verdict.curb))
+    if is_credible and notes.ruling(verdict.curb)?.finding == :collected {
+      verdict.status == :collected
+    }
+  }
+
   // Without a ruling, a curb is collected just when two in three of its bins were lifted there, and
   // it's never called missed if the path runs along it.
   claim every verdict in result.verdicts {
