@@ -31,6 +31,11 @@ spec fn is_slow_on(track: Track, fix: Fix, curb: Curb) -> Bool {
 pub fn place(track: Track, time: Time) -> Lift {
   claim result.time == time
   claim if result.place is :at(curb) { is_working(track, curb, time) }
+  claim every curb: Curb {
+    if (track.is_in_order() or track.fixes.size == 2) and is_working(track, curb, time) {
+      result.place is :at(_)
+    }
+  }
 
   unplaced = Lift { time, place: :unplaced, fix: none }
   (before, after) = track.around(time) else return unplaced

@@ -80,6 +80,7 @@ pub fn match_trail(roads: Roads, shift: Shift, pins: [Pin]) -> Track {
   claim roads.town.connects(result.path) and roads.town.is_round_trip(result.path)
   claim every fix in result.fixes { fix.leg < result.path.size }
   claim is_from_shift(result.fixes, shift) and runs_along_path(result)
+  claim if shift.start <= shift.end { result.is_in_order() } else { result.fixes.size == 2 }
   claim every i in 1..result.fixes.size - 1 {
     may_be_on(roads.town, pins, result.fixes[i].reading, result.path[result.fixes[i].leg].block)
   }

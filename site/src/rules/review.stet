@@ -67,6 +67,13 @@ pub fn review(roads: Roads, planned: [Curb], shift: Shift, notes: Notes) -> Revi
     if lift.place is :at(curb) { is_working(result.track, curb, lift.time) }
   }
 
+  // A lift that the readings bear out is never thrown away.
+  claim every lift in result.lifts {
+    every curb: Curb {
+      if is_working(result.track, curb, lift.time) { lift.place is :at(_) }
+    }
+  }
+
   // Driving past is never service. A collected curb had a lift while the truck was working along
   // it, unless the record has a gap there and the supervisor vouches for it.
   claim every verdict in result.verdicts {

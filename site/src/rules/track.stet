@@ -12,6 +12,12 @@ pub fn Track.curb(self, fix: Fix) -> Curb { @path[fix.leg] }
 
 pub fn Track.pose(self, town: Town, fix: Fix) -> Pose { town.pose(@curb(fix), fix.along) }
 
+pub spec fn Track.is_in_order(self) -> Bool {
+  every later in 0..@fixes.size {
+    every earlier in 0..later { @fixes[earlier].reading.time <= @fixes[later].reading.time }
+  }
+}
+
 // Whether too long went by between two fixes to say what happened.
 pub fn is_gap(from: Fix, to: Fix) -> Bool { to.reading.time - from.reading.time > longest_silence }
 
