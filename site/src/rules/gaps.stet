@@ -55,14 +55,19 @@ fn between(roads: Roads, track: Track, from: Fix, to: Fix, lift_times: [Time]) -
   claim identical(result.from, from) and identical(result.to, to)
   claim every leg in from.leg..=to.leg { result.reach.has(track.path[leg]) }
 
-  lifts = lift_times.count(time => from.reading.time <= time < to.reading.time)
-  range = top_speed * F64(to.reading.time - from.reading.time - lifts * lift_seconds)
+  lifts = lift_times.filter(time => from.reading.time <= time < to.reading.time)
+  range = top_speed * F64(to.reading.time - from.reading.time - seconds_lifting(lifts))
   bridge = track.path[from.leg..to.leg + 1]
   detours = roads.town.curbs().filter(curb => {
     not bridge.has(curb) and meters_by_way_of(roads, track, from, curb, to) <= range
   })
 
-  Gap { from, to, lifts, reach: bridge + detours }
+  Gap { from, to, lifts: lifts.size, reach: bridge + detours }
+}
+
+// Lifts that come faster than the arm can work may be jolts, which don't slow the truck at all.
+fn seconds_lifting(lifts: [Time]) -> Int {
+  lift_seconds * lifts.count(time => lifts.count(other => (other - time).abs() < lift_seconds) == 1)
 }
 
 fn meters_by_way_of(roads: Roads, track: Track, from: Fix, curb: Curb, to: Fix) -> F64 {

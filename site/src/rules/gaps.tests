@@ -50,3 +50,23 @@ test "a day with no readings could have been spent anywhere" {
   gaps = gaps_of(Shift { start: 0, end: 3600, readings: [], lifts: [] })
   expect hamlet().curbs().all(curb => gaps[0].reach.has(curb))
 }
+
+test "a rattling arm doesn't use up a gap's time" {
+  // The truck tears down Far Close in the dark, which logs four lifts in ten seconds, and collects
+  // the other side on its way back.
+  shift = shift_of([
+    Leg { curb: down(0) },
+    Leg { curb: down(1) },
+    Leg { curb: down(5), lifts: 4, is_fast: true, is_dark: true },
+    Leg { curb: up(5), lifts: 3, is_dark: true },
+    Leg { curb: up(1) },
+    Leg { curb: up(0) },
+  ])
+
+  [gap] = gaps_of(shift) else panic("there's one gap")
+  expect gap.seconds() == 80 and gap.lifts == 7
+  expect gap.reach.has(down(5)) and gap.reach.has(up(5))
+
+  // The three real lifts still count, so there was no time for North Street.
+  expect not gap.reach.has(up(2))
+}
