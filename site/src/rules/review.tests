@@ -1,5 +1,8 @@
+import ./geometry { Point }
 import ./hamlet { Leg, down, hamlet, shift_of, up }
+import ./matching { Pin }
 import ./notes { Closure }
+import ./shift { Reading, Time }
 import ./verdicts { Ruling, Status }
 
 // The truck goes clockwise. It collects West Street, tears down North Street with its arm rattling,
@@ -50,4 +53,38 @@ test "a miss on a blocked street stays on the list" {
 
 test "any notes at all, even with the depot closed, give a trip that comes home" (notes: Notes) {
   expect a_bad_day(notes).return_trip.path.last() == up(0)
+}
+
+// These are small, so that times tie, readings fall near the streets and notes name real blocks.
+type Second = Int where 0 <= it <= 90
+type Tens = Int where -12 <= it <= 28
+type BlockNumber = Size where it <= 6
+
+test "a review finishes on any jumble of readings, lifts, pins and closures" (
+  end: Second,
+  readings: List<(Second, Tens, Tens, u8)>,
+  lift_times: List<Second>,
+  pins: List<(Second, Second, BlockNumber)>,
+  closed: List<BlockNumber>,
+) {
+  shift = Shift {
+    start: 5,
+    end,
+    readings: readings.map(((time, x, y, speed)) => Reading {
+      time,
+      at: Point(F64(10 * x), F64(10 * y)),
+      speed,
+    }),
+    lifts: lift_times.map(time => Time(time)),
+  }
+
+  notes = Notes {
+    pins: pins.map(((from, to, block)) => Pin { from, to, block }),
+    closures: closed.map(block => Closure { block, reason: "" }),
+    revisits_unknown: true,
+  }
+
+  found = review(Roads(hamlet()), hamlet().curbs(), shift, notes)
+  collected = found.verdicts.count(it => it.status == :collected)
+  expect collected + found.return_trip.approaches().size + found.return_trip.waiting.size == 12
 }
