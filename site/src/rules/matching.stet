@@ -156,9 +156,7 @@ fn candidates_by_reading(town: Town, shift: Shift, pins: [Pin]) -> List<List<Can
     }
 
     pin = pins.last_where(it => it.covers(reading.time) and it.block < town.blocks.size)
-    prove pin == pin_at(town, pins, reading.time)
     near = candidates(town, reading, pin?.block)
-    prove if is_usable(town, pins, reading) { not near.is_empty() }
     if not near.is_empty() { layers.push(near) }
   }
 

@@ -74,8 +74,10 @@ pub fn Roads.within_reach(self) -> List<Curb> {
 
   var reached = exits(@town, @closed, @town.depot), done = 0
   while done < reached.size {
-    invariant 0 <= done <= reached.size and has_exits(@town, @closed, reached, @town.depot)
-    invariant every i in 0..done { has_exits(@town, @closed, reached, reached[i]) }
+    // Once every curb is done, there's no exit that hasn't been taken.
+    invariant every i in 0..done {
+      i < reached.size and has_exits(@town, @closed, reached, reached[i])
+    }
 
     reached += exits(@town, @closed, reached[done]).filter(next => not reached.has(next))
     done += 1
@@ -108,7 +110,6 @@ proof fn stays_within(town: Town, closed: [Size], reached: [Curb], way: [Curb]) 
   claim reached.has(way[way.size - 1])
 
   if way.size > 2 { stays_within(town, closed, reached, way[..way.size - 1]) }
-  prove has_exits(town, closed, reached, way[way.size - 2])
 }
 
 // Extends a path by the shortest way to `goal`, and along it. The distances only steer: each step

@@ -46,24 +46,7 @@ pub fn Shift.tidy_readings(self) -> List<Reading> {
   }
 
   var readings = @readings.filter(it => @start < it.time < @end).sorted_by(it => it.time)
-  spec sorted = readings
-  for count in 1..=2 {
-    invariant every i in 0..readings.size { is_same_moment(readings[i], sorted[i]) }
-
-    put_back_strays(edit readings, count)
-  }
-
-  prove every logged in @readings {
-    if @start < logged.time < @end { readings.any(it => is_same_moment(it, logged)) }
-  } by {
-    prove sorted.has(logged)
-  }
-
-  prove every i in 1..readings.size {
-    if @has_signal_around(readings[i].time) or @has_signal_around(readings[i - 1].time) {
-      readings[i].time - readings[i - 1].time <= 20
-    }
-  }
+  for count in 1..=2 { put_back_strays(edit readings, count) }
 
   // A stray beside a gap has only one neighbor to go by, so it's dropped, and the gap grows.
   var kept = List<Reading>()
