@@ -34,32 +34,53 @@ A curb is one side of one block. The truck's arm is on its right, so it can only
 The brief left these open, so they were decided here:
 
 - The supervisor's finding overrides the table. She can mark a curb as collected only if it had a lift or is in a gap. If a later correction takes that away, her finding is set aside.
-- A lift in a gap is credited to no curb, since the path there is a guess.
+- A lift in a gap is credited to no curb, since the path there is a guess. It does take 9 seconds from the time that the truck had to drive, unless the gap has another lift under 9 seconds from it, when both may be jolts.
+- A reading that's over 45 m from every street is ignored unless it's pinned, so a run of those makes a gap too.
+- The arm doesn't log which bin it lifted, so a bin that's lifted twice counts as two.
 - A "confirmed miss" is any curb that's passed or missed. Unknown curbs join the return trip if she asks.
 - A curb that's blocked or cut off stays on the return list, as out of reach. The depot's drive can't be blocked.
 - Every street is two-way, and the truck turns round only at a junction or a dead end.
 
 ## What's proved
 
-These are claims on `review` in site/src/rules/review.stet, and hold for any town, readings, lifts and notes.
+Most of these are claims on `review` in site/src/rules/review.stet, and the rest are in the files beside it. They hold for any town, readings, lifts and notes.
 
-- **The matched path follows connected streets,** however it has been corrected.
-- **Driving past is never service.** A collected curb had a lift beside a slow reading that was matched to it, outside any gap. The one exception is a curb in a gap that the supervisor vouches for.
-- **Lifts earn the status.** Without a finding, a curb is collected just when two in three of its bins have lifts placed on it.
-- **A gap is unknown.** Any planned curb that the path runs along during a gap is unknown, unless enough of its lifts were seen or the supervisor has made a finding on it. So is any other that's found to be within the gap's reach.
+**The path**
+
+- **The matched path follows connected streets** from the depot and back, however it has been corrected.
+- **Each matched reading is one of the shift's,** with its own time and speed, in order of time. Just two are added, which put the truck at the depot as the shift starts and ends.
+- **A pinned reading lands on its pin's block,** and any other on a block within 45 m of it. A stray is measured from the place that it was put back to.
+- **A reading is left out only** if it's outside the shift, has no other in the 20 seconds before it or in the 20 after, or is unpinned and over 45 m from every street.
+
+**The statuses**
+
 - **Every planned curb has exactly one status.**
-- **Every passed or missed curb is on the return list,** including any that she marked as not collected, and no collected curb is.
-- **The return trip** follows connected streets, drives along each of its stops with that curb on its right, and keeps out of blocked streets.
+- **The lifts are the shift's, one for one.** A lift is credited to a curb just when it's outside any gap and beside a reading of 8 km/h or less, and then to the curb of such a reading. The two at the depot count as readings here.
+- **Lifts earn the status.** Without a finding, a curb is collected just when it's credited with at least one lift, and with two for every three of its bins.
+- **Driving past is never service.** Even with a finding, a collected curb had a lift beside a slow reading that was matched to it. The one exception is a curb in a gap that the supervisor vouches for.
+- **A passed curb was driven in its own direction,** and without a finding, a missed one wasn't.
+- **A gap is unknown.** Any planned curb that the path runs along during a gap is unknown, unless enough of its lifts were seen or the supervisor has made a finding on it. So is any other that's found to be within the gap's reach.
+- **Nothing else is unknown,** and each gap really is over 20 seconds between one matched reading and the next. How far it reaches beyond the path is only tested.
+- **Findings are followed.** A curb that she marks as not collected is missed. One that she marks as collected is collected, if it has a lift or is in a gap.
+- Recording or withdrawing a finding keeps those on other curbs. The same goes for other blocks' closures, and for pins that don't overlap.
 
-The proofs cover calls that return. That a review always finishes without a panic is only tested.
+**The return trip**
+
+- **Every passed or missed curb is on the return list,** and no collected curb is. Unknown ones are on it just when she asks.
+- **A listed curb is a stop if any open way leads to it,** so it's out of reach only when it really is.
+- **The trip goes from the depot and back** along connected streets, and keeps out of blocked ones.
+- **It takes its stops in the order of the driver's list,** each with that curb on its right. Each stop has one approach, and following those in turn retraces the trip.
+
+The proofs cover calls that return, and stop at the values that the page is given.
 
 ## What's only tested
 
-- That the matched path is the one that the truck took, that every real lift is placed, and how far a gap reaches. The days come from a simulated truck, so the review is marked against the truth on 120 of them. With the doubtful stretches corrected, every status but unknown is right on all of those. It isn't infallible: in a trial of 1,500 days, three had a collected curb called passed, since one of its lifts wasn't placed on it. Such a curb is listed under To check, and is on the return trip meanwhile.
+- That a review always finishes without a panic, which is tried on jumbled readings, lifts and notes.
+- That the matched path is the one that the truck took, that strays are put back in the right place, that every real lift lands on its own curb, and how far a gap reaches. The days come from a simulated truck, so the review is marked against the truth on 120 of them. With the doubtful stretches corrected, no curb on those is wrongly called collected, and none that was collected is called passed or missed. It isn't infallible: in a trial of 1,500 days, three had a collected curb called passed, since one of its lifts wasn't placed on it. Such a curb is listed under To check, and is on the return trip meanwhile.
+- The geometry, including the distance from a reading to a street, which the claims share with the code.
 - Which stretches are called doubtful.
-- That a curb is out of reach only when there's really no way to it, which is compared with a flood fill.
-- That the return trip is short. It's found by a heuristic, and may not be the shortest.
-- Everything that the page draws, says, saves and undoes.
+- That the return trip is short. Its distances are compared with a plain model, but its order is found by a heuristic, and may not be the shortest.
+- Everything that the page draws, says, saves and undoes. The tests press Print, and read the driver's sheet in Chromium's print styles. None sees the browser's own print dialog, or where the pages break.
 
 ## The code
 
