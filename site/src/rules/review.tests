@@ -1,5 +1,5 @@
 import ./geometry { Point }
-import ./hamlet { Leg, down, hamlet, shift_of, up }
+import ./hamlet { Leg, clockwise, down, hamlet, shift_of, up }
 import ./matching { Pin }
 import ./notes { Closure }
 import ./shift { Reading, Time }
@@ -34,6 +34,21 @@ test "each planned curb is judged once, and the far side of a street gets no cre
     (up(5), :collected),
     (up(1), :passed),
   ]
+}
+
+// The truck crawls down North Street from 30 s to 90 s, and its arm logs lifts at these times.
+fn after_crawling(lift_times: List<Time>) -> (Status, Size) {
+  legs = clockwise().map(curb => Leg { curb, lifts: if curb == down(2) { 1 } else { 0 } })
+  shift = Shift { ..shift_of(legs), lifts: lift_times }
+  verdict = review(Roads(hamlet()), [down(2)], shift, Notes {}).verdicts[0]
+  (verdict.status, verdict.evidence.lifts)
+}
+
+test "an arm that rattles at a crawl doesn't collect a curb" {
+  expect after_crawling([50, 51, 53]) == (:passed, 1)
+  expect after_crawling([50, 50, 50]) == (:passed, 1)
+  expect after_crawling([74, 50, 66, 58]) == (:passed, 1)
+  expect after_crawling([50, 59, 68]) == (:collected, 3)
 }
 
 test "the return trip takes in unknown curbs only when it's asked to" {
