@@ -67,6 +67,14 @@ pub fn review(roads: Roads, planned: [Curb], shift: Shift, notes: Notes) -> Revi
     if lift.place is :at(curb) { is_working(result.track, curb, lift.time) }
   }
 
+  // No more lifts are credited than the arm had time to make.
+  claim every later in 0..result.lifts.size {
+    every earlier in 0..later {
+      (one, other) = (result.lifts[earlier], result.lifts[later])
+      if one.place is :at(_) and other.place is :at(_) { (one.time - other.time).abs() >= 9 }
+    }
+  }
+
   // A lift that the readings bear out is never thrown away.
   claim every lift in result.lifts {
     every curb: Curb {
