@@ -36,7 +36,7 @@ The brief left these open, so they were decided here:
 - The supervisor's finding overrides the table. She can mark a curb as collected only if it had a lift or is in a gap. If a later correction takes that away, her finding is set aside.
 - A lift in a gap is credited to no curb, since the path there is a guess. It does take 9 seconds from the time that the truck had to drive, unless the gap has another lift under 9 seconds from it, when both may be jolts.
 - A reading that's over 45 m from every street is ignored unless it's pinned, so a run of those makes a gap too.
-- The arm doesn't log which bin it lifted, so a bin that's lifted twice counts as two.
+- The arm needs 9 seconds for a lift, so of a quicker burst only the first counts. It doesn't log which bin it lifted, so a bin that's lifted again later counts again.
 - A "confirmed miss" is any curb that's passed or missed. Unknown curbs join the return trip if she asks.
 - A curb that's blocked or cut off stays on the return list, as out of reach. The depot's drive can't be blocked.
 - Every street is two-way, and the truck turns round only at a junction or a dead end.
@@ -55,7 +55,8 @@ Most of these are claims on `review` in site/src/rules/review.stet, and the rest
 **The statuses**
 
 - **Every planned curb has exactly one status.**
-- **The lifts are the shift's, one for one.** A lift is credited to a curb just when it's outside any gap and beside a reading of 8 km/h or less, and then to the curb of such a reading. The two at the depot count as readings here.
+- **The lifts are the shift's, one for one.** A lift is credited only if it's outside any gap and beside a reading of 8 km/h or less, and then to that reading's curb. The two at the depot count as readings here.
+- **No two credited lifts are under 9 seconds apart.** A lift beside a slow reading goes uncredited only if it's that soon after another such lift.
 - **Lifts earn the status.** Without a finding, a curb is collected just when it's credited with at least one lift, and with two for every three of its bins.
 - **Driving past is never service.** Even with a finding, a collected curb had a lift beside a slow reading that was matched to it. The one exception is a curb in a gap that the supervisor vouches for.
 - **A passed curb was driven in its own direction,** and without a finding, a missed one wasn't.

@@ -1,13 +1,12 @@
 // Finds the gaps in a track, and every curb that the truck could have been on during one.
+import ./lifts { lift_seconds }
 import ./roads { Roads }
 import ./shift { Time }
 import ./town { Curb }
 import ./track { Fix, Track, is_gap }
 
-// The best that a truck can average on these streets, in meters a second, and the least time that
-// it has to stand still for a lift.
+// The best that a truck can average on these streets, in meters a second.
 const top_speed = 9.0
-const lift_seconds = 9
 
 // If the signal goes or returns this near a junction, the truck may have used any street there,
 // whichever one the reading was matched to.

@@ -29,3 +29,14 @@ test "a lift in a silence of over 20 seconds has no place" {
 }
 
 expect place(Track { path: [], fixes: [] }, 5).place == :unplaced
+
+test "a jolt at speed doesn't use up the arm's time for the lift after it" {
+  fixes = [(100, 30), (105, 30), (110, 0)].map(((time, speed)) => Fix {
+    reading: Reading { time, at: Point(0, 0), speed },
+    leg: 0,
+    along: 0.0,
+  })
+
+  placed = place_all(Track { path: [down(1)], fixes }, [103, 108, 109])
+  expect placed.map(lift => lift.place) == [:jolt(down(1)), :at(down(1)), :jolt(down(1))]
+}

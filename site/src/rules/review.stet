@@ -1,7 +1,7 @@
 // The whole review of a day, from its record and the supervisor's notes to the return trip. The
 // page shows what `review` returns, so the claims here are the rules that it keeps.
 import ./gaps { Gap, is_driven_unseen, is_silence }
-import ./lifts { Lift, is_working }
+import ./lifts { Lift, is_too_soon, is_working }
 import ./matching { is_from_shift, is_usable, may_be_on, runs_along_path }
 import ./notes { Notes }
 import ./roads { Roads }
@@ -75,10 +75,12 @@ pub fn review(roads: Roads, planned: [Curb], shift: Shift, notes: Notes) -> Revi
     }
   }
 
-  // A lift that the readings bear out is never thrown away.
-  claim every lift in result.lifts {
+  // A lift that the readings bear out is never thrown away, unless it's too soon after another.
+  claim every i, lift in result.lifts {
     every curb: Curb {
-      if is_working(result.track, curb, lift.time) { lift.place is :at(_) }
+      if is_working(result.track, curb, lift.time) {
+        lift.place is :at(_) or is_too_soon(result.track, shift.lifts, i)
+      }
     }
   }
 
@@ -176,7 +178,7 @@ pub fn review(roads: Roads, planned: [Curb], shift: Shift, notes: Notes) -> Revi
   }
 
   track = matching.match_trail(roads, shift, notes.pins)
-  placed = shift.lifts.map(time => lifts.place(track, time))
+  placed = lifts.place_all(track, shift.lifts)
   found = gaps.find(roads, track, shift.lifts)
   judged = verdicts.judge_all(roads.town, planned, track, placed, found, notes.rulings)
   return_trip = plan_return(roads.town, judged, notes)
