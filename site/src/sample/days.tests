@@ -2,6 +2,7 @@ import ../rules/notes { Notes }
 import ../rules/review
 import ../rules/roads { Roads }
 import ../rules/stretches
+import ../rules/verdicts { Status }
 
 expect "{date_of(0)} {date_of(1)}" == "2027-01-04 2026-12-28"
 
@@ -34,4 +35,25 @@ test "once the doubtful stretches are corrected, every status but unknown is the
     // Even before any correction, nothing is called collected that wasn't.
     expect first.verdicts.all(it => it.status != :collected or day.emptied.has(it.curb))
   }
+}
+
+// The status of the curb outside an address on one of the simulated days, and its credited lifts.
+fn judged_on(number: Int, house: Int, street: Str) -> (Status, Size) {
+  roads = Roads(wrenfield.town())
+  stops = wrenfield.route(roads).stops
+  found = review.review(roads, stops, make(roads.town, stops, number).shift, Notes {})
+  verdict = found.verdict(curb_at(roads.town, house, street)) else panic("it's planned")
+  (verdict.status, verdict.evidence.lifts)
+}
+
+test "two strays in a row don't take a lift to another street" {
+  expect judged_on(267, 19, "Quay Road") == (:collected, 4)
+  expect judged_on(618, 29, "Quay Road") == (:collected, 4)
+  expect judged_on(618, 12, "Kiln Road") == (:missed, 0)
+  expect judged_on(1027, 1, "Hill Road") == (:collected, 4)
+}
+
+test "a stray at speed doesn't send the path round another block" {
+  expect judged_on(51, 1, "Meadow Way") == (:missed, 0)
+  expect judged_on(187, 12, "Chapel Street") == (:passed, 0)
 }
