@@ -1,3 +1,5 @@
+import ./hamlet { Leg, clockwise, down, shift_of }
+
 // Each reading is a time and a distance east, at 5 m a second.
 fn tidied(readings: [(Time, F64)]) -> List<(Time, F64)> {
   logged = readings.map(((time, x)) => Reading { time, at: Point(x, 0), speed: 18 })
@@ -23,4 +25,31 @@ test "a lone reading in the middle of a gap is left alone" {
 
 test "readings are put in order, and those from outside the shift are dropped" {
   expect tidied([(10, 25), (200, 0), (5, 0)]) == [(5, 0), (10, 25)]
+}
+
+type Degrees = Int where 0 <= it < 360
+type FarOff = Int where 110 <= it <= 500
+
+// Any of the trail's 27 readings but the three at each end, which have too few neighbors to be
+// sure.
+type Inner = Size where 3 <= it < 24
+
+test "wherever one or two readings stray to, each ends up near the truck" (
+  first: (Inner, Degrees, FarOff),
+  second: (Degrees, FarOff),
+) {
+  truth =
+    shift_of(clockwise().map(curb => Leg { curb, lifts: if curb == down(2) { 4 } else { 0 } }))
+  for apart in 0..=3 {
+    var shift = copy truth
+    for (i, degrees, meters) in [first, (Inner(min(first.0 + apart, 23)), second.0, second.1)] {
+      angle = F64(degrees).to_radians()
+      leap = Point(angle.cos(), angle.sin()).times(F64(meters))
+      shift.readings[i].at = truth.readings[i].at.plus(leap)
+    }
+
+    tidy = shift.tidy_readings()
+    expect tidy.size == truth.readings.size
+    for i, reading in tidy { expect reading.at.distance_to(truth.readings[i].at) <= 45.0 }
+  }
 }

@@ -20,8 +20,14 @@ pub data Call { name: Text, curb: Curb, home: Size, words: Text }
 // A block that the driver says the truck couldn't get into.
 pub data Obstacle { block: Size, reason: Text }
 
-// `emptied` is what really happened. The page never looks at it, but the tests do.
-pub data Day { shift: Shift, calls: List<Call>, obstacles: List<Obstacle>, emptied: List<Curb> }
+// `path` and `emptied` are what really happened. The page never looks at them, but the tests do.
+pub data Day {
+  shift: Shift,
+  calls: List<Call>,
+  obstacles: List<Obstacle>,
+  path: List<Curb>,
+  emptied: List<Curb>,
+}
 
 const names: List<Text> = [
   "Mrs. Okafor", "Mr. Lindqvist", "Dr. Rahman", "Ms. Delgado", "Mr. Whitlock", "Mrs. Tanaka",
@@ -67,6 +73,7 @@ pub fn make(town: Town, stops: [Curb], number: Int) -> Day {
     shift: outing.shift,
     calls: calls_from(town, callers, number),
     obstacles,
+    path: outing.path,
     emptied: outing.emptied,
   }
 }

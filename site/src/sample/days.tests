@@ -6,6 +6,10 @@ import ../rules/verdicts { Status }
 
 expect "{date_of(0)} {date_of(1)}" == "2027-01-04 2026-12-28"
 
+fn truth(day: Day, curb: Curb) -> Status {
+  if day.emptied.has(curb) { :collected } else if day.path.has(curb) { :passed } else { :missed }
+}
+
 // The simulation knows what really happened, so it can mark the review. This tries the days that
 // the page offers, and many more.
 test "once the doubtful stretches are corrected, every status but unknown is the truth" {
@@ -25,10 +29,7 @@ test "once the doubtful stretches are corrected, every status but unknown is the
     }
 
     second = review.review(roads, stops, day.shift, notes)
-    wrong = second.verdicts.filter(it => {
-      it.status != :unknown and (it.status == :collected) != day.emptied.has(it.curb)
-    })
-
+    wrong = second.verdicts.filter(it => it.status != :unknown and it.status != truth(day, it.curb))
     expect (number, wrong) == (number, [])
     expect second.verdicts.count(it => it.status == :unknown) <= stops.size / 4
 

@@ -24,8 +24,8 @@ pub type Mishap =
 
 pub data Incident { mishap: Mishap, curb: Curb }
 
-// `emptied` is the truth that the page tries to recover: the curbs that were properly collected.
-pub data Outing { shift: Shift, emptied: List<Curb> }
+// The truth that the page tries to recover is the path, and the curbs that were properly collected.
+pub data Outing { shift: Shift, path: List<Curb>, emptied: List<Curb> }
 
 // Where the truck really is in one second.
 data Second { at: Point, speed: F64, is_echoing: Bool }
@@ -51,7 +51,7 @@ pub fn drive(town: Town, stops: [Curb], incidents: [Incident], start: Time, seed
 
   truck.approach(roads, edit path, town.depot.opposite())
   truck.cruise(town, town.depot.opposite())
-  Outing { shift: truck.record(start), emptied: truck.emptied }
+  Outing { shift: truck.record(start), path, emptied: truck.emptied }
 }
 
 // Drives to the start of the goal.
