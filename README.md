@@ -35,6 +35,7 @@ The brief left these open, so they were decided here:
 
 - The supervisor's finding overrides the table. She can mark a curb as collected only if it had a lift or is in a gap. If a later correction takes that away, her finding is set aside.
 - A lift in a gap is credited to no curb, since the path there is a guess. It does take 9 seconds from the time that the truck had to drive, unless the gap has another lift under 9 seconds from it, when both may be jolts.
+- A reading that leaps further than the truck's speed explains is a stray. It's put back between its neighbors, or dropped if it has none on one side.
 - A reading that's over 45 m from every street is ignored unless it's pinned, so a run of those makes a gap too.
 - The arm needs 9 seconds for a lift, so of a quicker burst only the first counts. It doesn't log which bin it lifted, so a bin that's lifted again later counts again.
 - A "confirmed miss" is any curb that's passed or missed. Unknown curbs join the return trip if she asks.

@@ -1,13 +1,11 @@
 // What a truck records in a day. Times are in seconds since midnight.
 import ./geometry { Point }
+import ./strays
 
 pub type Time = Int where 0 <= it <= 24 * 60 * 60
 
 // Readings come every few seconds. Any longer than this without one is a gap.
 pub const longest_silence = 20
-
-// A reading that's this much further from its neighbors than the truck's speed explains is a stray.
-const stray_meters = 45.0
 
 // The speed is in km/h. It comes from the wheels, so it's right even when the position isn't.
 pub data Reading { time: Time, at: Point, speed: Int }
@@ -45,45 +43,31 @@ pub fn Shift.tidy_readings(self) -> List<Reading> {
     if @has_signal_around(reading.time) { result.any(it => is_same_moment(it, reading)) }
   }
 
-  var readings = @readings.filter(it => @start < it.time < @end).sorted_by(it => it.time)
-  for count in 1..=2 { put_back_strays(edit readings, count) }
+  readings = @readings.filter(it => @start < it.time < @end).sorted_by(it => it.time)
+  is_stray = strays.find(readings)
+  var sound = List<Reading>()
+  for i, reading in readings {
+    if not is_stray[i] { sound.push(reading) }
+  }
 
-  // A stray beside a gap has only one neighbor to go by, so it's dropped, and the gap grows.
+  // A stray beside a gap or at an end has only one neighbor to go by, so it's dropped.
   var kept = List<Reading>()
   for i, reading in readings {
     invariant every done in readings[..i] {
       if @has_signal_around(done.time) { kept.any(it => is_same_moment(it, done)) }
     }
 
-    is_stray =
-      0 < i < readings.size - 1 and is_stray_at_edge(readings[i - 1], reading, readings[i + 1])
-    if not is_stray { kept.push(reading) }
+    if not is_stray[i] {
+      kept.push(reading)
+    } else if has_both_neighbors(readings, reading.time) {
+      kept.push(Reading { ..reading, at: strays.place(reading, sound) })
+    }
   }
 
   kept
 }
 
-// Mends each run of `count` readings that leaps away from the trail and back again.
-fn put_back_strays(edit readings: [Reading], count: Int) {
-  claim every i in 0..readings.size { is_same_moment(readings[i], (old readings)[i]) }
-
-  for end in count + 1..readings.size {
-    first = end - count
-    (before, after) = (readings[first - 1], readings[end])
-    if is_leap(before, readings[first]) and is_leap(readings[end - 1], after) {
-      for i in 0..count {
-        readings[first + i].at = before.at.toward(after.at, F64(i + 1) / F64(count + 1))
-      }
-    }
-  }
-}
-
-fn is_stray_at_edge(earlier: Reading, reading: Reading, later: Reading) -> Bool {
-  (is_leap(earlier, reading) and later.time - reading.time > longest_silence)
-    or (is_leap(reading, later) and reading.time - earlier.time > longest_silence)
-}
-
-fn is_leap(from: Reading, to: Reading) -> Bool {
-  driven = F64(max(from.speed, to.speed)) / 3.6 * F64(to.time - from.time)
-  to.time - from.time <= longest_silence and from.at.distance_to(to.at) > driven + stray_meters
+fn has_both_neighbors(readings: [Reading], time: Time) -> Bool {
+  readings.any(it => 0 < time - it.time <= longest_silence)
+    and readings.any(it => 0 < it.time - time <= longest_silence)
 }

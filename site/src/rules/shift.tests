@@ -28,7 +28,9 @@ test "readings are put in order, and those from outside the shift are dropped" {
 }
 
 type Degrees = Int where 0 <= it < 360
-type FarOff = Int where 110 <= it <= 500
+
+// Two that are nearer than this can land where a fast truck might really have turned.
+type FarOff = Int where 130 <= it <= 500
 
 // Any of the trail's 27 readings but the three at each end, which have too few neighbors to be
 // sure.
@@ -52,4 +54,14 @@ test "wherever one or two readings stray to, each ends up near the truck" (
     expect tidy.size == truth.readings.size
     for i, reading in tidy { expect reading.at.distance_to(truth.readings[i].at) <= 45.0 }
   }
+}
+
+test "a stray at either end of the trail is dropped" {
+  expect tidied([(5, 200), (10, 25), (15, 50), (20, 75), (25, -99)])
+    == [(10, 25), (15, 50), (20, 75)]
+}
+
+test "of two strays before a gap, the first stays with the last sound reading" {
+  expect tidied([(5, 0), (10, 25), (15, 50), (20, 300), (25, -300), (60, 99)])
+    == [(5, 0), (10, 25), (15, 50), (20, 50), (60, 99)]
 }

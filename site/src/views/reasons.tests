@@ -8,7 +8,7 @@ test "each kind of evidence is put into words" {
   for (number, street, reason) in [
     (19, "Orchard Avenue", "4 of 5 bins were lifted at 7:59."),
     (11, "Kiln Road", "Only 1 of 7 bins was lifted at 7:06."),
-    (11, "Hill Road", "The truck drove past at 7:33, doing 26 km/h, and lifted nothing."),
+    (11, "Hill Road", "The truck drove past at 7:33, doing 27 km/h, and lifted nothing."),
     (
       8,
       "Orchard Avenue",
