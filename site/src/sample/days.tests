@@ -58,3 +58,13 @@ test "a stray at speed doesn't send the path round another block" {
   expect judged_on(51, 1, "Meadow Way") == (:missed, 0)
   expect judged_on(187, 12, "Chapel Street") == (:passed, 0)
 }
+
+test "a strong echo can still be moved back to Foundry Street" {
+  roads = Roads(wrenfield.town())
+  town = roads.town
+  stops = wrenfield.route(roads).stops
+  found = review.review(roads, stops, make(town, stops, each(2213, 3030)).shift, Notes {})
+  [echo] = stretches.of(found.track, found.lifts).filter(it => it.is_doubtful(town))
+    else panic("one stretch is doubtful")
+  expect echo.other_blocks(town).has(beside_the_foundry(town).block)
+}
