@@ -1,3 +1,4 @@
+import ./geometry { Point }
 import ./hamlet { Leg, clockwise, down, hamlet, shift_of, up }
 import ./notes { Notes }
 import ./review
@@ -35,3 +36,16 @@ test "readings that keep well to one side of their street are doubtful" {
 }
 
 test "lifts where nobody lives are doubtful" { expect doubtful(lifting_on(up(0))) == [up(0)] }
+
+type Along = Int where 0 <= it <= 120
+type Across = Int where -45 <= it <= 45
+
+test "a stretch can be moved to any street that its readings could have been matched to" (
+  first: (Along, Across),
+  others: List<(Along, Across)>,
+) {
+  // These are all within 45 m of North Street.
+  readings =
+    ([first] + others).map(((x, y)) => Reading { time: 0, at: Point(F64(x), F64(y)), speed: 0 })
+  expect Stretch { curb: down(1), readings, lifts: 0 }.other_blocks(hamlet()).has(2)
+}
