@@ -13,7 +13,7 @@ It's written in Stet, whose pages are experimental. It has no server, and has on
 Pick one of twelve Mondays. The latest has one of everything that can go wrong.
 
 - **Calls** answers each resident from the record. Click any curb on the map for its evidence.
-- **To check** lists what's in doubt. Move a stretch to the street that it belongs on, or record what you've found out about a curb.
+- **To check** lists what's in doubt. Move a stretch to any street within 45 m of its readings, or record what you've found out about a curb.
 - **Return trip** covers the curbs that are still owed. Mark streets as blocked, and print it for the driver.
 - **Curbs** has them all, to search, sort or download.
 - **Replay** plays the day back, with each reading tied to the place that it was matched to.

@@ -35,7 +35,7 @@ pub fn Stretch.meters_from(self, town: Town, block: Size) -> F64 {
 pub fn Stretch.other_blocks(self, town: Town) -> List<Size> {
   blocks = List.filled_by(town.blocks.size, block => Size(block))
   blocks
-    .filter(block => block != @curb.block and @meters_from(town, block) <= search_meters * 0.75)
+    .filter(block => block != @curb.block and @meters_from(town, block) <= search_meters)
     .sorted_by(block => @meters_from(town, block))
 }
 
