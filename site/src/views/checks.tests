@@ -68,3 +68,21 @@ test "a stretch shows its own figures, and how well each street fits" {
   expect tab.texts(css(".figures dd")) == ["14", "8 km/h", "4"]
   expect tab.texts(css(".options .muted")) == ["27 m away, has homes", "15 m away, no homes"]
 }
+
+test "pinning one reading beside a doubtful stretch doesn't settle the rest of it" {
+  tab = open_tab("/")
+  tab.type("Day", "Monday, Nov 30, 2026")
+
+  // This is the short block of Cooper Street at the lane's east end, which has one reading.
+  tab.click(css("[data-curb='54']"))
+  tab.click(css(".visits button"))
+  tab.click(css("strong", text: "Move to Tanner’s Lane"))
+  expect tab.texts(css(".subject .badge")) == ["Doubtful"] and tab.is_visible("Remove pin")
+  expect tab.is_visible("To check 6")
+  tab.click("Back")
+  expect tab.texts(css(".calls .badge"))[0] == "Check first"
+  click_curb(tab, 11, "Foundry Street")
+  tab.click("Check that stretch")
+  tab.click(css("strong", text: "Move to Foundry Street"))
+  expect tab.is_visible("11–19 Foundry Street is now collected.") and tab.is_visible("To check 5")
+}
