@@ -30,8 +30,7 @@ pub live noted = @notebook.value.days.get(@day_number) else Notes {}
 pub live findings = review.review(@open_roads, @route.stops, @day.shift, @noted)
 pub live stretches = legs.of(@findings.track, @findings.lifts)
 
-pub live doubtful_stretches =
-  @stretches.filter(it => it.is_doubtful(@town) and it.pin(@noted.pins) is none)
+pub live doubtful_stretches = @stretches.filter(it => it.is_doubtful(@town, @noted.pins))
 
 pub live unsettled = @findings.verdicts.filter(it => it.is_unsettled())
 

@@ -47,7 +47,8 @@ pub fn Stretch.pin(self, pins: [Pin]) -> Pin? {
 }
 
 // A stretch is doubtful if its readings are far from its street, or it has lifts but no homes.
-pub fn Stretch.is_doubtful(self, town: Town) -> Bool {
+pub fn Stretch.is_doubtful(self, town: Town, pins: [Pin]) -> Bool {
+  if @pin(pins) is not none { return false }
   is_adrift = @readings.size >= least_readings and @meters_from(town, @curb.block) > drift_meters
   is_adrift or (@lifts > 0 and town.bins(@curb) == 0)
 }

@@ -14,8 +14,8 @@ fn lifting_on(lifted: Curb) -> Shift {
   shift_of(clockwise().map(curb => Leg { curb, lifts: if curb == lifted { 3 } else { 0 } }))
 }
 
-fn doubtful(shift: Shift) -> List<Curb> {
-  stretches_in(shift).filter(it => it.is_doubtful(hamlet())).map(it => it.curb)
+fn doubtful(shift: Shift, pins: List<Pin> = []) -> List<Curb> {
+  stretches_in(shift).filter(it => it.is_doubtful(hamlet(), pins)).map(it => it.curb)
 }
 
 test "a stretch has its leg's times, speed and lifts" {
@@ -36,6 +36,24 @@ test "readings that keep well to one side of their street are doubtful" {
 }
 
 test "lifts where nobody lives are doubtful" { expect doubtful(lifting_on(up(0))) == [up(0)] }
+
+type Second = Int where 0 <= it <= 140
+
+test "a pin settles only the lifts that it covers" (from: Second, to: Second) {
+  // The lifts are at 90, 105 and 120 s, and each is placed by the reading 3 s before it.
+  is_settled = from <= 87 and 117 <= to
+  expect doubtful(lifting_on(up(0)), pins: [Pin { from, to, block: 0 }]).is_empty() == is_settled
+}
+
+test "a pin settles only the readings that it covers" (from: Second, to: Second) {
+  var shift = lifting_on(down(2))
+  for edit reading in shift.readings {
+    if 32 <= reading.time <= 87 { reading.at.y -= 15.0 }
+  }
+
+  left = shift.readings.count(it => 32 <= it.time <= 87 and not from <= it.time <= to)
+  expect doubtful(shift, pins: [Pin { from, to, block: 2 }]).is_empty() == (left < 6)
+}
 
 type Along = Int where 0 <= it <= 120
 type Across = Int where -45 <= it <= 45

@@ -23,7 +23,7 @@ test "once the doubtful stretches are corrected, every status but unknown is the
     var notes = Notes {}
     first = review.review(roads, stops, day.shift, notes)
     for stretch in stretches.of(first.track, first.lifts) {
-      if stretch.is_doubtful(town) and stretch.other_blocks(town).has(foundry) {
+      if stretch.is_doubtful(town, []) and stretch.other_blocks(town).has(foundry) {
         notes.pin(stretch.pin_to(foundry))
       }
     }
@@ -64,7 +64,7 @@ test "a strong echo can still be moved back to Foundry Street" {
   town = roads.town
   stops = wrenfield.route(roads).stops
   found = review.review(roads, stops, make(town, stops, each(2213, 3030)).shift, Notes {})
-  [echo] = stretches.of(found.track, found.lifts).filter(it => it.is_doubtful(town))
+  [echo] = stretches.of(found.track, found.lifts).filter(it => it.is_doubtful(town, []))
     else panic("one stretch is doubtful")
   expect echo.other_blocks(town).has(beside_the_foundry(town).block)
 }

@@ -10,13 +10,14 @@ import ./wording { clock }
 
 pub view StretchPanel(stretch: Stretch) {
   live pin = stretch.pin(desk.noted.pins)
+  live is_doubtful = stretch.is_doubtful(desk.town, desk.noted.pins)
   live others = stretch.other_blocks(desk.town)
 
   <header class="subject">
     <h2>{desk.town.street(stretch.curb)}</h2>
     if @pin is not none {
       <span class="badge primary">"Pinned by you"</span>
-    } else if stretch.is_doubtful(desk.town) {
+    } else if @is_doubtful {
       <span class="badge warning">"Doubtful"</span>
     }
   </header>
@@ -28,7 +29,7 @@ pub view StretchPanel(stretch: Stretch) {
     <div><dt>"Average speed"</dt><dd>"{stretch.average_speed()} km/h"</dd></div>
     <div><dt>"Lifts"</dt><dd>"{stretch.lifts}"</dd></div>
   </dl>
-  if @pin is none and stretch.is_doubtful(desk.town) { <p class="reason">{doubt(stretch)}</p> }
+  if @is_doubtful { <p class="reason">{doubt(stretch)}</p> }
   <div class="row">
     <button on.click={replay.play_between(stretch.from(), stretch.to())}>
       <Icon name={icons.play}/>"Watch this stretch"
