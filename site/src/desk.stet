@@ -44,7 +44,7 @@ pub live can_redo = @history.can_redo()
 pub fn stretch_that_may_explain(verdict: Verdict) -> Stretch? {
   if verdict.status == :collected or verdict.ruling is not none { return none }
   @doubtful_stretches.first_where(
-    it => it.lifts > 0 and it.other_blocks(@town).has(verdict.curb.block)
+    it => it.lifts() > 0 and it.other_blocks(@town).has(verdict.curb.block)
   )
 }
 

@@ -11,8 +11,12 @@ const drift_meters = 10.0
 // Fewer readings than this say too little about which street they're from.
 const least_readings = 6
 
-// One run along one curb, and the readings that were matched to it.
-pub data Stretch { curb: Curb, readings: List<Reading>, lifts: Size } where not readings.is_empty()
+// One run along one curb, and the readings that were matched to it. For each of its lifts,
+// `lifted_at` has the time of the reading that placed it here.
+pub data Stretch { curb: Curb, readings: List<Reading>, lifted_at: List<Time> }
+  where not readings.is_empty()
+
+pub fn Stretch.lifts(self) -> Size { @lifted_at.size }
 
 pub fn Stretch.from(self) -> Time { @readings[0].time }
 
@@ -27,8 +31,12 @@ pub fn Stretch.average_speed(self) -> Int {
 
 // How far the readings are from a block, on average.
 pub fn Stretch.meters_from(self, town: Town, block: Size) -> F64 {
+  average_meters(@readings, town, block)
+}
+
+fn average_meters(readings: [Reading], town: Town, block: Size) -> F64 {
   line = town.blocks[block].forward.line
-  @readings.sum(it => line.project(it.at).distance) / F64(@readings.size)
+  readings.sum(it => line.project(it.at).distance) / F64(readings.size)
 }
 
 // The blocks that the readings could be moved to, with the nearest first.
@@ -41,16 +49,20 @@ pub fn Stretch.other_blocks(self, town: Town) -> List<Size> {
 
 pub fn Stretch.pin_to(self, block: Size) -> Pin { Pin { from: @from(), to: @to(), block } }
 
-// The pin that holds this stretch where it is.
+// The pin that holds this stretch, or a part of it, where it is.
 pub fn Stretch.pin(self, pins: [Pin]) -> Pin? {
   pins.last_where(pin => pin.block == @curb.block and @readings.any(it => pin.covers(it.time)))
 }
 
-// A stretch is doubtful if its readings are far from its street, or it has lifts but no homes.
+// A stretch is doubtful if its readings are far from its street, or it has lifts but no homes. A
+// pin settles only the part that it covers.
 pub fn Stretch.is_doubtful(self, town: Town, pins: [Pin]) -> Bool {
-  if @pin(pins) is not none { return false }
-  is_adrift = @readings.size >= least_readings and @meters_from(town, @curb.block) > drift_meters
-  is_adrift or (@lifts > 0 and town.bins(@curb) == 0)
+  loose =
+    @readings.filter(it => not pins.any(pin => pin.block == @curb.block and pin.covers(it.time)))
+  is_adrift =
+    loose.size >= least_readings and average_meters(loose, town, @curb.block) > drift_meters
+  has_loose_lift = loose.any(it => @lifted_at.has(it.time))
+  is_adrift or (has_loose_lift and town.bins(@curb) == 0)
 }
 
 // A leg that has no readings, as in a gap, has no stretch.
@@ -58,8 +70,9 @@ pub fn of(track: Track, lifts: [Lift]) -> List<Stretch> {
   var stretches = List<Stretch>()
   for leg, curb in track.path {
     readings = track.fixes.filter(fix => fix.leg == leg).map(fix => fix.reading)
-    lifted = lifts.count(lift => lift.place is :at(_) and lift.fix?.leg == leg)
-    if not readings.is_empty() { stretches.push(Stretch { curb, readings, lifts: lifted }) }
+    credited = lifts.filter(lift => lift.place is :at(_) and lift.fix?.leg == leg)
+    lifted_at = credited.filter_map(lift => lift.fix?.reading.time)
+    if not readings.is_empty() { stretches.push(Stretch { curb, readings, lifted_at }) }
   }
 
   stretches

@@ -21,7 +21,7 @@ fn doubtful(shift: Shift, pins: List<Pin> = []) -> List<Curb> {
 test "a stretch has its leg's times, speed and lifts" {
   north = stretches_in(lifting_on(down(2)))[2]
   expect (north.curb, north.from(), north.to()) == (down(2), 32, 87)
-  expect north.average_speed() == 7 and north.lifts == 3
+  expect north.average_speed() == 7 and north.lifts() == 3
   expect north.other_blocks(hamlet()).is_empty()
 }
 
@@ -65,5 +65,5 @@ test "a stretch can be moved to any street that its readings could have been mat
   // These are all within 45 m of North Street.
   readings =
     ([first] + others).map(((x, y)) => Reading { time: 0, at: Point(F64(x), F64(y)), speed: 0 })
-  expect Stretch { curb: down(1), readings, lifts: 0 }.other_blocks(hamlet()).has(2)
+  expect Stretch { curb: down(1), readings, lifted_at: [] }.other_blocks(hamlet()).has(2)
 }

@@ -7,7 +7,10 @@ import ./parts { CurbCard }
 import ./stretch_panel
 import ./wording { clock }
 
-live pinned = desk.stretches.filter(it => it.pin(desk.noted.pins) is not none)
+live pinned = desk.stretches.filter(it => {
+  it.pin(desk.noted.pins) is not none and not it.is_doubtful(desk.town, desk.noted.pins)
+})
+
 live ruled = desk.findings.verdicts.filter(it => it.ruling is not none)
 
 pub live count = desk.doubtful_stretches.size + desk.unsettled.size

@@ -56,7 +56,7 @@ view Visits(curb: Curb) {
           <button class="plain" on.click={focus.go_to_stretch(visit)}>
             <strong>"{wording.clock(visit.from())}, {side}"</strong>
             <span class="muted">
-              "{visit.average_speed()} km/h, {visit.lifts.with_noun("lift", "lifts")}"
+              "{visit.average_speed()} km/h, {visit.lifts().with_noun("lift", "lifts")}"
             </span>
           </button>
         </li>

@@ -12,7 +12,7 @@ pub fn reason_for(verdict: Verdict) -> Text {
 }
 
 pub fn rival(stretch: Stretch) -> Text {
-  "The path puts {stretch.lifts.with_noun("lift", "lifts")} on {desk.town.street(stretch.curb)} that may belong here."
+  "The path puts {stretch.lifts().with_noun("lift", "lifts")} on {desk.town.street(stretch.curb)} that may belong here."
 }
 
 // The cases are in the order in which the rules weigh them.

@@ -15,10 +15,10 @@ pub view StretchPanel(stretch: Stretch) {
 
   <header class="subject">
     <h2>{desk.town.street(stretch.curb)}</h2>
-    if @pin is not none {
-      <span class="badge primary">"Pinned by you"</span>
-    } else if @is_doubtful {
+    if @is_doubtful {
       <span class="badge warning">"Doubtful"</span>
+    } else if @pin is not none {
+      <span class="badge primary">"Pinned by you"</span>
     }
   </header>
   <p class="muted">
@@ -27,7 +27,7 @@ pub view StretchPanel(stretch: Stretch) {
   <dl class="figures">
     <div><dt>"Readings"</dt><dd>"{stretch.readings.size}"</dd></div>
     <div><dt>"Average speed"</dt><dd>"{stretch.average_speed()} km/h"</dd></div>
-    <div><dt>"Lifts"</dt><dd>"{stretch.lifts}"</dd></div>
+    <div><dt>"Lifts"</dt><dd>"{stretch.lifts()}"</dd></div>
   </dl>
   if @is_doubtful { <p class="reason">{doubt(stretch)}</p> }
   <div class="row">
@@ -38,11 +38,13 @@ pub view StretchPanel(stretch: Stretch) {
   <section class="task" tabindex="-1">
     <h3>"Which street was the truck on?"</h3>
     if @pin is some(pin) {
-      <p>"You’ve pinned these readings to {desk.town.street(stretch.curb)}."</p>
+      which = if @is_doubtful { "only some of these" } else { "these" }
+      <p>"You’ve pinned {which} readings to {desk.town.street(stretch.curb)}."</p>
       <div class="row">
         <button on.click={correct(notes => notes.unpin(pin))}>"Remove pin"</button>
       </div>
-    } else {
+    }
+    if @pin is none or @is_doubtful {
       <p class="muted">
         if @others.is_empty() {
           "No other street is near enough to these readings."
@@ -75,8 +77,8 @@ fn has_homes(block: Size) -> Bool {
 }
 
 pub fn doubt(stretch: Stretch) -> Text {
-  if stretch.lifts > 0 and desk.town.bins(stretch.curb) == 0 {
-    "The truck lifted {wording.bins(stretch.lifts)} here, but nobody lives on this side."
+  if stretch.lifts() > 0 and desk.town.bins(stretch.curb) == 0 {
+    "The truck lifted {wording.bins(stretch.lifts())} here, but nobody lives on this side."
   } else {
     "The readings keep well to one side of this street."
   }

@@ -94,7 +94,7 @@ view Chart() {
 // A run that's only on the way to somewhere else has no color.
 fn color_of(stretch: Stretch) -> Status? {
   status = try desk.findings.verdict(stretch.curb)?.status
-  if stretch.lifts > 0 or status == :passed { status } else { none }
+  if stretch.lifts() > 0 or status == :passed { status } else { none }
 }
 
 view Scrubber() {
