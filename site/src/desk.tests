@@ -42,3 +42,29 @@ test "saved text that makes no sense is ignored" {
   tab.reload()
   expect tally(tab) == "68 3 5 3"
 }
+
+// The notebook as another tab would save it, after marking 22 Willow Drive as collected.
+fn saved_elsewhere() -> Text? {
+  other = open_tab("/", browser: "elsewhere")
+  mark_collected(other, 22, "Willow Drive")
+  other.stored(:local, "notebook")
+}
+
+test "a tab that slept through another's finding doesn't erase it" {
+  tab = open_tab("/")
+  tab.store(:local, "notebook", saved_elsewhere(), is_heard: false)
+  mark_collected(tab, 11, "Kiln Road")
+  tab.reload()
+  expect tally(tab) == "70 2 5 2"
+}
+
+test "nor does its Undo or Redo" {
+  tab = open_tab("/")
+  mark_collected(tab, 11, "Kiln Road")
+  step = each("Undo", "Redo")
+  if step == "Redo" { tab.click("Undo") }
+  tab.store(:local, "notebook", saved_elsewhere(), is_heard: false)
+  tab.click(step)
+  tab.reload()
+  expect tally(tab) == "69 3 5 2"
+}
