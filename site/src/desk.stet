@@ -55,19 +55,25 @@ pub fn open(number: DayNumber) {
 
 // Changes the open day's notes, as one step that can be undone.
 pub fn change(make_change: fn(edit Notes)) {
-  var next = copy @noted
+  var next = newest_notes()
   @history.change(edit next, it => make_change(edit it))
   save(next)
 }
 
 pub fn step_back() {
-  var next = copy @noted
+  var next = newest_notes()
   if @history.undo(edit next) { save(next) }
 }
 
 pub fn step_forward() {
-  var next = copy @noted
+  var next = newest_notes()
   if @history.redo(edit next) { save(next) }
+}
+
+// A tab that was frozen hasn't heard what the others saved meanwhile.
+fn newest_notes() -> Notes {
+  @notebook.read_again()
+  @noted
 }
 
 fn save(next: Notes) {

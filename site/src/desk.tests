@@ -68,3 +68,13 @@ test "nor does its Undo or Redo" {
   tab.reload()
   expect tally(tab) == "69 3 5 2"
 }
+
+test "notes that couldn't be saved are kept, and go with the next save" {
+  tab = open_tab("/")
+  tab.set_storage_full(true)
+  mark_collected(tab, 22, "Willow Drive")
+  tab.set_storage_full(false)
+  mark_collected(tab, 11, "Kiln Road")
+  tab.reload()
+  expect tally(tab) == "70 2 5 2"
+}
