@@ -86,3 +86,12 @@ test "pinning one reading beside a doubtful stretch doesn't settle the rest of i
   tab.click(css("strong", text: "Move to Foundry Street"))
   expect tab.is_visible("11–19 Foundry Street is now collected.") and tab.is_visible("To check 5")
 }
+
+test "two blocks of one street can be told apart when moving a stretch" {
+  tab = open_tab("/")
+  tab.type("Day", "Monday, Nov 30, 2026")
+  tab.click(css("[data-curb='54']"))
+  tab.click(css(".visits button"))
+  choices = tab.texts(css(".options strong"))
+  expect choices.size == 6 and Set.of(choices).size == 6
+}
