@@ -24,7 +24,7 @@ test "the doubtful stretch, the half-done curb and the curbs in the gap are list
 
 test "moving the stretch gives Foundry Street its lifts back, until the pin is removed" {
   tab = open_the_lane()
-  tab.click(css("strong", text: "Move to Foundry Street"))
+  tab.click(css("strong", text: "Move to 11–20 Foundry Street"))
   expect tally(tab) == "69 3 4 3" and tab.is_visible("11–19 Foundry Street is now collected.")
   expect tab.texts(css(".subject h2")) == ["Foundry Street"] and tab.is_visible("To check 4")
   tab.click("Remove pin")
@@ -33,7 +33,7 @@ test "moving the stretch gives Foundry Street its lifts back, until the pin is r
 
 test "keeping the stretch where it is confirms the miss" {
   tab = open_the_lane()
-  tab.click(css("strong", text: "Keep on Tanner’s Lane"))
+  tab.click(css("strong", text: "Keep on Tanner’s Lane (no homes)"))
   tab.click("Calls 6")
   expect tally(tab) == "68 3 5 3" and tab.texts(css(".calls .badge"))[1] == "It was missed"
 }
@@ -48,7 +48,7 @@ test "the curb in doubt leads to its stretch" {
 
 test "once everything is settled, the list says so" {
   tab = open_the_lane()
-  tab.click(css("strong", text: "Move to Foundry Street"))
+  tab.click(css("strong", text: "Move to 11–20 Foundry Street"))
   for _ in 0..4 {
     tab.click("Back")
     tab.click(css(".open-checks li:first-child button"))
@@ -66,7 +66,7 @@ test "a stretch shows its own figures, and how well each street fits" {
   // The echo pushes the readings 26 m south of a truck that's 2 m right of Foundry Street's middle.
   // The lane is 42 m away.
   expect tab.texts(css(".figures dd")) == ["14", "8 km/h", "4"]
-  expect tab.texts(css(".options .muted")) == ["27 m away, has homes", "15 m away, no homes"]
+  expect tab.texts(css(".options .muted")) == ["27 m away", "15 m away"]
 }
 
 test "pinning one reading beside a doubtful stretch doesn't settle the rest of it" {
@@ -76,14 +76,14 @@ test "pinning one reading beside a doubtful stretch doesn't settle the rest of i
   // This is the short block of Cooper Street at the lane's east end, which has one reading.
   tab.click(css("[data-curb='54']"))
   tab.click(css(".visits button"))
-  tab.click(css("strong", text: "Move to Tanner’s Lane"))
+  tab.click(css("strong", text: "Move to Tanner’s Lane (no homes)"))
   expect tab.texts(css(".subject .badge")) == ["Doubtful"] and tab.is_visible("Remove pin")
   expect tab.is_visible("To check 6")
   tab.click("Back")
   expect tab.texts(css(".calls .badge"))[0] == "Check first"
   click_curb(tab, 11, "Foundry Street")
   tab.click("Check that stretch")
-  tab.click(css("strong", text: "Move to Foundry Street"))
+  tab.click(css("strong", text: "Move to 11–20 Foundry Street"))
   expect tab.is_visible("11–19 Foundry Street is now collected.") and tab.is_visible("To check 5")
 }
 

@@ -5,7 +5,6 @@ import ../desk
 import ../replay
 import ../rules/notes { Notes }
 import ../rules/stretches { Stretch }
-import ../rules/town { Curb }
 import ./wording { clock }
 
 pub view StretchPanel(stretch: Stretch) {
@@ -63,17 +62,10 @@ pub view StretchPanel(stretch: Stretch) {
 view Option(stretch: Stretch, block: Size, verb: Str) {
   <li>
     <button class="plain" on.click={correct(notes => notes.pin(stretch.pin_to(block)))}>
-      <strong>"{verb} {desk.town.blocks[block].street}"</strong>
-      <span class="muted">
-        "{stretch.meters_from(desk.town, block).to_fixed(0)} m away, {if has_homes(block) { "has homes" } else { "no homes" }}"
-      </span>
+      <strong>"{verb} {wording.block(desk.town.blocks[block])}"</strong>
+      <span class="muted">"{stretch.meters_from(desk.town, block).to_fixed(0)} m away"</span>
     </button>
   </li>
-}
-
-fn has_homes(block: Size) -> Bool {
-  curb = Curb { block, is_forward: true }
-  desk.town.bins(curb) + desk.town.bins(curb.opposite()) > 0
 }
 
 pub fn doubt(stretch: Stretch) -> Text {
