@@ -34,3 +34,13 @@ test "the download has every curb once, whatever the search" {
   expect lines.size == 80 and Set.of(lines.map(line => copy line[0])).size == 80
   expect lines.has(["11–23 Kiln Road", "Passed", "1", "7", "Only 1 of 7 bins was lifted at 7:06."])
 }
+
+test "the keyboard can open a bridge, to see the truck on it and say why it's blocked" {
+  tab = open_tab("/")
+  tab.click("Curbs 79")
+  tab.press_in("Mill Bridge", "enter")
+  expect tab.count(css(".visits li")) > 0
+  tab.type("What’s in the way", "Flooded")
+  tab.press("enter")
+  expect tab.is_visible("It’s blocked, so the return trip keeps out. “Flooded”")
+}
