@@ -1,4 +1,5 @@
 import test_tabs { BrowserTab, css, open_tab }
+import ../sample/wrenfield
 
 with test_tabs
 
@@ -43,4 +44,22 @@ test "the keyboard can open a bridge, to see the truck on it and say why it's bl
   tab.type("What’s in the way", "Flooded")
   tab.press("enter")
   expect tab.is_visible("It’s blocked, so the return trip keeps out. “Flooded”")
+}
+
+test "every block in town has a button in the list of curbs" {
+  tab = open_tab("/")
+  tab.click("Curbs 79")
+  town = wrenfield.town()
+  buttons = tab.texts(css(".panel-body button"))
+  unlisted = town.curbs().filter(curb => {
+    names: List<Text> = if town.bins(curb) + town.bins(curb.opposite()) == 0 {
+      ["{town.street(curb)}"]
+    } else {
+      [wording.curb(town, curb), wording.curb(town, curb.opposite())]
+    }
+
+    not names.any(name => buttons.has(name))
+  })
+
+  expect unlisted.map(curb => wording.curb(town, curb)) == []
 }
