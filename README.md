@@ -15,10 +15,10 @@ Pick one of twelve Mondays. The latest has one of everything that can go wrong.
 - **Calls** answers each resident from the record. Click any curb on the map for its evidence.
 - **To check** lists what's in doubt. Move a stretch to any street within 45 m of its readings, or record what you've found out about a curb.
 - **Return trip** covers the curbs that are still owed. Mark streets as blocked, and print it for the driver.
-- **Curbs** has them all, to search, sort or download.
+- **Curbs** has them all, to search, sort or download, and the blocks with no homes below them.
 - **Replay** plays the day back, with each reading tied to the place that it was matched to.
 
-Your notes are saved in the browser, and can be undone. Press `?` for the keys.
+Your notes are saved in the browser. They can be undone until you open another day, or another tab saves. Press `?` for the keys.
 
 ## How a curb is judged
 

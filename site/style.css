@@ -169,6 +169,7 @@
 .curb-table .link { white-space: nowrap; text-decoration: none }
 .curb-table .link:hover { text-decoration: underline }
 .curb-table :is(th, td) { padding-inline: 0.45rem }
+.unplanned { display: flex; flex-wrap: wrap; gap: 0.15rem 0.7rem }
 
 /* Help */
 

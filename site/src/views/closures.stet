@@ -64,7 +64,6 @@ pub view Closures() {
   </section>
 }
 
-// A bridge isn't in the list of curbs, so this is how the keyboard gets to it.
 view BlockChooser() {
   var typed = ""
   live matches = desk.town.curbs().filter(curb => curb.is_forward and can_close(curb.block, @typed))

@@ -70,6 +70,21 @@ pub view CurbTable() {
       }
     }
   </data_table.Table>
+  <UnplannedBlocks/>
+}
+
+// These have no row in the table, so this is how the keyboard gets to them.
+view UnplannedBlocks() {
+  live curbs = desk.town.curbs().filter(curb => {
+    curb.is_forward and not desk.route.stops.any(stop => stop.block == curb.block)
+  })
+
+  <p class="unplanned">
+    <span class="muted">"Blocks with no homes:"</span>
+    for curb in @curbs key curb {
+      <button class="link" on.click={focus.go_to(curb)}>{desk.town.street(curb)}</button>
+    }
+  </p>
 }
 
 fn download() {

@@ -39,7 +39,7 @@ test "the download has every curb once, whatever the search" {
 test "the keyboard can open a bridge, to see the truck on it and say why it's blocked" {
   tab = open_tab("/")
   tab.click("Curbs 79")
-  tab.press_in("Mill Bridge", "enter")
+  tab.press_in("High Bridge", "enter")
   expect tab.count(css(".visits li")) > 0
   tab.type("What’s in the way", "Flooded")
   tab.press("enter")
