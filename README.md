@@ -42,6 +42,17 @@ The brief left these open, so they were decided here:
 - A curb that's blocked or cut off stays on the return list, as out of reach. The depot's drive can't be blocked.
 - Every street is two-way, and the truck turns round only at a junction or a dead end.
 
+## Questions for the owner
+
+The first three give no wrong status on the twelve Mondays, but could with a real truck.
+
+- **How far should a gap reach?** It assumes at most 32 km/h, 9 seconds for each lift, and 150 m of driving for each U-turn. A lone jolt or a quick turn in the dark can thus leave a collected curb called missed. Assuming less hides real misses among the unknowns, which stay off the return trip by default. Of 480 real misses in 120 days, about 80 are unknown now. That would be about 110 with free U-turns, or 310 if lifts took no time.
+- **Should a lift need a full stop, at a new place?** Three jolts 10 seconds apart at a crawl, or one bin lifted three times, still collect a curb of four bins.
+- **Should a long run of strays be a gap?** Four or more in a row, or two that land where the truck might have driven, can be believed. They can then change a status, and may not be listed under To check.
+- **Should the return trip and the download say "Check first"?** Calls does, for a curb that a doubtful stretch may explain. They just say "Missed".
+- **Should the driver's sheet give the way home in words?** It's only on the map.
+- **Should the page keep a half-typed note, or warn of saved notes that it can't read?** The first goes when she leaves the curb. The second shows as no notes on any day.
+
 ## What's proved
 
 Most of these are claims on `review` in site/src/rules/review.stet, and the rest are in the files beside it. They hold for any town, readings, lifts and notes.
@@ -78,7 +89,8 @@ The proofs cover calls that return, and stop at the values that the page is give
 ## What's only tested
 
 - That a review always finishes without a panic, which is tried on jumbled readings, lifts and notes.
-- That the matched path is the one that the truck took, that strays are put back in the right place, that every real lift lands on its own curb, and how far a gap reaches. The days come from a simulated truck, so the review is marked against the truth on 120 of them. With the doubtful stretches corrected, no curb on those is wrongly called collected, and none that was collected is called passed or missed. It isn't infallible: in a trial of 1,500 days, three had a collected curb called passed, since one of its lifts wasn't placed on it. Such a curb is listed under To check, and is on the return trip meanwhile.
+- That the matched path is the one that the truck took, that every real lift lands on its own curb, and how far a gap reaches. The days come from a simulated truck, so the review is marked against the truth on 120 of them. With the doubtful stretches corrected, every status on those is right or unknown. The same held in a trial of 5,000 days, though on at least nine a lift went to a curb that wasn't its own.
+- Which readings are strays, and where they're put back. No claim limits how far a reading is moved.
 - The geometry, including the distance from a reading to a street, which the claims share with the code.
 - Which stretches are called doubtful.
 - That the return trip is short. Its distances are compared with a plain model, but its order is found by a heuristic, and may not be the shortest.
@@ -88,7 +100,7 @@ The proofs cover calls that return, and stop at the values that the page is give
 
 | In site/src | What's there |
 |-|-|
-| rules/ | The town, the Viterbi matcher, the verdicts and the trip planner, with no vars or views. Start at review.stet. |
+| rules/ | The town, the search for strays, the Viterbi matcher, the verdicts and the trip planner, with no vars or views. Start at review.stet. |
 | sample/ | Wrenfield, the simulated truck and its days |
 | desk, focus, camera, replay | The page's state |
 | app.stet, views/ | What it draws |
