@@ -68,3 +68,26 @@ test "a strong echo can still be moved back to Foundry Street" {
     else panic("one stretch is doubtful")
   expect echo.other_blocks(town).has(beside_the_foundry(town).block)
 }
+
+const mondays: [u8] = embed "mondays.txt"
+
+// The statuses are initials, and they and the lifts are in the planned order. The return trip's
+// curbs are given by their indexes.
+fn summary(roads: Roads, stops: [Curb], number: DayNumber) -> Text {
+  found = review.review(roads, stops, make(roads.town, stops, number).shift, Notes {})
+  """
+    {date_of(number)}
+    statuses {found.verdicts.map(it => "{it.status.label.first_bytes(1)}").join("")}
+    lifts {found.verdicts.map(it => "{it.evidence.lifts}").join(" ")}
+    stops {found.return_trip.stops.map(it => "{it.index()}").join(" ")}
+    path {found.return_trip.path.map(it => "{it.index()}").join(" ")}
+    """
+}
+
+test "the twelve Mondays keep their statuses, lift counts and return trips" {
+  roads = Roads(wrenfield.town())
+  stops = wrenfield.route(roads).stops
+  expected = mondays.utf8_lossy().trim().split_text("\n\n").map(day => "{day}")
+  expect expected.size == 12
+  for number in 0..day_count { expect summary(roads, stops, number) == expected[number] }
+}
