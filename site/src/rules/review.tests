@@ -51,6 +51,46 @@ test "an arm that rattles at a crawl doesn't collect a curb" {
   expect after_crawling([50, 59, 68]) == (:collected, 3)
 }
 
+// The truck goes clockwise. Its readings on North Street, from 32 s to 87 s, show 7 km/h, apart
+// from those at `slow_times`.
+fn crawl(lift_times: List<Time>, slow_times: List<Time>, slow_speed: Int = 0) -> Shift {
+  legs = clockwise().map(curb => Leg { curb, lifts: if curb == down(2) { 1 } else { 0 } })
+  var shift = Shift { ..shift_of(legs), lifts: lift_times }
+  for edit reading in shift.readings {
+    if 32 <= reading.time <= 87 {
+      reading.speed = if slow_times.has(reading.time) { slow_speed } else { 7 }
+    }
+  }
+
+  shift
+}
+
+fn judged(shift: Shift, curb: Curb = down(2)) -> (Status, Size) {
+  verdict = review(Roads(hamlet()), [curb], shift, Notes {}).verdicts[0]
+  (verdict.status, verdict.evidence.lifts)
+}
+
+test "a truck that never stops has only passed, whatever its arm logs or the supervisor says" {
+  shift = crawl([45, 60, 75], [])
+  expect judged(shift) == (:passed, 0)
+
+  vouched = Notes { rulings: [Ruling { curb: down(2), finding: :collected, note: "" }] }
+  found = review(Roads(hamlet()), [down(2)], shift, each(Notes {}, vouched))
+  expect statuses(found) == [(down(2), :passed)] and found.return_trip.stops == [down(2)]
+  expect not found.verdicts[0].evidence.allows(:collected)
+}
+
+test "only the lifts beside a reading of 0 km/h count" {
+  expect judged(crawl([45, 60, 75], [47, 62, 77])) == (:collected, 3)
+  expect judged(crawl([45, 60, 75], [47, 62])) == (:passed, 2)
+  expect judged(crawl([45, 60, 75], [47, 62, 77], slow_speed: 1)) == (:passed, 0)
+}
+
+test "the start and the end of a shift don't show the truck standing on the depot's drive" {
+  // The first reading is at 2 s and the last at 132 s, both at 29 km/h.
+  expect judged(crawl([1, 134], []), curb: each(down(0), up(0))) == (:passed, 0)
+}
+
 test "the return trip takes in unknown curbs only when it's asked to" {
   expect a_bad_day(Notes {}).return_trip.stops.map(it => it.index()).sorted() == [3, 6]
   expect a_bad_day(Notes { revisits_unknown: true }).return_trip.stops.has(down(4))
