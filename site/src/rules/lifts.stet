@@ -17,19 +17,25 @@ pub type Place = at(Curb) | jolt(Curb) | unplaced
 // `fix` is the reading that the place was taken from.
 pub data Lift { time: Time, place: Place, fix: Fix? }
 
-// Whether the readings show the truck working along a curb at this time. The limits are written out
-// here, so that a slip in the code's own constants can't change the rule too.
+// Whether the reading just before or just after this time shows the truck standing on a curb. The
+// limits are written out here, so that a slip in the code's own constants can't change the rule
+// too.
 pub spec fn is_working(track: Track, curb: Curb, time: Time) -> Bool {
   any i in 1..track.fixes.size {
     (before, after) = (track.fixes[i - 1], track.fixes[i])
     before.reading.time <= time < after.reading.time
       and after.reading.time - before.reading.time <= 20
-      and (is_slow_on(track, before, curb) or is_slow_on(track, after, curb))
+      and (is_standing_on(track, before, curb) or is_standing_on(track, after, curb))
   }
 }
 
-spec fn is_slow_on(track: Track, fix: Fix, curb: Curb) -> Bool {
-  track.path.get(fix.leg) == curb and fix.reading.speed <= 8
+// The fixes at the start and the end of the shift aren't readings, so they show nothing.
+spec fn is_standing_on(track: Track, fix: Fix, curb: Curb) -> Bool {
+  track.path.get(fix.leg) == curb
+    and fix.reading.speed == 0
+    and track.fixes.size >= 2
+    and track.fixes[0].reading.time < fix.reading.time
+    and fix.reading.time < track.fixes[track.fixes.size - 1].reading.time
 }
 
 // Whether a lift came under 9 seconds after another that the readings bear out. Of two in the same

@@ -25,6 +25,13 @@ spec fn is_ruled(notes: Notes, curb: Curb, finding: Finding) -> Bool {
   notes.rulings.any(ruling => ruling.curb == curb and ruling.finding == finding)
 }
 
+// Whether the shift logged a reading of 0 km/h that was matched to this curb.
+spec fn was_seen_standing(track: Track, shift: Shift, curb: Curb) -> Bool {
+  any fix in track.fixes {
+    shift.has_logged(fix.reading) and fix.reading.speed == 0 and track.path.get(fix.leg) == curb
+  }
+}
+
 spec fn is_listed(trip: Trip, curb: Curb) -> Bool { trip.stops.has(curb) or trip.waiting.has(curb) }
 
 spec fn is_open_way(town: Town, notes: Notes, way: [Curb]) -> Bool {
@@ -91,6 +98,14 @@ pub fn review(roads: Roads, planned: [Curb], shift: Shift, notes: Notes) -> Revi
       (any time in shift.lifts { is_working(result.track, verdict.curb, time) })
         or (result.gaps.any(gap => gap.reach.has(verdict.curb))
           and is_ruled(notes, verdict.curb, :collected))
+    }
+  }
+
+  // Whatever its arm logs, a truck that was never seen standing at a curb hasn't collected it.
+  claim every verdict in result.verdicts {
+    if verdict.status == :collected and not was_seen_standing(result.track, shift, verdict.curb) {
+      result.gaps.any(gap => gap.reach.has(verdict.curb))
+        and is_ruled(notes, verdict.curb, :collected)
     }
   }
 
