@@ -26,10 +26,12 @@ A curb is one side of one block. The truck's arm is on its right, so it can only
 
 | Status | When |
 |-|-|
-| Collected | At least two in three of its bins were lifted there, at 8 km/h or less. |
+| Collected | At least two in three of its bins were lifted there, with the truck standing. |
 | Unknown | The readings stop for over 20 seconds, and there was time for the truck to be there. |
 | Passed | The truck went along it, but lifted too few bins or none. |
 | Missed | The truck never came, or only went the other way. |
+
+A lift counts only if the reading just before or just after it shows 0 km/h. It goes to that reading's curb, or to the earlier one's if both do. Any other lift outside a gap is a jolt.
 
 The brief left these open, so they were decided here:
 
@@ -67,10 +69,10 @@ Most of these are claims on `review` in site/src/rules/review.stet, and the rest
 **The statuses**
 
 - **Every planned curb has exactly one status.**
-- **The lifts are the shift's, one for one.** A lift is credited only if it's outside any gap and beside a reading of 8 km/h or less, and then to that reading's curb. The two at the depot count as readings here.
-- **No two credited lifts are under 9 seconds apart.** A lift beside a slow reading goes uncredited only if it's that soon after another such lift.
+- **The lifts are the shift's, one for one.** A lift is credited only if it's outside any gap and beside a matched reading of 0 km/h, and then to that reading's curb. The two that are added at the depot never earn a lift.
+- **No two credited lifts are under 9 seconds apart.** A lift beside a standing reading goes uncredited only if it's that soon after another such lift.
 - **Lifts earn the status.** Without a finding, a curb is collected just when it's credited with at least one lift, and with two for every three of its bins.
-- **Driving past is never service.** Even with a finding, a collected curb had a lift beside a slow reading that was matched to it. The one exception is a curb in a gap that the supervisor vouches for.
+- **Driving past is never service.** Even with a finding, a collected curb had a lift beside a standing reading that was matched to it. So a curb where the truck was never seen standing is never collected. The one exception is a curb in a gap that the supervisor vouches for.
 - **A passed curb was driven in its own direction,** and without a finding, a missed one wasn't.
 - **A gap is unknown.** Any planned curb that the path runs along during a gap is unknown, unless enough of its lifts were seen or the supervisor has made a finding on it. So is any other that's found to be within the gap's reach.
 - **Nothing else is unknown,** and each gap really is over 20 seconds between one matched reading and the next. How far it reaches beyond the path is only tested.

@@ -32,6 +32,7 @@ test "the keys do what the help says" {
   tab.press("p")
   tab.press("?")
   expect tab.count(css(".help .meanings dd")) == 4
+  expect tab.has_text(css(".help .meanings"), "shows the truck standing, at 0 km/h.")
   tab.click("Close")
   expect tab.count(css(".help")) == 0
 }

@@ -28,25 +28,27 @@ pub fn down(block: Size) -> Curb { Curb { block, is_forward: true } }
 // Going west or north.
 pub fn up(block: Size) -> Curb { Curb { block, is_forward: false } }
 
-// What the truck does on one curb. It crawls while it lifts bins, and otherwise goes at 29 km/h.
+// What the truck does on one curb. It crawls from bin to bin, and otherwise goes at 29 km/h.
 pub data Leg { curb: Curb, lifts: Size = 0, is_fast: Bool = false, is_dark: Bool = false }
 
 // A shift with a reading every five seconds and no wobble. A slow leg takes 60 s, and a fast
-// one 15.
+// one 15. On a slow leg, the reading just before each lift shows the truck standing.
 pub fn shift_of(legs: [Leg]) -> Shift {
   town = hamlet()
   var shift = Shift { start: 0, end: 0, readings: [], lifts: [] }
   for leg in legs {
-    (count, speed) = if leg.is_fast or leg.lifts == 0 { (3, 29) } else { (12, 7) }
-    for i in 0..count {
-      at = town.pose(leg.curb, town.length(leg.curb) * (F64(i) + 0.5) / F64(count)).at
-      if not leg.is_dark {
-        shift.readings.push(Reading { time: shift.end + 5 * i + 2, at, speed })
-      }
-    }
-
+    is_slow = leg.lifts > 0 and not leg.is_fast
+    count = if is_slow { 12 } else { 3 }
     for i in 0..leg.lifts {
       shift.lifts.push(shift.end + (i + 1) * count * 5 / (leg.lifts + 1))
+    }
+
+    for i in 0..count {
+      time = shift.end + 5 * i + 2
+      at = town.pose(leg.curb, town.length(leg.curb) * (F64(i) + 0.5) / F64(count)).at
+      is_lifting = shift.lifts.any(lift => time <= lift < time + 5)
+      speed = if not is_slow { 29 } else if is_lifting { 0 } else { 7 }
+      if not leg.is_dark { shift.readings.push(Reading { time, at, speed }) }
     }
 
     shift.end += 5 * count

@@ -3,13 +3,10 @@ import ./shift { Time }
 import ./town { Curb }
 import ./track { Fix, Track, is_gap }
 
-// The arm can't lift a bin at more than a walking pace, in km/h.
-pub const working_speed = 8
-
 // The least time that the truck has to stand still for a lift.
 pub const lift_seconds = 9
 
-// A jolt is a lift that was logged at speed, or too soon after another, as when a pothole shakes
+// A jolt is a lift that was logged on the move, or too soon after another, as when a pothole shakes
 // the arm's sensor. A lift in a gap is unplaced: the path there is only a guess, so no curb gets
 // the credit.
 pub type Place = at(Curb) | jolt(Curb) | unplaced
@@ -108,11 +105,20 @@ fn place(track: Track, time: Time) -> Lift {
   unplaced = Lift { time, place: :unplaced, fix: none }
   (before, after) = track.around(time) else return unplaced
   if is_gap(before, after) { return unplaced }
-  fix = if before.reading.speed <= after.reading.speed { before } else { after }
-  curb = track.curb(fix)
-  Lift {
-    time,
-    place: if fix.reading.speed <= working_speed { :at(curb) } else { :jolt(curb) },
-    fix,
+  if is_standing(track, before) {
+    return Lift { time, place: :at(track.curb(before)), fix: before }
   }
+
+  if is_standing(track, after) {
+    return Lift { time, place: :at(track.curb(after)), fix: after }
+  }
+
+  slower = if before.reading.speed <= after.reading.speed { before } else { after }
+  Lift { time, place: :jolt(track.curb(slower)), fix: slower }
+}
+
+// The fixes that put the truck at the depot have a speed of 0, but nobody saw it standing there.
+fn is_standing(track: Track, fix: Fix) -> Bool {
+  (start, end) = (track.fixes[0], track.fixes[track.fixes.size - 1])
+  fix.reading.speed == 0 and start.reading.time < fix.reading.time < end.reading.time
 }

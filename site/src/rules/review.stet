@@ -91,7 +91,7 @@ pub fn review(roads: Roads, planned: [Curb], shift: Shift, notes: Notes) -> Revi
     }
   }
 
-  // Driving past is never service. A collected curb had a lift while the truck was working along
+  // Driving past is never service. A collected curb had a lift while the truck was standing at
   // it, unless the record has a gap there and the supervisor vouches for it.
   claim every verdict in result.verdicts {
     if verdict.status == :collected {

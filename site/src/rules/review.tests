@@ -36,21 +36,6 @@ test "each planned curb is judged once, and the far side of a street gets no cre
   ]
 }
 
-// The truck crawls down North Street from 30 s to 90 s, and its arm logs lifts at these times.
-fn after_crawling(lift_times: List<Time>) -> (Status, Size) {
-  legs = clockwise().map(curb => Leg { curb, lifts: if curb == down(2) { 1 } else { 0 } })
-  shift = Shift { ..shift_of(legs), lifts: lift_times }
-  verdict = review(Roads(hamlet()), [down(2)], shift, Notes {}).verdicts[0]
-  (verdict.status, verdict.evidence.lifts)
-}
-
-test "an arm that rattles at a crawl doesn't collect a curb" {
-  expect after_crawling([50, 51, 53]) == (:passed, 1)
-  expect after_crawling([50, 50, 50]) == (:passed, 1)
-  expect after_crawling([74, 50, 66, 58]) == (:passed, 1)
-  expect after_crawling([50, 59, 68]) == (:collected, 3)
-}
-
 // The truck goes clockwise. Its readings on North Street, from 32 s to 87 s, show 7 km/h, apart
 // from those at `slow_times`.
 fn crawl(lift_times: List<Time>, slow_times: List<Time>, slow_speed: Int = 0) -> Shift {
@@ -84,6 +69,14 @@ test "only the lifts beside a reading of 0 km/h count" {
   expect judged(crawl([45, 60, 75], [47, 62, 77])) == (:collected, 3)
   expect judged(crawl([45, 60, 75], [47, 62])) == (:passed, 2)
   expect judged(crawl([45, 60, 75], [47, 62, 77], slow_speed: 1)) == (:passed, 0)
+}
+
+test "an arm that rattles while the truck stands doesn't collect a curb" {
+  stops: List<Time> = [52, 57, 67, 72]
+  expect judged(crawl([50, 51, 53], stops)) == (:passed, 1)
+  expect judged(crawl([50, 50, 50], stops)) == (:passed, 1)
+  expect judged(crawl([74, 50, 66, 58], stops)) == (:passed, 1)
+  expect judged(crawl([50, 59, 68], stops)) == (:collected, 3)
 }
 
 test "the start and the end of a shift don't show the truck standing on the depot's drive" {

@@ -21,7 +21,9 @@ fn doubtful(shift: Shift, pins: List<Pin> = []) -> List<Curb> {
 test "a stretch has its leg's times, speed and lifts" {
   north = stretches_in(lifting_on(down(2)))[2]
   expect (north.curb, north.from(), north.to()) == (down(2), 32, 87)
-  expect north.average_speed() == 7 and north.lifts() == 3
+
+  // Nine of its twelve readings show 7 km/h, and the other three show 0.
+  expect north.average_speed() == 5 and north.lifts() == 3
   expect north.other_blocks(hamlet()).is_empty()
 }
 

@@ -19,7 +19,7 @@ pub Finding is Json
 pub data Ruling { curb: Curb, finding: Finding, note: Text }
 pub Ruling is Json
 
-// `lifts` counts only those at working speed, and `is_driven` only the curb's own direction.
+// `lifts` leaves out the jolts, and `is_driven` counts only the curb's own direction.
 pub data Evidence { bins: Size, lifts: Size, jolts: Size, is_driven: Bool, is_in_gap: Bool }
 
 pub spec fn Evidence.is_true_of(

@@ -1,13 +1,13 @@
 // Explains the statuses, the marks on the map and the keys.
 import widgets/dialog
-import ../rules/lifts { working_speed }
+import ../rules/lifts { lift_seconds }
 import ../rules/shift { longest_silence }
 import ../rules/verdicts { Status }
 import ./parts { StatusBadge }
 
 fn meaning(status: Status) -> Text {
   match status {
-    :collected => "At least two in three of its bins were lifted, with the curb on the truck’s right and the truck doing {working_speed} km/h or less."
+    :collected => "At least two in three of its bins were lifted, with the curb on the truck’s right. A lift counts only if the reading just before or just after it shows the truck standing, at 0 km/h."
     :passed => "The truck went along it, but lifted too few bins or none."
     :missed => "The truck never came, or only went the other way."
     :unknown => "The readings stop for over {longest_silence} seconds, and there was time for the truck to be there."
@@ -30,7 +30,7 @@ pub view Help(children: view(), on.close) {
     </dl>
     <p>
       "Your own finding can settle a curb that’s in doubt. Passed and missed curbs go on the return trip. "
-      "On the map, a green dot is a lift, and × is one that was logged too fast to be real."
+      "On the map, a green dot is a lift, and × is a jolt: one that was logged with the truck moving, or under {lift_seconds} seconds after another."
     </p>
     children()
     <p class="muted">

@@ -56,5 +56,5 @@ fn drove_past(curb: Curb, evidence: Evidence) -> Text {
 
   if evidence.jolts == 0 { return "The truck drove past{when}, and lifted nothing." }
   logged = evidence.jolts.with_noun("lift", "lifts")
-  "The truck drove past{when}. Its arm logged {logged}, but no bin can be lifted at that speed."
+  "The truck drove past{when}. Its arm logged {logged}, but a lift counts only if the truck is seen standing."
 }

@@ -12,7 +12,7 @@ test "each kind of evidence is put into words" {
     (
       8,
       "Orchard Avenue",
-      "The truck drove past at 8:33, doing 30 km/h. Its arm logged 3 lifts, but no bin can be lifted at that speed.",
+      "The truck drove past at 8:33, doing 30 km/h. Its arm logged 3 lifts, but a lift counts only if the truck is seen standing.",
     ),
     (
       11,
