@@ -1,5 +1,5 @@
 import test_tabs { BoundingBox, BrowserTab, css, open_tab }
-import ./steps { click_curb }
+import ./steps { click_curb, downloaded_rows, tally }
 
 with test_tabs
 
@@ -96,6 +96,59 @@ test "the reason for a closure is kept, and starts as the driver's" {
   tab.press("enter")
   tab.click("Back")
   expect tab.texts(css(".closures small")) == ["Flooded"]
+}
+
+const lane_doubt = "The path puts 4 lifts on Tanner’s Lane that may belong here."
+
+// The curbs on the list that say "Check first".
+fn warned(tab: BrowserTab) -> List<Text> {
+  cards = tab.texts(css(".stops li, .waiting li"))
+  names = tab.texts(css(".stops strong, .waiting strong"))
+  names.filter(
+    name => cards.any(card => card.contains(" {name} ") and card.contains("Check first"))
+  )
+}
+
+fn warned_in_download(tab: BrowserTab) -> List<Text> {
+  downloaded_rows(tab).filter(row => row.join(" ").contains("Check first")).map(row => copy row[0])
+}
+
+test "the list and the sheet say to check a stop that a doubtful stretch may explain, and why" {
+  tab = open_trip()
+  expect tally(tab) == "68 3 5 3"
+  tab.set_printing(each(false, true))
+  expect tab.texts(css(".figures dd"))[..2] == ["8", "43"]
+  expect warned(tab) == ["11–19 Foundry Street"]
+  expect tab.texts(css(".stops li"))[1]
+    == "2 11–19 Foundry Street Missed Check first {lane_doubt} Via Baker Street. Head east, with 5 bins on the right."
+}
+
+test "so does the download" {
+  tab = open_trip()
+  expect warned_in_download(tab) == ["11–19 Foundry Street"]
+  expect downloaded_rows(tab).first_where(row => row[0] == "11–19 Foundry Street") == [
+    "11–19 Foundry Street",
+    "Missed",
+    "0",
+    "5",
+    "The truck only went the other way, so its arm was on the far side of the street.",
+    "Check first. {lane_doubt}",
+  ]
+}
+
+test "the warning goes once the stretch is kept or moved" {
+  (choice, stops, bins) = each(
+    ("Keep on Tanner’s Lane (no homes)", "8", "43"),
+    ("Move to 11–20 Foundry Street", "7", "38"),
+  )
+  tab = open_trip()
+  expect warned(tab).size == 1
+  tab.click(css(".stops strong", text: "11–19 Foundry Street"))
+  tab.click("Check that stretch")
+  tab.click(css("strong", text: choice))
+  tab.click("Back")
+  expect tab.texts(css(".figures dd"))[..2] == [stops, bins]
+  expect warned(tab) == [] and warned_in_download(tab) == []
 }
 
 test "Print shows the whole map, and puts the replay away" {

@@ -1,5 +1,6 @@
 // Steps that the page tests share. They all use the latest Monday, whose incidents are listed in
 // sample/days.stet.
+import csv
 import test_tabs { BrowserTab, css }
 import ../sample/wrenfield
 
@@ -10,3 +11,11 @@ pub fn click_curb(tab: BrowserTab, number: Int, street: Str) {
 
 // The counts of collected, passed, missed and unknown curbs.
 pub fn tally(tab: BrowserTab) -> Text { tab.texts(css(".tally strong")).join(" ") }
+
+// Downloads the curbs, and gives the file's rows, with the headings first.
+pub fn downloaded_rows(tab: BrowserTab) -> List<List<Text>> {
+  tab.click("Curbs 79")
+  tab.click("Download every curb")
+  file = tab.downloads().last() else panic("a file was downloaded")
+  csv.rows(file.text(), ',')
+}
