@@ -1,4 +1,7 @@
 import test_tabs { BoundingBox, BrowserTab, css, open_tab }
+import ../rules/roads { Roads }
+import ../sample/days
+import ../sample/wrenfield
 import ./steps { click_curb, downloaded_rows, tally }
 
 with test_tabs
@@ -149,6 +152,42 @@ test "the warning goes once the stretch is kept or moved" {
   tab.click("Back")
   expect tab.texts(css(".figures dd"))[..2] == [stops, bins]
   expect warned(tab) == [] and warned_in_download(tab) == []
+}
+
+// The simulation knows which bins were really emptied.
+test "on every Monday, the misses that carry a warning are just those that were really emptied" {
+  set_time_limit(120s)
+  town = wrenfield.town()
+  planned = wrenfield.route(Roads(town)).stops
+  tab = open_tab("/")
+  var false_misses = 0
+  for number, monday in tab.texts(css(".top option")) {
+    tab.type("Day", monday)
+    tab.click(css("[role=tab]", showing: "Return trip"))
+    emptied = days.make(town, planned, number).emptied.map(curb => wording.curb(town, curb))
+    needless = tab.texts(css(".stops strong")).filter(name => emptied.has(name))
+    expect (number, warned(tab)) == (number, needless)
+    expect (number, warned_in_download(tab)) == (number, needless)
+    false_misses += needless.size
+  }
+
+  expect false_misses == 6
+}
+
+test "a curb gets the warning though nobody called about it, and keeps it while it's out of reach" {
+  tab = open_trip()
+  click_curb(tab, 12, "Foundry Street")
+  expect tab.count(css(".inspector .report")) == 0
+  tab.click(css(".visits button"))
+  tab.click(css("strong", text: "Move to Tanner’s Lane (no homes)"))
+  tab.click("Back")
+  if each(false, true) {
+    block(tab, 12, "Foundry Street")
+    expect tab.count(css(".waiting li")) == 2
+  }
+
+  both_sides: List<Text> = ["11–19 Foundry Street", "12–20 Foundry Street"]
+  expect warned(tab).sorted() == both_sides and warned_in_download(tab).sorted() == both_sides
 }
 
 test "Print shows the whole map, and puts the replay away" {
