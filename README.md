@@ -18,6 +18,8 @@ Pick one of twelve Mondays. The latest has one of everything that can go wrong.
 - **Curbs** has them all, to search, sort or download, and the blocks with no homes below them.
 - **Replay** plays the day back, with each reading tied to the place that it was matched to.
 
+A curb that a doubtful stretch may explain says "Check first", and why, whether or not anyone called. That shows in Calls, on the return trip, on the driver's sheet and in the download's last column. It changes no status, and the curb stays on the list.
+
 Your notes are saved in the browser. They can be undone until you open another day, or another tab saves. Press `?` for the keys.
 
 ## How a curb is judged

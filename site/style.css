@@ -141,6 +141,7 @@
 
 .cards li > button:hover { background: var(--muted); border-color: var(--input) }
 .cards .detail { grid-column: 2 / -1; color: var(--muted-foreground) }
+.cards .caution { grid-column: 2 / -1 }
 .cards:empty { display: none }
 .options li > button { grid-template-columns: 1fr auto }
 
@@ -205,7 +206,7 @@
   .panel-body { overflow: visible }
   .cards { grid-template-columns: 1fr 1fr }
   .cards li { break-inside: avoid }
-  .marker, .status-badge { print-color-adjust: exact }
+  .marker, .badge { print-color-adjust: exact }
 
   .app :is(.top button, .map-bar, .timeline, .map button, [role="tablist"], .trip-tools, .block-chooser, .one-line, .doubt button, .closures button) {
     display: none;

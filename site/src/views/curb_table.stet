@@ -89,10 +89,13 @@ view UnplannedBlocks() {
 
 fn download() {
   var sheet = csv.Writer.for_people(',')
-  sheet.write_row(["Curb", "Status", "Lifts", "Bins", "Reason"])
+  sheet.write_row(["Curb", "Status", "Lifts", "Bins", "Reason", "Warning"])
   for i, row in @rows {
-    reason = reasons.reason_for(desk.findings.verdicts[i])
-    sheet.write_row([row.name, row.status.label, "{row.lifts}", "{row.bins}", reason])
+    verdict = desk.findings.verdicts[i]
+    reason = reasons.reason_for(verdict)
+    warning =
+      desk.stretch_that_may_explain(verdict).map(it => "Check first. {reasons.rival(it)}") else ""
+    sheet.write_row([row.name, row.status.label, "{row.lifts}", "{row.bins}", reason, warning])
   }
 
   // The mark at the start tells a spreadsheet that the text is UTF-8.

@@ -33,7 +33,15 @@ test "the download has every curb once, whatever the search" {
   lines = csv.rows(file.text(), ',')
   expect file.name == "curbs-2027-01-04.csv"
   expect lines.size == 80 and Set.of(lines.map(line => copy line[0])).size == 80
-  expect lines.has(["11–23 Kiln Road", "Passed", "1", "7", "Only 1 of 7 bins was lifted at 7:06."])
+  expect lines.has([
+    "11–23 Kiln Road",
+    "Passed",
+    "1",
+    "7",
+    "Only 1 of 7 bins was lifted at 7:06.",
+    "",
+  ])
+  expect lines[0][1..] == ["Status", "Lifts", "Bins", "Reason", "Warning"]
 }
 
 test "the keyboard can open a bridge, to see the truck on it and say why it's blocked" {

@@ -9,6 +9,7 @@ import ../rules/town { Curb }
 import ../sample/days { Obstacle }
 import ./closures { Closures }
 import ./parts { StatusBadge }
+import ./reasons
 import ./wording
 
 live trip = desk.findings.return_trip
@@ -114,6 +115,12 @@ view Stop(curb: Curb, mark: Str, detail: Str) {
       <span class="marker route">{mark}</span>
       <strong>{wording.curb(desk.town, curb)}</strong>
       <StatusBadge status={verdict.status}/>
+      if desk.stretch_that_may_explain(verdict) is some(stretch) {
+        <span class="caution">
+          <span class="badge warning">"Check first"</span>
+          " {reasons.rival(stretch)}"
+        </span>
+      }
       <span class="detail">{detail}</span>
     </button>
   </li>

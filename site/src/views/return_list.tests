@@ -162,6 +162,8 @@ test "on every Monday, the misses that carry a warning are just those that were 
   tab = open_tab("/")
   var false_misses = 0
   for number, monday in tab.texts(css(".top option")) {
+    // Chromium drops a page's downloads after the tenth, unless it's loaded afresh.
+    if number == 6 { tab.reload() }
     tab.type("Day", monday)
     tab.click(css("[role=tab]", showing: "Return trip"))
     emptied = days.make(town, planned, number).emptied.map(curb => wording.curb(town, curb))

@@ -15,7 +15,8 @@ pub fn tally(tab: BrowserTab) -> Text { tab.texts(css(".tally strong")).join(" "
 // Downloads the curbs, and gives the file's rows, with the headings first.
 pub fn downloaded_rows(tab: BrowserTab) -> List<List<Text>> {
   tab.click("Curbs 79")
+  earlier = tab.downloads().size
   tab.click("Download every curb")
-  file = tab.downloads().last() else panic("a file was downloaded")
+  file = tab.downloads().get(earlier) else panic("a file was downloaded")
   csv.rows(file.text(), ',')
 }
