@@ -1,4 +1,4 @@
-import test_tabs { BrowserTab, open_tab }
+import test_tabs { BrowserTab, css, open_tab }
 import ./views/steps { click_curb, tally }
 
 with test_tabs
@@ -35,7 +35,7 @@ test "two tabs add to the same notes, and neither can undo the other's" {
   expect first.is_disabled("Undo") and not second.is_disabled("Undo")
 }
 
-test "saved text that makes no sense is ignored" {
+test "the page still opens if its saved text makes no sense" {
   tab = open_tab("/")
   tab.store(:local, "notebook", `{"days":{"0":{"pins":7}}}`)
   tab.store(:session, "day", "99")
@@ -77,4 +77,53 @@ test "notes that couldn't be saved are kept, and go with the next save" {
   mark_collected(tab, 11, "Kiln Road")
   tab.reload()
   expect tally(tab) == "70 2 5 2"
+}
+
+// January 4's notes are damaged. December 28's are sound, and have a block of Market Street closed.
+const damaged = `{"days":[[0,{"pins":7}],[1,{"pins":[],"rulings":[],"closures":[{"block":9,"reason":"A tree"}],"revisits_unknown":false}]]}`
+
+fn open_with(saved: Str) -> BrowserTab {
+  tab = open_tab("/")
+  tab.store(:local, "notebook", saved)
+  tab.reload()
+  tab
+}
+
+fn warns(tab: BrowserTab) -> Bool {
+  tab.texts(css("[role=alert]")).any(it => it.contains("can’t read saved notes"))
+}
+
+fn block_medlar_close(tab: BrowserTab) {
+  tab.click("Return trip 8")
+  tab.click("Medlar Close is still blocked")
+}
+
+test "notes that can't be read are reported, and stay as they are until she discards them" {
+  tab = open_with(damaged)
+  block_medlar_close(tab)
+  tab.reload()
+  expect tab.stored(:local, "notebook") == damaged
+  expect warns(tab)
+
+  tab.click("Discard what can’t be read")
+  tab.click("Cancel")
+  expect warns(tab) and tab.stored(:local, "notebook") == damaged
+
+  tab.click("Discard what can’t be read")
+  tab.click("Discard")
+  expect not warns(tab)
+  block_medlar_close(tab)
+  tab.reload()
+  expect not warns(tab) and tab.count(css(".roadblock")) == 1
+}
+
+test "a day whose notes can be read still shows them, before and after the rest are discarded" {
+  tab = open_with(damaged)
+  tab.type("Day", "Monday, Dec 28, 2026")
+  expect tab.count(css(".roadblock")) == 1
+  tab.click("Discard what can’t be read")
+  tab.click("Discard")
+  tab.reload()
+  tab.click("Return trip 3")
+  expect not warns(tab) and tab.texts(css(".closures small")) == ["A tree"]
 }
