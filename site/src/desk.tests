@@ -127,3 +127,56 @@ test "a day whose notes can be read still shows them, before and after the rest 
   tab.click("Return trip 3")
   expect not warns(tab) and tab.texts(css(".closures small")) == ["A tree"]
 }
+
+test "whatever a save would lose from the saved text, the page warns and leaves it alone" {
+  set_time_limit(120s)
+  tab = open_tab("/")
+  for saved in [
+    "Not JSON",
+    "",
+    damaged[..100],
+    `{"days":{"1":{}}}`,
+    `{"days":[[1,{"pins":[{"from":-1,"to":5,"block":9}]}]]}`,
+    `{"days":[[1,{"revisits_unknown":true}],[1,{}]]}`,
+    `{"days":[[1,{"reminders":["From a newer page"]}]]}`,
+    `{"days":[],"weeks":["From a newer page"]}`,
+  ] {
+    tab.store(:local, "notebook", saved)
+    tab.reload()
+    block_medlar_close(tab)
+    expect tab.stored(:local, "notebook") == saved and warns(tab)
+  }
+}
+
+type Edit = finding | pin | closure | switch | undo | redo
+
+test "no control overwrites notes that can't be read, even in a tab that slept as they were saved" {
+  set_time_limit(120s)
+  tab = open_tab("/")
+  mark_collected(tab, 11, "Kiln Road")
+  mark_collected(tab, 22, "Willow Drive")
+  tab.click("Undo")
+  tab.click("Return trip 7")
+  edit_made = each(Edit.all)
+  if edit_made == :pin {
+    click_curb(tab, 11, "Foundry Street")
+    tab.click("Check that stretch")
+  }
+
+  if edit_made == :finding { click_curb(tab, 22, "Willow Drive") }
+  tab.store(:local, "notebook", damaged, is_heard: each(false, true))
+  match edit_made {
+    :finding => tab.click("Mark not collected")
+    :pin => tab.click(css("strong", text: "Move to 11–20 Foundry Street"))
+    :closure => tab.click("Medlar Close is still blocked")
+    :switch => tab.click("Also visit the 3 unknown curbs")
+    :undo => tab.press("ctrl+z")
+    :redo => tab.press("ctrl+shift+z")
+  }
+
+  expect tab.stored(:local, "notebook") == damaged and warns(tab)
+
+  // Nor does the page show the change as if it had been made.
+  expect tally(tab) == "68 3 5 3" and tab.is_visible("Return trip 8") and tab.is_disabled("Undo")
+  expect tab.count(css(".roadblock, .trip-tools :checked")) == 0
+}
