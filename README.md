@@ -22,6 +22,8 @@ A curb that a doubtful stretch may explain says "Check first", and why, whether 
 
 Your notes are saved in the browser. They can be undone until you open another day, or another tab saves. Press `?` for the keys.
 
+If some saved notes can't be read, the page says so, and shows the days that can. It refuses every change until you agree to discard the rest. A day is kept or discarded whole, and one with a field that this page doesn't know counts as unreadable.
+
 ## How a curb is judged
 
 A curb is one side of one block. The truck's arm is on its right, so it can only serve a curb in one direction. The first row that fits gives the status.
@@ -88,6 +90,12 @@ Most of these are claims on `review` in site/src/rules/review.stet, and the rest
 - **The trip goes from the depot and back** along connected streets, and keeps out of blocked ones.
 - **It takes its stops in the order of the driver's list,** each with that curb on its right. Each stop has one approach, and following those in turn retraces the trip.
 
+**The notebook**
+
+- **Once saved text is found to be unreadable, the notebook gives back that same text to save,** and takes no notes until it's discarded.
+- **It's discarded only after a yes in a dialog,** and the days that were read are kept.
+- Writing one day's notes keeps every other day's.
+
 The proofs cover calls that return, and stop at the values that the page is given.
 
 ## What's only tested
@@ -98,13 +106,14 @@ The proofs cover calls that return, and stop at the values that the page is give
 - The geometry, including the distance from a reading to a street, which the claims share with the code.
 - Which stretches are called doubtful.
 - That the return trip is short. Its distances are compared with a plain model, but its order is found by a heuristic, and may not be the shortest.
+- Which saved text counts as unreadable, which days are read from it, and that the page saves only through the notebook.
 - Everything that the page draws, says, saves and undoes. The tests press Print, and read the driver's sheet in Chromium's print styles. None sees the browser's own print dialog, or where the pages break.
 
 ## The code
 
 | In site/src | What's there |
 |-|-|
-| rules/ | The town, the search for strays, the Viterbi matcher, the verdicts and the trip planner, with no vars or views. Start at review.stet. |
+| rules/ | The town, the search for strays, the Viterbi matcher, the verdicts, the trip planner and the notebook, with no vars or views. Start at review.stet. |
 | sample/ | Wrenfield, the simulated truck and its days |
 | desk, focus, camera, replay | The page's state |
 | app.stet, views/ | What it draws |

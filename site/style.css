@@ -33,8 +33,8 @@
 
 /* The frame */
 
-.app { display: grid; grid-template-rows: auto minmax(0, 1fr); height: 100dvh }
-.app > main { display: grid; grid-template-columns: minmax(0, 1fr) 26rem }
+.app { display: grid; grid-template-rows: auto auto minmax(0, 1fr); height: 100dvh }
+.app > main { display: grid; grid-row: 3; grid-template-columns: minmax(0, 1fr) 26rem }
 
 .top {
   display: flex;
@@ -48,6 +48,9 @@
 .top h1 svg { flex: none; width: 1.5rem; height: 1.5rem; color: var(--primary-text) }
 
 .top select { width: auto }
+
+.unread-notes { display: flex; flex-wrap: wrap; align-items: center; gap: 0.5rem 1rem; border-radius: 0 }
+.unread-notes p { flex: 1 1 20rem; margin: 0 }
 
 .stage { display: grid; grid-template-rows: auto minmax(0, 1fr) auto; min-height: 0; background: var(--land) }
 .panel { display: flex; flex-direction: column; min-height: 0; border-left: 1px solid var(--border) }
@@ -208,7 +211,7 @@
   .cards li { break-inside: avoid }
   .marker, .badge { print-color-adjust: exact }
 
-  .app :is(.top button, .map-bar, .timeline, .map button, [role="tablist"], .trip-tools, .block-chooser, .one-line, .doubt button, .closures button) {
+  .app :is(.top button, .unread-notes button, .map-bar, .timeline, .map button, [role="tablist"], .trip-tools, .block-chooser, .one-line, .doubt button, .closures button) {
     display: none;
   }
 }

@@ -1,11 +1,13 @@
 // Streets Planned and Driven: where a garbage truck went, and what it collected.
 import icons { Icon }
+import widgets/dialog
 import widgets/shortcuts { Command }
 import widgets/toasts
 import widgets/tooltips
 import ./desk
 import ./focus
 import ./replay
+import ./rules/notebook { Notebook }
 import ./rules/verdicts { Status }
 import ./sample/days { DayNumber }
 import ./views/help { Help }
@@ -14,7 +16,11 @@ import ./views/map
 import ./views/panel
 import ./views/return_list { BrowserPrinter, Printer }
 import ./views/timeline
+import ./views/unread_notes { UnreadNotes }
 import ./views/wording
+
+// Saved notes that can't be read are given up only once the supervisor has said yes.
+claim before Notebook.discard(_, _) { dialog.confirm returned true }
 
 with Printer = BrowserPrinter {}
 
@@ -60,6 +66,7 @@ view Page() {
         <Icon name={icons.circle_question_mark}/>
       </button>
     </header>
+    <UnreadNotes/>
     <main>
       <section class="stage" aria-label="Map">
         <div class="map-bar"><Tally/><layers.Switches/></div>
@@ -71,6 +78,7 @@ view Page() {
     if @shows_help {
       <Help on.close={@shows_help = false}><shortcuts.Sheet commands={@commands}/></Help>
     }
+    <dialog.ConfirmDialog/>
     <tooltips.Tooltips/>
     <toasts.ToastList/>
   </div>

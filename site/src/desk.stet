@@ -1,7 +1,9 @@
 // The supervisor's desk: the day that's open, her notes on it, and the review that they give.
-import json { Json }
 import storage
 import extra/undo
+import widgets/dialog
+import widgets/toasts
+import ./rules/notebook { Notebook, from_text, to_text }
 import ./rules/notes { Notes }
 import ./rules/review
 import ./rules/roads { Roads }
@@ -10,12 +12,18 @@ import ./rules/verdicts { Verdict }
 import ./sample/days { DayNumber }
 import ./sample/wrenfield
 
-data Notebook { days: Map<Int, Notes> = Map() }
-Notebook is Json
-
 // If another tab writes in the notebook, Undo here would erase its work.
-live notebook = storage.slot("notebook", Notebook {}, on.outside_change: @history.clear())
+live notebook = storage.slot(
+  "notebook",
+  Notebook(),
+  from_text: read_notebook,
+  to_text: to_text,
+  on.outside_change: @history.clear(),
+)
+
 var history = undo.History<Notes>.new()
+
+fn read_notebook(saved: Str) -> Notebook? { from_text(saved) }
 
 // Each tab has its own day open, which lasts through a reload.
 live open_day = storage.slot<DayNumber>("day", 0, area: :session)
@@ -37,6 +45,8 @@ pub live unsettled = @findings.verdicts.filter(it => it.is_unsettled())
 // Saved notes could name a block that the town doesn't have.
 pub live closures = @noted.closures.filter(it => it.block < @town.blocks.size)
 
+pub live has_unread_notes = @notebook.value.unread is not none
+
 pub live can_undo = @history.can_undo()
 pub live can_redo = @history.can_redo()
 
@@ -55,28 +65,48 @@ pub fn open(number: DayNumber) {
 
 // Changes the open day's notes, as one step that can be undone.
 pub fn change(make_change: fn(edit Notes)) {
-  var next = newest_notes()
+  var next = notes_to_change() else return
   @history.change(edit next, it => make_change(edit it))
   save(next)
 }
 
 pub fn step_back() {
-  var next = newest_notes()
+  var next = notes_to_change() else return
   if @history.undo(edit next) { save(next) }
 }
 
 pub fn step_forward() {
-  var next = newest_notes()
+  var next = notes_to_change() else return
   if @history.redo(edit next) { save(next) }
 }
 
-// A tab that was frozen hasn't heard what the others saved meanwhile.
-fn newest_notes() -> Notes {
+// It's none, and she's told, while there are saved notes that can't be read.
+fn notes_to_change() -> Notes? {
+  // A tab that was frozen hasn't heard what the others saved meanwhile.
   @notebook.read_again()
-  @noted
+  if not @has_unread_notes { return @noted }
+  toasts.show("Nothing was changed, since there are saved notes that can’t be read.")
+  none
 }
 
 fn save(next: Notes) {
   number = @day_number
-  @notebook.change(it => it.days[number] = copy next)
+  @notebook.change(it => it.write(number, next))
+}
+
+pub action ask_to_discard() {
+  skip if running
+
+  unread = copy @notebook.value.unread else return
+  readable = @notebook.value.days.size
+  detail = if readable == 0 {
+    "No day’s notes can be read, so they’ll all go. This can’t be undone."
+  } else {
+    "The notes for {readable.with_noun("day", "days")} can be read, and will be kept. Any other day’s will go. This can’t be undone."
+  }
+
+  question = "Discard the notes that can’t be read?"
+  if await dialog.confirm(question, detail: detail, accept: "Discard", is_destructive: true) {
+    @notebook.change(it => it.discard(unread))
+  }
 }

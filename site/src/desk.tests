@@ -180,3 +180,21 @@ test "no control overwrites notes that can't be read, even in a tab that slept a
   expect tally(tab) == "68 3 5 3" and tab.is_visible("Return trip 8") and tab.is_disabled("Undo")
   expect tab.count(css(".roadblock, .trip-tools :checked")) == 0
 }
+
+test "her yes doesn't cover what another tab saved while she was being asked" {
+  tab = open_with(damaged)
+  tab.click("Discard what can’t be read")
+  saved = each(some(`{"days":[[2,{"pins":7}]]}`), saved_elsewhere())
+  tab.store(:local, "notebook", saved, is_heard: false)
+  tab.click("Discard")
+  expect tab.stored(:local, "notebook") == saved
+}
+
+test "text that has no readable day can be discarded too" {
+  tab = open_with("Not JSON")
+  tab.click("Discard what can’t be read")
+  expect tab.has_text(css("dialog"), "No day’s notes can be read")
+  tab.click("Discard")
+  tab.reload()
+  expect not warns(tab)
+}
