@@ -58,6 +58,7 @@ test "with both ways out of the depot blocked, everything waits" {
   block(tab, 17, "Westgate")
   expect tab.is_visible("The truck can’t get to any of these curbs yet.")
   expect tab.count(css(".waiting li")) == 8 and tab.count(css(".return-trip")) == 0
+  expect tab.count(css(".way-home")) == 0
 }
 
 test "the depot's own drive can't be blocked" {
@@ -228,6 +229,31 @@ test "the driver's sheet has the day, each stop in order with the way to it, and
   expect tab.texts(css(".waiting strong")) == ["1–11 Medlar Close", "2–12 Medlar Close"]
   expect tab.texts(css(".waiting .detail")) == ["Its block is closed.", "Its block is closed."]
   expect tab.texts(css(".closures small")) == ["A moving van was parked across it"]
+}
+
+test "the list and the sheet say where to turn round, and end with the way home" {
+  tab = open_trip()
+  tab.set_printing(each(false, true))
+  expect tab.texts(css(".stops strong"))[4] == "2–12 Medlar Close"
+  expect tab.texts(css(".stops .detail"))[4]
+    == "Turn round at the end of Medlar Close. Head north, with 6 bins on the right."
+  expect tab.texts(css(".stops + .way-home")) == ["The way home Via Westgate, Depot Drive."]
+
+  // It isn't a stop.
+  expect tab.count(css(".stops li")) == 8 and tab.texts(css(".figures dd"))[0] == "8"
+}
+
+test "the sheet has a heading for blocked streets only if one is blocked" {
+  tab = open_trip()
+  expect tab.is_visible("Blocked streets")
+  tab.set_printing(true)
+  expect not tab.is_visible("Blocked streets")
+  tab.set_printing(false)
+  tab.click("Medlar Close is still blocked")
+  tab.set_printing(true)
+  expect tab.is_visible("Blocked streets")
+  expect tab.texts(css("h3 + .closures li"))
+    == ["1–12 Medlar Close A moving van was parked across it"]
 }
 
 test "the sheet has none of the controls" {
