@@ -1,8 +1,10 @@
 import test_tabs { BoundingBox, BrowserTab, css, open_tab }
+import ../rules/notes { Notes }
+import ../rules/review
 import ../rules/roads { Roads }
 import ../sample/days
 import ../sample/wrenfield
-import ./steps { click_curb, downloaded_rows, tally }
+import ./steps { click_curb, downloaded_rows, streets_and_turns, tally, understood }
 
 with test_tabs
 
@@ -241,6 +243,21 @@ test "the list and the sheet say where to turn round, and end with the way home"
 
   // It isn't a stop.
   expect tab.count(css(".stops li")) == 8 and tab.texts(css(".figures dd"))[0] == "8"
+}
+
+test "on every Monday, the list's words give the whole trip, with every turn round" {
+  set_time_limit(120s)
+  roads = Roads(wrenfield.town())
+  (town, planned) = (roads.town, wrenfield.route(roads).stops)
+  tab = open_trip()
+  for number, monday in tab.texts(css(".top option")) {
+    tab.type("Day", monday)
+    back =
+      review.review(roads, planned, days.make(town, planned, number).shift, Notes {}).return_trip
+    directions = tab.texts(css(".stops .detail, .way-home p"))
+    expect (number, understood(town, back.stops, directions))
+      == (number, streets_and_turns(town, back.path))
+  }
 }
 
 test "the sheet has a heading for blocked streets only if one is blocked" {

@@ -2,6 +2,7 @@
 // sample/days.stet.
 import csv
 import test_tabs { BrowserTab, css }
+import ../rules/town { Curb, Town }
 import ../sample/wrenfield
 
 // Selects the curb outside an address, by clicking the map.
@@ -19,4 +20,41 @@ pub fn downloaded_rows(tab: BrowserTab) -> List<List<Text>> {
   tab.click("Download every curb")
   file = tab.downloads().get(earlier) else panic("a file was downloaded")
   csv.rows(file.text(), ',')
+}
+
+// A path as a driver would tell it: its streets in order, with "turn" wherever it turns round.
+pub fn streets_and_turns(town: Town, path: [Curb]) -> List<Text> {
+  var told = List<Text>()
+  for i in 1..path.size {
+    if path[i].block == path[i - 1].block { told.push("turn") }
+    told.push(town.street(path[i]))
+  }
+
+  without_repeats(told)
+}
+
+// The same, as it's understood by a driver who reads the directions to each stop, and then home.
+pub fn understood(town: Town, stops: [Curb], directions: [Text]) -> List<Text> {
+  var told = List<Text>()
+  for i, words in directions {
+    for sentence in words.split('.').map(it => "{it.trim()}") {
+      if sentence.strip_prefix("Via ") is some(streets) {
+        for street in streets.split_text(", ") { told.push(street) }
+      }
+
+      if sentence.starts_with("Turn round") { told.push("turn") }
+      if sentence.starts_with("Head ") { told.push(town.street(stops[i])) }
+    }
+  }
+
+  without_repeats(told)
+}
+
+fn without_repeats(words: [Text]) -> List<Text> {
+  var kept = List<Text>()
+  for word in words {
+    if kept.last() != word { kept.push(word) }
+  }
+
+  kept
 }
