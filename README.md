@@ -14,7 +14,7 @@ Pick one of twelve Mondays. The latest has one of everything that can go wrong.
 
 - **Calls** answers each resident from the record. Click any curb on the map for its evidence.
 - **To check** lists what's in doubt. Move a stretch to any street within 45 m of its readings, or record what you've found out about a curb.
-- **Return trip** covers the curbs that are still owed. Mark streets as blocked, and print it for the driver.
+- **Return trip** covers the curbs that are still owed. It gives the streets to each stop and then the way home, and says wherever the truck has to turn round. Mark streets as blocked, and print it for the driver.
 - **Curbs** has them all, to search, sort or download, and the blocks with no homes below them.
 - **Replay** plays the day back, with each reading tied to the place that it was matched to.
 
@@ -88,7 +88,7 @@ Most of these are claims on `review` in site/src/rules/review.stet, and the rest
 - **Every passed or missed curb is on the return list,** and no collected curb is. Unknown ones are on it just when she asks.
 - **A listed curb is a stop if any open way leads to it,** so it's out of reach only when it really is.
 - **The trip goes from the depot and back** along connected streets, and keeps out of blocked ones.
-- **It takes its stops in the order of the driver's list,** each with that curb on its right. Each stop has one approach, and following those in turn retraces the trip.
+- **It takes its stops in the order of the driver's list,** each with that curb on its right. Each stop has one approach, and following those in turn, and then the way home, retraces the whole trip. Putting them into words is only tested.
 
 **The notebook**
 

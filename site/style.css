@@ -148,6 +148,9 @@
 .cards:empty { display: none }
 .options li > button { grid-template-columns: 1fr auto }
 
+.way-home > * { margin: 0 }
+.way-home p { color: var(--muted-foreground) }
+
 /* Each thing that can be done about the selection. */
 .task { display: grid; gap: 0.55rem; padding-top: 0.85rem; border-top: 1px solid var(--border); outline: none }
 .task > * { margin: 0 }
@@ -208,10 +211,10 @@
   .panel { border: 0 }
   .panel-body { overflow: visible }
   .cards { grid-template-columns: 1fr 1fr }
-  .cards li { break-inside: avoid }
+  .cards li, .way-home { break-inside: avoid }
   .marker, .badge { print-color-adjust: exact }
 
-  .app :is(.top button, .unread-notes button, .map-bar, .timeline, .map button, [role="tablist"], .trip-tools, .block-chooser, .one-line, .doubt button, .closures button) {
+  .app :is(.top button, .unread-notes button, .map-bar, .timeline, .map button, [role="tablist"], .trip-tools, .none-blocked, .block-chooser, .one-line, .doubt button, .closures button) {
     display: none;
   }
 }

@@ -37,6 +37,21 @@ pub fn Trip.approaches(self) -> List<List<Curb>> {
   claim result.size == @stops.size
   claim @path[1..].starts_with(followed(result, @stops))
 
+  @cut_at_stops().0
+}
+
+// The curbs that take the truck from its last stop to the depot.
+pub fn Trip.way_home(self) -> List<Curb> {
+  claim followed(@approaches(), @stops) + result == @path[1..]
+
+  @cut_at_stops().1
+}
+
+// The approach to each stop, and what's left of the path after the last.
+fn Trip.cut_at_stops(self) -> (List<List<Curb>>, List<Curb>) {
+  claim result.0.size == @stops.size
+  claim followed(result.0, @stops) + result.1 == @path[1..]
+
   var approaches = List<List<Curb>>(), approach = List<Curb>()
   for at, curb in @path[1..] {
     invariant approaches.size == ticked_off(@stops, @path[1..][..at])
@@ -49,7 +64,7 @@ pub fn Trip.approaches(self) -> List<List<Curb>> {
     }
   }
 
-  approaches
+  (approaches, approach)
 }
 
 pub fn plan(roads: Roads, curbs: [Curb]) -> Trip {

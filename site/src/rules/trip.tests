@@ -6,6 +6,7 @@ test "a trip goes out, along its stops and home" {
   expect trip.path == [down(0), down(1), down(5), up(5), up(1), up(0)]
   expect trip.meters(hamlet()) == 680.0
   expect trip.approaches() == [[down(1)], []]
+  expect trip.way_home() == [up(1), up(0)]
 }
 
 test "curbs that follow each other are served in one lap" {
@@ -44,4 +45,5 @@ test "a stop that's driven along before its turn is part of an earlier stop's ap
   path: List<Curb> = [down(0), down(1), down(5), up(5), up(1), down(1), up(1), up(0)]
   trip = Trip { path, stops: [down(5), down(1)], waiting: [] }
   expect trip.approaches() == [[down(1)], [up(5), up(1)]]
+  expect trip.way_home() == [up(1), up(0)]
 }

@@ -43,7 +43,7 @@ view NewClosure(block: Size) {
 }
 
 pub view Closures() {
-  <section class="task" tabindex="-1">
+  <section class="task" class.none-blocked={desk.closures.is_empty()} tabindex="-1">
     <h3>"Blocked streets"</h3>
     <ul class="list closures">
       for closure in desk.closures key closure.block {

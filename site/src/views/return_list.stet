@@ -13,6 +13,7 @@ import ./reasons
 import ./wording
 
 live trip = desk.findings.return_trip
+live directions = wording.directions(desk.town, @trip)
 
 pub live count = @trip.stops.size + @trip.waiting.size
 
@@ -41,13 +42,15 @@ pub view ReturnList() {
   for obstacle in desk.day.obstacles key obstacle.block { <ObstacleHint obstacle={obstacle}/> }
   <ol class="cards stops">
     for i, curb in @trip.stops key curb {
-      <Stop
-        curb={curb}
-        mark="{i + 1}"
-        detail={wording.directions(desk.town, @trip.approaches()[i], curb)}
-      />
+      <Stop curb={curb} mark="{i + 1}" detail={@directions[i]}/>
     }
   </ol>
+  if not @trip.stops.is_empty() {
+    <section class="way-home">
+      <h3>"The way home"</h3>
+      <p>{wording.way_home(desk.town, @trip)}</p>
+    </section>
+  }
   if not @trip.waiting.is_empty() {
     <h3>"Still owed, but out of reach"</h3>
     <ul class="cards waiting">

@@ -254,8 +254,8 @@ test "on every Monday, the list's words give the whole trip, with every turn rou
     tab.type("Day", monday)
     back =
       review.review(roads, planned, days.make(town, planned, number).shift, Notes {}).return_trip
-    directions = tab.texts(css(".stops .detail, .way-home p"))
-    expect (number, understood(town, back.stops, directions))
+    words = tab.texts(css(".stops .detail, .way-home p"))
+    expect (number, understood(town, back.stops, words))
       == (number, streets_and_turns(town, back.path))
   }
 }

@@ -2,6 +2,7 @@
 import locale
 import ../rules/shift { Time }
 import ../rules/town { Block, Compass, Curb, Home, Town }
+import ../rules/trip { Trip }
 import ../sample/days { Call, DayNumber }
 
 pub fn day(number: DayNumber) -> Text { "Monday, {locale.date(days.date_of(number))}" }
@@ -43,13 +44,56 @@ pub fn address(town: Town, call: Call) -> Text {
   "{town.side(call.curb).homes[call.home].number} {town.street(call.curb)}"
 }
 
-// How to get to a stop, and what to do there.
-pub fn directions(town: Town, approach: [Curb], stop: Curb) -> Text {
-  var streets = List<Text>()
-  for step in approach {
-    if streets.last() != town.street(step) { streets.push(town.street(step)) }
+// How to get to each of a trip's stops, and what to do there.
+pub fn directions(town: Town, trip: Trip) -> List<Text> {
+  var all = List<Text>(), from = town.depot
+  for i, approach in trip.approaches() {
+    stop = trip.stops[i]
+    var sentences = way(town, from, approach)
+    last = approach.last() else from
+    if stop == last.opposite() { sentences.push(turn_round(town, last)) }
+    sentences.push("Head {heading(town, stop)}, with {bins(town.bins(stop))} on the right.")
+    all.push(sentences.join(" "))
+    from = stop
   }
 
-  work = "Head {heading(town, stop)}, with {bins(town.bins(stop))} on the right."
-  if streets.is_empty() { work } else { "Via {streets.join(", ")}. {work}" }
+  all
+}
+
+pub fn way_home(town: Town, trip: Trip) -> Text {
+  way(town, trip.stops.last() else town.depot, trip.way_home()).join(" ")
+}
+
+// Sentences that take a truck from the end of one curb along some others.
+fn way(town: Town, from: Curb, steps: [Curb]) -> List<Text> {
+  var sentences = List<Text>(), streets = List<Text>(), last = from
+  for step in steps {
+    if step == last.opposite() {
+      if not streets.is_empty() { sentences.push(via(replace(edit streets, []))) }
+      sentences.push(turn_round(town, last))
+    }
+
+    if streets.last() != town.street(step) { streets.push(town.street(step)) }
+    last = step
+  }
+
+  if not streets.is_empty() { sentences.push(via(streets)) }
+  sentences
+}
+
+fn via(streets: [Text]) -> Text { "Via {streets.join(", ")}." }
+
+// The place is named by the other streets that meet at the end of this curb.
+fn turn_round(town: Town, after: Curb) -> Text {
+  var others = List<Text>()
+  for next in town.curbs().filter(it => town.leads_to(after, it)) {
+    street = town.street(next)
+    if street != town.street(after) and not others.has(street) { others.push(street) }
+  }
+
+  if others.is_empty() {
+    "Turn round at the end of {town.street(after)}."
+  } else {
+    "Turn round at the junction with {others.join(" and ")}."
+  }
 }
