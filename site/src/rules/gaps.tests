@@ -28,6 +28,29 @@ test "a gap reaches only as far as its lifts leave time for" {
   expect idle.reach.has(down(5)) and idle.reach.has(up(5))
 }
 
+test "lifts just outside a gap take no time from its reach" {
+  // Five lifts leave 80 s, or 720 m. One more would leave too little for Far Close.
+  [gap] = gaps_of(Shift { ..dark_corner(), lifts: [24, 42, 54, 66, 78, 102, 155] })
+    else panic("there's one gap")
+  expect (gap.from.reading.time, gap.to.reading.time) == (27, 152)
+  expect gap.lifts == 5 and gap.reach.has(down(5))
+}
+
+type Before = Time where it < 27
+type Inside = Time where 27 <= it < 152
+type After = Time where 152 <= it <= 180
+
+test "a gap is the same whatever was lifted before or after it" (
+  before: List<Before>,
+  inside: List<Inside>,
+  after: List<After>,
+) {
+  own = inside.map(it => Time(it))
+  all = before.map(it => Time(it)) + own + after.map(it => Time(it))
+  gaps = gaps_of(Shift { ..dark_corner(), lifts: all })
+  expect gaps == gaps_of(Shift { ..dark_corner(), lifts: own }) and gaps[0].lifts == own.size
+}
+
 test "a gap that begins at a junction reaches down every street there" {
   // The first fix is matched to West Street, but in 45 s the truck could have gone east instead.
   fixes = [(0, 0, 5.0), (45, 2, 100.0)].map(((time, leg, along)) => Fix {
