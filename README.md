@@ -40,24 +40,22 @@ A lift counts only if the reading just before or just after it shows 0 km/h. It 
 The brief left these open, so they were decided here:
 
 - The supervisor's finding overrides the table. She can mark a curb as collected only if it had a lift or is in a gap. If a later correction takes that away, her finding is set aside.
-- A lift in a gap is credited to no curb, since the path there is a guess. It does take 9 seconds from the time that the truck had to drive, unless the gap has another lift under 9 seconds from it, when both may be jolts.
-- A reading that leaps further than the truck's speed explains is a stray. It's put back between its neighbors, or dropped if it has none on one side.
+- A lift in a gap is credited to no curb, since the path there is a guess. It does take 9 seconds from the time that the truck had to drive, unless the gap has another lift under 9 seconds from it, when both may be jolts. A lift outside the gap takes none.
+- A reading that leaps further than the truck's speed explains is a stray. It's put back between its neighbors, as are up to three in a row, or dropped if it has none on one side.
 - A reading that's over 45 m from every street is ignored unless it's pinned, so a run of those makes a gap too.
-- The arm needs 9 seconds for a lift, so of a quicker burst only the first counts. It doesn't log which bin it lifted, so a bin that's lifted again later counts again.
+- The arm needs 9 seconds for a lift, so of a quicker burst only the first counts.
 - A "confirmed miss" is any curb that's passed or missed. Unknown curbs join the return trip if she asks.
 - A curb that's blocked or cut off stays on the return list, as out of reach. The depot's drive can't be blocked.
 - Every street is two-way, and the truck turns round only at a junction or a dead end.
 
-## Questions for the owner
+## Limits
 
 The first three give no wrong status on the twelve Mondays, but could with a real truck.
 
-- **How far should a gap reach?** It assumes at most 32 km/h, 9 seconds for each lift, and 150 m of driving for each U-turn. A lone jolt or a quick turn in the dark can thus leave a collected curb called missed. Assuming less hides real misses among the unknowns, which stay off the return trip by default. Of 480 real misses in 120 days, about 80 are unknown now. That would be about 110 with free U-turns, or 310 if lifts took no time.
-- **Should a lift need a full stop, at a new place?** Three jolts 10 seconds apart at a crawl, or one bin lifted three times, still collect a curb of four bins.
-- **Should a long run of strays be a gap?** Four or more in a row, or two that land where the truck might have driven, can be believed. They can then change a status, and may not be listed under To check.
-- **Should the return trip and the download say "Check first"?** Calls does, for a curb that a doubtful stretch may explain. They just say "Missed".
-- **Should the driver's sheet give the way home in words?** It's only on the map.
-- **Should the page keep a half-typed note, or warn of saved notes that it can't read?** The first goes when she leaves the curb. The second shows as no notes on any day.
+- **A gap's reach** assumes at most 32 km/h, 9 seconds for each lift, and 150 m of driving for each U-turn. A lone jolt or a quick turn in the dark can thus leave a collected curb called missed. Assuming less would hide real misses among the unknowns, which stay off the return trip by default.
+- **The arm's log doesn't say what was lifted.** One bin that's lifted again counts again, and so does a jolt while the truck stands. A real lift between two moving readings is a jolt.
+- **Some strays can be believed:** a run of four or more, or two near a corner, where the truck might have driven. They can then change a status, and may not be listed under To check.
+- **A half-typed note goes** when you leave the curb.
 
 ## What's proved
 
@@ -104,7 +102,7 @@ The proofs cover calls that return, and stop at the values that the page is give
 - That the matched path is the one that the truck took, that every real lift lands on its own curb, and how far a gap reaches. The days come from a simulated truck, so the review is marked against the truth on 120 of them. With the doubtful stretches corrected, every status on those is right or unknown. The same held in a trial of 5,000 days, though on at least nine a lift went to a curb that wasn't its own.
 - Which readings are strays, and where they're put back. No claim limits how far a reading is moved.
 - The geometry, including the distance from a reading to a street, which the claims share with the code.
-- Which stretches are called doubtful.
+- Which stretches are called doubtful, and which curbs say "Check first".
 - That the return trip is short. Its distances are compared with a plain model, but its order is found by a heuristic, and may not be the shortest.
 - Which saved text counts as unreadable, which days are read from it, and that the page saves only through the notebook.
 - Everything that the page draws, says, saves and undoes. The tests press Print, and read the driver's sheet in Chromium's print styles. None sees the browser's own print dialog, or where the pages break.
