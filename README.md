@@ -59,7 +59,7 @@ The first three give no wrong status on the twelve Mondays, but could with a rea
 
 ## What's proved
 
-Most of these are claims on `review` in site/src/rules/review.stet, and the rest are in the files beside it. They hold for any town, readings, lifts and notes.
+Most of these are claims on `review` in site/src/rules/review.stet, and the rest are in the files beside it, but for one in app.stet. They hold for any town, readings, lifts and notes.
 
 **The path**
 
@@ -104,7 +104,7 @@ The proofs cover calls that return, and stop at the values that the page is give
 - The geometry, including the distance from a reading to a street, which the claims share with the code.
 - Which stretches are called doubtful, and which curbs say "Check first".
 - That the return trip is short. Its distances are compared with a plain model, but its order is found by a heuristic, and may not be the shortest.
-- Which saved text counts as unreadable, which days are read from it, and that the page saves only through the notebook.
+- Which saved text counts as unreadable, which days are read from it, and that the page neither swaps in another notebook nor saves by another way.
 - Everything that the page draws, says, saves and undoes. The tests press Print, and read the driver's sheet in Chromium's print styles. None sees the browser's own print dialog, or where the pages break.
 
 ## The code
