@@ -12,15 +12,15 @@ It's written in Stet, whose pages are experimental. It has no server, and has on
 
 Pick one of twelve Mondays. The latest has one of everything that can go wrong.
 
-- **Calls** answers each resident from the record. Click any curb on the map for its evidence.
+- **Calls** answers each resident about their own bin, and counts the calls that are open. Log a call, close it, or promise that the truck will come back. Click any curb on the map for its evidence and its homes.
 - **To check** lists what's in doubt. Move a stretch to any street within 45 m of its readings, or record what you've found out about a curb.
-- **Return trip** covers the curbs that are still owed. It gives the streets to each stop and then the way home, and says wherever the truck has to turn round. Mark streets as blocked, and print it for the driver.
+- **Return trip** covers the curbs that are still owed, and the bins that you've promised. It gives the streets to each stop and then the way home, and says wherever the truck has to turn round. Mark streets as blocked, and print it for the driver.
 - **Curbs** has them all, to search, sort or download, and the blocks with no homes below them.
 - **Replay** plays the day back, with each reading tied to the place that it was matched to.
 
-A curb that a doubtful stretch may explain says "Check first", and why, whether or not anyone called. That shows in Calls, on the return trip, on the driver's sheet and in the download's last column. It changes no status, and the curb stays on the list.
+A curb that a doubtful stretch may explain says "Check first", and why, whether or not anyone called. That shows in Calls, on the return trip, on the driver's sheet and in the download's "Warning" column. It changes no status, and the curb stays on the list.
 
-Your notes are saved in the browser. They can be undone until you open another day, or another tab saves. Press `?` for the keys.
+Your notes, calls and decisions belong to their day, and are saved in the browser. They can be undone until you open another day, or another tab saves. Press `?` for the keys.
 
 If some saved notes can't be read, the page says so, and shows the days that can. It refuses every change until you agree to discard the rest. A day is kept or discarded whole, and one with a field that this page doesn't know counts as unreadable.
 
@@ -48,6 +48,33 @@ The brief left these open, so they were decided here:
 - A curb that's blocked or cut off stays on the return list, as out of reach. The depot's drive can't be blocked.
 - Every street is two-way, and the truck turns round only at a junction or a dead end.
 
+## How a home is answered
+
+Each of a curb's credited lifts is tied to a different home there. The lifts keep their order along the curb, and go to the homes that make the total distance from their matched places least. Ties go to the homes that the truck reaches first. With more lifts than homes, the latest in time are left over. The first row that fits gives the answer.
+
+| Answer | When |
+|-|-|
+| Check first | A doubtful stretch may explain its curb. |
+| The truck came, or It was missed | The supervisor has made a finding on its curb. |
+| Lifted, with the time | It has a lift. |
+| Can't tell yet | A gap reaches its curb, even one that's collected. |
+| No lift here | Other homes on its curb have a lift. |
+| It only passed, or It was missed | Otherwise, as its curb was. |
+
+## Calls and promises
+
+- A home has one call a day, so entering it again just shows that call. Capitals and extra spaces in an address don't matter, and one that the town lacks is refused.
+- Logged calls are numbered after the day's own. If one is deleted, those after it move up.
+- A call is open until it's closed or its bin is promised, whatever its answer. Taking either back reopens it. Only an open call can be closed, promised or deleted, and the day's own can't be deleted.
+- A promised bin puts its curb on the return list. If the curb isn't otherwise owed, the stop says "Promised", and is for those bins alone. If it is, it's one stop with all its bins. Either way it gives the promised addresses in driving order, and so does a curb that's out of reach, and the download's last column.
+- Callers' names and words stay off the driver's sheet.
+
+Three rules always hold:
+
+- Every promised bin is on the return list exactly once, whatever else changes, until the promise is taken back.
+- Calls and decisions change no curb's status, and take no confirmed miss off the list.
+- No home is told "Lifted" without a credited lift on its curb that no other home was given.
+
 ## Limits
 
 The first three give no wrong status on the twelve Mondays, but could with a real truck.
@@ -55,6 +82,7 @@ The first three give no wrong status on the twelve Mondays, but could with a rea
 - **A gap's reach** assumes at most 32 km/h, 9 seconds for each lift, and 150 m of driving for each U-turn. A lone jolt or a quick turn in the dark can thus leave a collected curb called missed. Assuming less would hide real misses among the unknowns, which stay off the return trip by default.
 - **The arm's log doesn't say what was lifted.** One bin that's lifted again counts again, and so does a jolt while the truck stands. A real lift between two moving readings is a jolt.
 - **Some strays can be believed:** a run of four or more, or two near a corner, where the truck might have driven. They can then change a status, and may not be listed under To check.
+- **A lift can be tied to a neighbor's bin,** since positions wobble. A home can then be told "Lifted" when its bin wasn't, and its neighbor "No lift here" when it was.
 - **A half-typed note goes** when you leave the curb.
 
 ## What's proved
