@@ -148,6 +148,9 @@
 .cards:empty { display: none }
 .options li > button { grid-template-columns: 1fr auto }
 
+.homes { display: grid; gap: 0.25rem; padding: 0; list-style: none }
+.homes li { display: grid; grid-template-columns: 1fr 7.5rem auto; align-items: center; gap: 0.4rem; margin: 0 }
+
 .way-home > * { margin: 0 }
 .way-home p { color: var(--muted-foreground) }
 

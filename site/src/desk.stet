@@ -3,11 +3,13 @@ import storage
 import extra/undo
 import widgets/dialog
 import widgets/toasts
+import ./rules/homes { Answer }
 import ./rules/notebook { Notebook, from_text, to_text }
 import ./rules/notes { Notes }
 import ./rules/review
 import ./rules/roads { Roads }
 import ./rules/stretches as legs { Stretch }
+import ./rules/town { Address }
 import ./rules/verdicts { Verdict }
 import ./sample/days { DayNumber }
 import ./sample/wrenfield
@@ -56,6 +58,17 @@ pub fn stretch_that_may_explain(verdict: Verdict) -> Stretch? {
   @doubtful_stretches.first_where(
     it => it.lifts() > 0 and it.other_blocks(@town).has(verdict.curb.block)
   )
+}
+
+// The route takes in every home, so every home's curb has a verdict.
+pub fn verdict_at(address: Address) -> Verdict {
+  @findings.verdict(address.curb) else panic("every curb that has homes is planned")
+}
+
+pub fn answer(address: Address) -> Answer {
+  verdict = verdict_at(address)
+  is_in_doubt = stretch_that_may_explain(verdict) is not none
+  homes.answers(@town, verdict, @findings.lifts, is_in_doubt)[address.home]
 }
 
 pub fn open(number: DayNumber) {

@@ -1,10 +1,47 @@
-// Ties a curb's lifts to its homes.
+// Ties a curb's lifts to its homes, and answers each home about its own bin.
 import ./lifts { Lift }
 import ./shift { Time }
-import ./town { Curb, Home }
+import ./town { Curb, Home, Town }
+import ./verdicts { Status, Verdict }
 
 // Totals that are this close differ only by rounding, and count as a tie.
 const rounding_meters = 0.000001
+
+// `as_curb` is the answer that the whole curb gets.
+pub type Answer = check_first | lifted(Time) | in_gap | no_lift | as_curb(Status)
+
+// The answer for each of a curb's homes. It's in doubt if a doubtful stretch may explain it.
+pub fn answers(town: Town, verdict: Verdict, lifts: [Lift], is_in_doubt: Bool) -> List<Answer> {
+  claim result.size == town.bins(verdict.curb)
+
+  // No home is told "Lifted" without a credited lift on its curb that no other home was given.
+  claim every time: Time {
+    result.count(it => it == :lifted(time))
+      <= lifts.count(it => it.place == :at(verdict.curb) and it.time == time)
+  }
+
+  // Unless a doubt or a finding comes first, a lift is left over only if every home has one.
+  claim if not is_in_doubt and verdict.ruling is none {
+    result.count(it => it is :lifted(_))
+      == min(result.size, lifts.count(it => it.place == :at(verdict.curb)))
+  }
+
+  // Nobody is told that there was no lift where the truck may have worked unseen.
+  claim if verdict.evidence.is_in_gap and verdict.ruling is none {
+    every answer in result { answer is :check_first | :lifted(_) | :in_gap }
+  }
+
+  times = lift_times(town.side(verdict.curb).homes, lifts, verdict.curb)
+  times.map(time => answer(verdict, time, is_in_doubt))
+}
+
+fn answer(verdict: Verdict, lifted_at: Time?, is_in_doubt: Bool) -> Answer {
+  if is_in_doubt { return :check_first }
+  if verdict.ruling is not none { return :as_curb(verdict.status) }
+  if lifted_at is some(time) { return :lifted(time) }
+  if verdict.evidence.is_in_gap { return :in_gap }
+  if verdict.evidence.lifts > 0 { :no_lift } else { :as_curb(verdict.status) }
+}
 
 // For each of a curb's homes, the time of the lift that's tied to it. The lifts keep their order
 // along the curb, and go to the homes that make the total distance least.

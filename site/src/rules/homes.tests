@@ -1,8 +1,9 @@
 import ./geometry { Point }
-import ./hamlet { down, up }
+import ./hamlet { down, hamlet, up }
 import ./lifts { Place }
 import ./shift { Reading }
 import ./track { Fix }
+import ./verdicts { Evidence }
 
 fn lift_at(time: Time, along: F64, place: Place = :at(down(1))) -> Lift {
   fix = Fix { reading: Reading { time, at: Point(0, 0), speed: 0 }, leg: 0, along }
@@ -41,6 +42,14 @@ test "a jolt, a lift in a gap and a lift across the street go to no home" {
 
 expect tied([]) == [0, 0, 0, 0]
 expect tied([lift_at(10, 34.0)], places: []) == []
+
+test "a doubt comes before a home's own lift" {
+  evidence = Evidence { bins: 4, lifts: 1, jolts: 0, is_driven: true, is_in_gap: false }
+  verdict = Verdict { curb: down(1), status: :passed, evidence, ruling: none }
+  lifts = [lift_at(10, 50.0)]
+  expect answers(hamlet(), verdict, lifts, false) == [:no_lift, :lifted(10), :no_lift, :no_lift]
+  expect answers(hamlet(), verdict, lifts, true) == List.filled(4, Answer.check_first)
+}
 
 // Every way to choose some of the homes from `first` on, with the earliest homes first.
 fn choices(count: Int, first: Int, homes: Int) -> List<List<Int>> {

@@ -17,7 +17,11 @@ pub fn Curb.index(self) -> Size {
 // Each home has one bin, which stands `along` meters from the start of its curb.
 pub data Home { number: Int, along: F64 }
 
-// What a driver meets going one way down a block.
+// `home` is a position in the curb's list of homes.
+pub data Address { curb: Curb, home: Size }
+pub Address is Json
+
+// What a driver meets going one way down a block. The homes are in the order that they're met.
 pub data Side { from: Size, to: Size, line: Line, homes: List<Home> }
 
 pub data Block { street: Text, forward: Side, backward: Side }
@@ -53,6 +57,13 @@ pub fn Town.street(self, curb: Curb) -> Str { @blocks[curb.block].street }
 pub fn Town.length(self, curb: Curb) -> F64 { @side(curb).line.length }
 
 pub fn Town.bins(self, curb: Curb) -> Size { @side(curb).homes.size }
+
+pub fn Town.home(self, address: Address) -> Home { @side(address.curb).homes[address.home] }
+
+// A curb's addresses, in driving order.
+pub fn Town.addresses(self, curb: Curb) -> List<Address> {
+  List.filled_by(@bins(curb), home => Address { curb, home })
+}
 
 pub fn Town.pose(self, curb: Curb, along: F64) -> Pose { @side(curb).line.pose_at(along) }
 

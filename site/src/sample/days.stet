@@ -3,7 +3,7 @@
 import random { Rng }
 import time
 import ../rules/shift { Shift }
-import ../rules/town { Curb, Town }
+import ../rules/town { Address, Curb, Town }
 import ./driver { Incident, Mishap }
 import ./wrenfield { curb_at }
 
@@ -14,8 +14,8 @@ pub type DayNumber = Int where 0 <= it < day_count
 
 const seven_in_the_morning = 7 * 60 * 60
 
-// A resident says that the truck never came. `home` is a position in the curb's list of homes.
-pub data Call { name: Text, curb: Curb, home: Size, words: Text }
+// A resident says that the truck never came.
+pub data Call { address: Address, name: Text, words: Text }
 
 // A block that the driver says the truck couldn't get into.
 pub data Obstacle { block: Size, reason: Text }
@@ -118,9 +118,8 @@ fn random_incidents(town: Town, stops: [Curb], edit rng: Rng) -> List<Incident> 
 
 fn calls_from(town: Town, curbs: [Curb], number: Int) -> List<Call> {
   List.filled_by(curbs.size, i => Call {
+    address: Address { curb: curbs[i], home: (number + i + 1) % town.bins(curbs[i]) },
     name: names[(number + i) % names.size],
-    curb: curbs[i],
-    home: (number + i + 1) % town.bins(curbs[i]),
     words: complaints[(2 * number + i) % complaints.size],
   })
 }

@@ -1,20 +1,14 @@
 // The residents' calls, each with the answer that the record gives.
 import ../desk
 import ../focus
-import ../rules/verdicts { Status }
 import ../sample/days { Call }
-import ./reasons
+import ./answers { AnswerBadge }
 import ./wording
 
-table answer(status: Status) -> Str {
-  :collected => "The truck came"
-  :passed    => "It only passed"
-  :missed    => "It was missed"
-  :unknown   => "Can’t tell yet"
-}
-
 pub view Calls() {
-  <p class="lead">"These residents say the truck never came. Here’s what its record says."</p>
+  <p class="lead">
+    "These residents say the truck never came. Here’s what its record says. {answers.caveat}"
+  </p>
   <blockquote class="report"><strong>"The driver: "</strong>"“{drivers_report()}”"</blockquote>
   <ol class="cards calls">
     for i, call in desk.day.calls key i { <CallCard number={i + 1} call={call}/> }
@@ -30,21 +24,15 @@ fn drivers_report() -> Text {
 }
 
 view CallCard(number: Int, call: Call) {
-  verdict = desk.findings.verdict(call.curb) else return
+  live verdict = desk.verdict_at(call.address)
+  live answer = desk.answer(call.address)
 
   <li>
-    <button class="plain" on.click={focus.go_to(call.curb)}>
-      <span class="marker" data-status={verdict.status}>"{number}"</span>
-      <strong>{wording.address(desk.town, call)}</strong>
-      if desk.stretch_that_may_explain(verdict) is some(stretch) {
-        <span class="badge">"Check first"</span>
-        <span class="detail">{reasons.rival(stretch)}</span>
-      } else {
-        <span class="badge status-badge" data-status={verdict.status}>
-          {answer(verdict.status)}
-        </span>
-        <span class="detail">{reasons.reason_for(verdict)}</span>
-      }
+    <button class="plain" on.click={focus.go_to(call.address.curb)}>
+      <span class="marker" data-status={answers.tone(@answer, @verdict)}>"{number}"</span>
+      <strong>{wording.address(desk.town, call.address)}</strong>
+      <AnswerBadge answer={@answer} verdict={@verdict}/>
+      <span class="detail">{answers.detail(@answer, @verdict)}</span>
     </button>
   </li>
 }

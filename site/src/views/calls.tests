@@ -11,8 +11,19 @@ test "each call is answered from the record" {
 
   expect tab.texts(css(".calls .badge")) == [
     "It only passed", "Check first", "Can’t tell yet", "It was missed", "It was missed",
-    "The truck came",
+    "Lifted",
   ]
+
+  expect tab.texts(css(".calls .detail")) == [
+    "The truck drove past at 7:33, doing 27 km/h, and lifted nothing.",
+    "The path puts 4 lifts on Tanner’s Lane that may belong here.",
+    "There are no readings from 8:04 to 8:08, when the truck could have been here.",
+    "The truck never came down this block.",
+    "The truck never came down this block.",
+    "A lift at 7:59 is tied to this bin.",
+  ]
+
+  expect tab.has_text(css(".lead"), "a lift can be tied to a neighbor’s bin.")
 }
 
 test "a call opens its curb, and Back returns to the list" {

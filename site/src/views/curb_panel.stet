@@ -3,6 +3,7 @@ import ../desk
 import ../focus
 import ../rules/town { Curb }
 import ./closures { ClosureForm }
+import ./home_list { HomeList }
 import ./parts { StatusBadge }
 import ./reasons
 import ./ruling_form { RulingForm }
@@ -31,12 +32,13 @@ pub view CurbPanel(curb: Curb) {
   } else {
     <p class="reason">"Nobody lives on this side, so there’s nothing to collect."</p>
   }
-  for call in desk.day.calls.filter(it => it.curb == curb) key call.name {
+  for call in desk.day.calls.filter(it => it.address.curb == curb) key call.address {
     <blockquote class="report">
-      <strong>"{call.name}, {wording.address(desk.town, call)}: "</strong>
+      <strong>"{call.name}, {wording.address(desk.town, call.address)}: "</strong>
       "“{call.words}”"
     </blockquote>
   }
+  if @verdict is some(verdict) { <HomeList verdict={verdict}/> }
   <Visits curb={curb}/>
   if @verdict is some(verdict) { <RulingForm verdict={verdict}/> }
   if curb.block != desk.town.depot.block { <ClosureForm block={curb.block}/> }

@@ -5,6 +5,7 @@ import ../rules/geometry { Point }
 import ../rules/stretches { Stretch }
 import ../rules/town { Curb }
 import ../rules/verdicts { Status }
+import ./answers
 import ./shapes
 
 // A numbered disc, which selects its curb. It has its status's color, or else the route's.
@@ -24,13 +25,13 @@ view Disc(at: Point, number: Int, curb: Curb, status: Status? = none) {
 pub view Calls() {
   <g class="call-marks">
     for i, call in desk.day.calls key i {
-      along = desk.town.side(call.curb).homes[call.home].along
-      at = desk.town.pose(call.curb, along).beside(shapes.house_offset + 3.0)
+      address = call.address
+      pose = desk.town.pose(address.curb, desk.town.home(address).along)
       <Disc
-        at={at}
+        at={pose.beside(shapes.house_offset + 3.0)}
         number={i + 1}
-        curb={call.curb}
-        status={desk.findings.verdict(call.curb)?.status}
+        curb={address.curb}
+        status={answers.tone(desk.answer(address), desk.verdict_at(address))}
       />
     }
   </g>

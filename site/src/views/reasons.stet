@@ -35,7 +35,7 @@ fn lifted(curb: Curb, evidence: Evidence) -> Text {
   "{evidence.lifts} of {wording.bins(evidence.bins)} {verb} lifted at {clock(first.time)}"
 }
 
-fn in_gap(curb: Curb, evidence: Evidence) -> Text {
+pub fn in_gap(curb: Curb, evidence: Evidence) -> Text {
   gap = desk.findings.gaps.first_where(it => it.reach.has(curb)) else panic("it's in a gap")
   (from, to) = (clock(gap.from.reading.time), clock(gap.to.reading.time))
   silence = "There are no readings from {from} to {to}, when the truck could have been here."

@@ -1,9 +1,9 @@
 // How the page names days, times and places.
 import locale
 import ../rules/shift { Time }
-import ../rules/town { Block, Compass, Curb, Home, Town }
+import ../rules/town { Address, Block, Compass, Curb, Home, Town }
 import ../rules/trip { Trip }
-import ../sample/days { Call, DayNumber }
+import ../sample/days { DayNumber }
 
 pub fn day(number: DayNumber) -> Text { "Monday, {locale.date(days.date_of(number))}" }
 
@@ -40,8 +40,8 @@ table heading_of(side: Compass) -> Str {
 // The way that a truck is going when it has this curb on its right.
 pub fn heading(town: Town, which: Curb) -> Text { heading_of(town.compass(which)) }
 
-pub fn address(town: Town, call: Call) -> Text {
-  "{town.side(call.curb).homes[call.home].number} {town.street(call.curb)}"
+pub fn address(town: Town, which: Address) -> Text {
+  "{town.home(which).number} {town.street(which.curb)}"
 }
 
 // How to get to each of a trip's stops, and what to do there.
