@@ -1,7 +1,8 @@
 // All that the supervisor adds to a day's record. The record itself is never changed.
 import json { Json }
+import ./calls { Call }
 import ./matching { Pin }
-import ./town { Curb }
+import ./town { Address, Curb, Town }
 import ./verdicts { Ruling }
 
 // A block that the return trip can't use.
@@ -13,6 +14,7 @@ pub data Notes {
   rulings: List<Ruling> = [],
   closures: List<Closure> = [],
   revisits_unknown: Bool = false,
+  calls: List<Call> = [],
 }
 
 pub Notes is Json
@@ -86,4 +88,37 @@ pub fn Notes.ruling(self, curb: Curb) -> Ruling? {
 
 pub fn Notes.closure(self, block: Size) -> Closure? {
   @closures.last_where(it => it.block == block)
+}
+
+// The day's own calls, and then those that she has logged. Saved notes could name a home twice, or
+// one that the town doesn't have.
+pub fn Notes.all_calls(self, town: Town, own: [Call]) -> List<Call> {
+  claim every address: Address {
+    is_wanted = town.has_home(address) and @has_call(own, address)
+    result.count(it => it.address == address) == if is_wanted { 1 } else { 0 }
+  }
+
+  var all = List<Call>()
+  for call in own + @calls {
+    if town.has_home(call.address) and not all.any(it => it.address == call.address) {
+      all.push(call)
+    }
+  }
+
+  all
+}
+
+fn Notes.has_call(self, own: [Call], address: Address) -> Bool {
+  own.any(it => it.address == address) or @calls.any(it => it.address == address)
+}
+
+// A home has one call a day, so a second changes nothing.
+pub fn Notes.log_call(edit self, own: [Call], take call: Call) {
+  claim if old @has_call(own, call.address) {
+    identical(self, old self)
+  } else {
+    @calls == old @calls + [call]
+  }
+
+  if not @has_call(own, call.address) { @calls.push(call) }
 }

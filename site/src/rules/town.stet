@@ -58,12 +58,21 @@ pub fn Town.length(self, curb: Curb) -> F64 { @side(curb).line.length }
 
 pub fn Town.bins(self, curb: Curb) -> Size { @side(curb).homes.size }
 
+pub fn Town.has_home(self, address: Address) -> Bool {
+  @has(address.curb) and address.home < @bins(address.curb)
+}
+
 pub fn Town.home(self, address: Address) -> Home { @side(address.curb).homes[address.home] }
+
+// As in "17 Orchard Avenue".
+pub fn Town.name(self, address: Address) -> Text { "{@home(address).number} {@street(address.curb)}" }
 
 // A curb's addresses, in driving order.
 pub fn Town.addresses(self, curb: Curb) -> List<Address> {
   List.filled_by(@bins(curb), home => Address { curb, home })
 }
+
+pub fn Town.all_addresses(self) -> List<Address> { @curbs().flat_map(curb => @addresses(curb)) }
 
 pub fn Town.pose(self, curb: Curb, along: F64) -> Pose { @side(curb).line.pose_at(along) }
 

@@ -2,6 +2,7 @@
 // same.
 import random { Rng }
 import time
+import ../rules/calls { Call }
 import ../rules/shift { Shift }
 import ../rules/town { Address, Curb, Town }
 import ./driver { Incident, Mishap }
@@ -13,9 +14,6 @@ pub const day_count = 12
 pub type DayNumber = Int where 0 <= it < day_count
 
 const seven_in_the_morning = 7 * 60 * 60
-
-// A resident says that the truck never came.
-pub data Call { address: Address, name: Text, words: Text }
 
 // A block that the driver says the truck couldn't get into.
 pub data Obstacle { block: Size, reason: Text }

@@ -1,9 +1,8 @@
 // The residents' calls, each with the answer that the record gives.
 import ../desk
 import ../focus
-import ../sample/days { Call }
+import ../rules/calls { Call }
 import ./answers { AnswerBadge }
-import ./wording
 
 pub view Calls() {
   <p class="lead">
@@ -30,7 +29,7 @@ view CallCard(number: Int, call: Call) {
   <li>
     <button class="plain" on.click={focus.go_to(call.address.curb)}>
       <span class="marker" data-status={answers.tone(@answer, @verdict)}>"{number}"</span>
-      <strong>{wording.address(desk.town, call.address)}</strong>
+      <strong>{desk.town.name(call.address)}</strong>
       <AnswerBadge answer={@answer} verdict={@verdict}/>
       <span class="detail">{answers.detail(@answer, @verdict)}</span>
     </button>

@@ -34,7 +34,7 @@ pub view CurbPanel(curb: Curb) {
   }
   for call in desk.day.calls.filter(it => it.address.curb == curb) key call.address {
     <blockquote class="report">
-      <strong>"{call.name}, {wording.address(desk.town, call.address)}: "</strong>
+      <strong>"{call.name}, {desk.town.name(call.address)}: "</strong>
       "“{call.words}”"
     </blockquote>
   }

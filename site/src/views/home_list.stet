@@ -21,7 +21,7 @@ view HomeRow(address: Address, verdict: Verdict) {
   live answer = desk.answer(address)
 
   <li>
-    <span>{wording.address(desk.town, address)}</span>
+    <span>{desk.town.name(address)}</span>
     <span class="answer">
       <AnswerBadge answer={@answer} verdict={verdict}/>
       if @answer is :lifted(time) { <span class="muted">" at {wording.clock(time)}"</span> }

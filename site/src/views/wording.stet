@@ -1,7 +1,7 @@
 // How the page names days, times and places.
 import locale
 import ../rules/shift { Time }
-import ../rules/town { Address, Block, Compass, Curb, Home, Town }
+import ../rules/town { Block, Compass, Curb, Home, Town }
 import ../rules/trip { Trip }
 import ../sample/days { DayNumber }
 
@@ -39,10 +39,6 @@ table heading_of(side: Compass) -> Str {
 
 // The way that a truck is going when it has this curb on its right.
 pub fn heading(town: Town, which: Curb) -> Text { heading_of(town.compass(which)) }
-
-pub fn address(town: Town, which: Address) -> Text {
-  "{town.home(which).number} {town.street(which.curb)}"
-}
 
 // How to get to each of a trip's stops, and what to do there.
 pub fn directions(town: Town, trip: Trip) -> List<Text> {
