@@ -148,6 +148,17 @@
 .cards:empty { display: none }
 .options li > button { grid-template-columns: 1fr auto }
 
+.calls > li { border: 1px solid var(--border); border-radius: var(--radius); background: var(--card); outline: none; scroll-margin: 1rem }
+.calls > li > button { border: 0 }
+.calls > .current { border-color: var(--primary); box-shadow: 0 0 0 1px var(--primary) }
+.repeat { margin: 0; padding: 0.5rem 0.7rem 0; color: var(--primary-text); font-weight: 600 }
+
+.call-form { display: flex; flex-flow: row wrap; gap: 0.4rem }
+.call-form > * { flex: 1 1 8rem; min-width: 0; margin: 0 }
+.call-form > .address { flex-basis: 12rem }
+.call-form > :is(.alert, .one-line) { flex-basis: 100%; overflow-wrap: anywhere }
+.call-form input { width: 100% }
+
 .homes { display: grid; gap: 0.25rem; padding: 0; list-style: none }
 .homes li { display: grid; grid-template-columns: 1fr 7.5rem auto; align-items: center; gap: 0.4rem; margin: 0 }
 
@@ -158,7 +169,7 @@
 .task { display: grid; gap: 0.55rem; padding-top: 0.85rem; border-top: 1px solid var(--border); outline: none }
 .task > * { margin: 0 }
 .task .row { --gap: 0.5rem }
-.recorded, .detail { overflow-wrap: anywhere }
+.recorded, .detail, .report { overflow-wrap: anywhere }
 
 .doubt { display: grid; justify-items: start; gap: 0.5rem; padding: 0.7rem 0.8rem; border-radius: var(--radius); background: var(--warning-soft) }
 .doubt p { margin: 0 }
@@ -217,7 +228,7 @@
   .cards li, .way-home { break-inside: avoid }
   .marker, .badge { print-color-adjust: exact }
 
-  .app :is(.top button, .unread-notes button, .map-bar, .timeline, .map button, [role="tablist"], .trip-tools, .none-blocked, .block-chooser, .one-line, .doubt button, .closures button) {
+  .app :is(.top button, .unread-notes button, .map-bar, .timeline, .map button, [role="tablist"], .trip-tools, .none-blocked, .block-chooser, .call-form, .one-line, .doubt button, .closures button) {
     display: none;
   }
 }

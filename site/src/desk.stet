@@ -1,8 +1,10 @@
 // The supervisor's desk: the day that's open, her notes on it, and the review that they give.
 import storage
+import unicode
 import extra/undo
 import widgets/dialog
 import widgets/toasts
+import ./rules/calls { Call }
 import ./rules/homes { Answer }
 import ./rules/notebook { Notebook, from_text, to_text }
 import ./rules/notes { Notes }
@@ -44,6 +46,8 @@ pub live doubtful_stretches = @stretches.filter(it => it.is_doubtful(@town, @not
 
 pub live unsettled = @findings.verdicts.filter(it => it.is_unsettled())
 
+pub live calls = @noted.all_calls(@town, @day.calls)
+
 // Saved notes could name a block that the town doesn't have.
 pub live closures = @noted.closures.filter(it => it.block < @town.blocks.size)
 
@@ -71,16 +75,30 @@ pub fn answer(address: Address) -> Answer {
   homes.answers(@town, verdict, @findings.lifts, is_in_doubt)[address.home]
 }
 
+// The number of the call from a home, if it has one.
+pub fn call_number(address: Address) -> Int? {
+  1 + try @calls.find_where(it => it.address == address)
+}
+
 pub fn open(number: DayNumber) {
   @open_day.set(number)
   @history.clear()
 }
 
-// Changes the open day's notes, as one step that can be undone.
-pub fn change(make_change: fn(edit Notes)) {
-  var next = notes_to_change() else return
+// Changes the open day's notes, as one step that can be undone. Returns whether they changed.
+pub fn change(make_change: fn(edit Notes)) -> ignorable Bool {
+  var next = notes_to_change() else return false
   @history.change(edit next, it => make_change(edit it))
+  is_changed = next != @noted
   save(next)
+  is_changed
+}
+
+// Returns false if the home already has a call, or the notes can't be changed.
+pub fn log_call(address: Address, name: Str, words: Str) -> ignorable Bool {
+  own = copy @day.calls
+  call = Call { address, name: unicode.trim(name), words: unicode.trim(words) }
+  change(notes => notes.log_call(own, call))
 }
 
 pub fn step_back() {

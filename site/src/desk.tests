@@ -1,5 +1,5 @@
 import test_tabs { BrowserTab, css, open_tab }
-import ./views/steps { click_curb, tally }
+import ./views/steps { click_curb, enter_call, tally }
 
 with test_tabs
 
@@ -146,6 +146,30 @@ test "whatever a save would lose from the saved text, the page warns and leaves 
     block_medlar_close(tab)
     expect tab.stored(:local, "notebook") == saved and warns(tab)
   }
+}
+
+test "notes from before there were calls open with no warning, and are kept when one is logged" {
+  tab = open_with(
+    `{"days":[[0,{"pins":[],"rulings":[],"closures":[{"block":51,"reason":"A van"}],"revisits_unknown":false}]]}`
+  )
+  expect not warns(tab) and tab.is_visible("Calls 6")
+  if each(false, true) {
+    enter_call(tab, "17 Orchard Avenue")
+    tab.reload()
+    expect not warns(tab) and tab.texts(css(".calls strong"))[6..] == ["17 Orchard Avenue"]
+  }
+
+  tab.click("Return trip 8")
+  expect tab.texts(css(".figures dd"))[..2] == ["6", "31"]
+  expect tab.texts(css(".closures .recorded")) == ["1–12 Medlar Close A van"]
+}
+
+test "a call isn't logged over notes that can't be read, and her typing stays" {
+  tab = open_with(damaged)
+  enter_call(tab, "17 Orchard Avenue", words: "Full")
+  expect tab.stored(:local, "notebook") == damaged and tab.is_visible("Calls 6")
+  expect tab.value("Caller’s address") == "17 Orchard Avenue"
+    and tab.value("What they said") == "Full"
 }
 
 type Edit = finding | pin | closure | switch | undo | redo

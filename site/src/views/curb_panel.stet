@@ -32,10 +32,14 @@ pub view CurbPanel(curb: Curb) {
   } else {
     <p class="reason">"Nobody lives on this side, so there’s nothing to collect."</p>
   }
-  for call in desk.day.calls.filter(it => it.address.curb == curb) key call.address {
+  for call in desk.calls.filter(it => it.address.curb == curb) key call.address {
     <blockquote class="report">
-      <strong>"{call.name}, {desk.town.name(call.address)}: "</strong>
-      "“{call.words}”"
+      <strong>
+        if not call.name.is_empty() { "{call.name}, " }
+        "{desk.town.name(call.address)}"
+        if not call.words.is_empty() { ": " }
+      </strong>
+      if not call.words.is_empty() { "“{call.words}”" }
     </blockquote>
   }
   if @verdict is some(verdict) { <HomeList verdict={verdict}/> }

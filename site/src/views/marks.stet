@@ -3,7 +3,7 @@ import ../desk
 import ../focus
 import ../rules/geometry { Point }
 import ../rules/stretches { Stretch }
-import ../rules/town { Curb }
+import ../rules/town { Address, Curb }
 import ../rules/verdicts { Status }
 import ./answers
 import ./shapes
@@ -24,17 +24,24 @@ view Disc(at: Point, number: Int, curb: Curb, status: Status? = none) {
 
 pub view Calls() {
   <g class="call-marks">
-    for i, call in desk.day.calls key i {
+    for i, call in desk.calls key call.address {
       address = call.address
       pose = desk.town.pose(address.curb, desk.town.home(address).along)
       <Disc
-        at={pose.beside(shapes.house_offset + 3.0)}
+        at={pose.beside(shapes.house_offset + if is_crowded(address) { 19.0 } else { 3.0 })}
         number={i + 1}
         curb={address.curb}
         status={answers.tone(desk.answer(address), desk.verdict_at(address))}
       />
     }
   </g>
+}
+
+// Discs next door to each other would overlap, so every other one stands back.
+fn is_crowded(address: Address) -> Bool {
+  address.home % 2 == 1 and desk.calls.any(call => {
+    call.address.curb == address.curb and (Int(call.address.home) - address.home).abs() == 1
+  })
 }
 
 pub view ReturnTrip() {

@@ -29,7 +29,7 @@ pub view Panel() {
     // The list is only hidden, so that it keeps its order and its filters.
     <tabs.Panel id="lists" class="panel-body" hidden={@is_inspecting}>
       match focus.tab {
-        :calls => <calls.Calls/>
+        :calls => <calls.Calls key={desk.day_number}/>
         :checks => <checks.Checks/>
         :return_trip => <return_list.ReturnList/>
         :curbs => <CurbTable/>
@@ -49,7 +49,7 @@ pub view Panel() {
 
 fn count_in(tab: Tab) -> Int {
   match tab {
-    :calls => desk.day.calls.size
+    :calls => desk.calls.size
     :checks => checks.count
     :return_trip => return_list.count
     :curbs => desk.findings.verdicts.size

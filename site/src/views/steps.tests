@@ -58,3 +58,11 @@ fn without_repeats(words: [Text]) -> List<Text> {
 
   kept
 }
+
+// Logs a call from the Calls tab.
+pub fn enter_call(tab: BrowserTab, address: Str, name: Str = "", words: Str = "") {
+  tab.type("Caller’s name", name)
+  tab.type("What they said", words)
+  tab.type("Caller’s address", address)
+  tab.press("enter")
+}
