@@ -160,7 +160,9 @@
 .call-form input { width: 100% }
 
 .homes { display: grid; gap: 0.25rem; padding: 0; list-style: none }
-.homes li { display: grid; grid-template-columns: 1fr 7.5rem auto; align-items: center; gap: 0.4rem; margin: 0 }
+.homes li { display: grid; grid-template-columns: 1fr 7rem 5.75rem; align-items: center; gap: 0.4rem; min-height: 2rem; margin: 0; outline: none }
+.homes .call-number { text-align: center }
+.homes .call-form { grid-column: 1 / -1; margin-bottom: 0.4rem }
 
 .way-home > * { margin: 0 }
 .way-home p { color: var(--muted-foreground) }
@@ -228,7 +230,7 @@
   .cards li, .way-home { break-inside: avoid }
   .marker, .badge { print-color-adjust: exact }
 
-  .app :is(.top button, .unread-notes button, .map-bar, .timeline, .map button, [role="tablist"], .trip-tools, .none-blocked, .block-chooser, .call-form, .one-line, .doubt button, .closures button) {
+  .app :is(.top button, .unread-notes button, .map-bar, .timeline, .map button, [role="tablist"], .trip-tools, .none-blocked, .block-chooser, .call-form, .one-line, .doubt button, .closures button, .homes button) {
     display: none;
   }
 }

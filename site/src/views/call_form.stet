@@ -59,8 +59,23 @@ fn why_refused(typed: Str) -> Text {
   "Wrenfield has no home at “{typed.trim()}”. An address is a house number and a street."
 }
 
-view CallerFields(edit name: Text, edit words: Text) {
-  <input aria-label="Caller’s name" placeholder="Name (optional)" value={edit @name}/>
+// The same for a home that she has chosen from its curb's panel.
+pub view HomeCallForm(address: Address, on.done) {
+  var name = ""
+  var words = ""
+
+  fn submit() {
+    desk.log_call(address, @name, @words)
+    if desk.call_number(address) is not none { on.done() }
+  }
+
+  <form class="call-form" aria-label="Call from {desk.town.name(address)}" on.submit={submit()}>
+    <CallerFields name={edit @name} words={edit @words} has_focus/>
+  </form>
+}
+
+view CallerFields(edit name: Text, edit words: Text, has_focus: Bool = false) {
+  <input aria-label="Caller’s name" placeholder="Name (optional)" autofocus={has_focus} value={edit @name}/>
   <div class="one-line">
     <input aria-label="What they said" placeholder="What they said (optional)" value={edit @words}/>
     <button>"Log call"</button>

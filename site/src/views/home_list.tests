@@ -53,3 +53,21 @@ test "her finding on a curb comes before its homes' lifts, or their lack of one"
   tab.click("Back")
   expect tab.texts(css(".calls .badge"))[5] == "It was missed"
 }
+
+test "a call can be logged from any home that has none yet" {
+  tab = open_tab("/")
+  click_curb(tab, 19, "Orchard Avenue")
+  expect tab.texts(css(".homes li > :nth-child(3)"))
+    == ["Log a call", "Call 6", "Log a call", "Log a call", "Log a call"]
+  tab.click("Log a call from 23 Orchard Avenue")
+  tab.type("What they said", "Still full")
+  tab.click("Log call")
+  tab.click("Log a call from 17 Orchard Avenue")
+  tab.press("enter")
+  expect tab.texts(css(".homes li > :nth-child(3)"))
+    == ["Call 8", "Call 6", "Log a call", "Call 7", "Log a call"]
+  expect tab.texts(css(".inspector .report"))[1..]
+    == ["23 Orchard Avenue: “Still full”", "17 Orchard Avenue"]
+  tab.click("Calls 8")
+  expect tab.texts(css(".calls strong"))[6..] == ["23 Orchard Avenue", "17 Orchard Avenue"]
+}
