@@ -153,6 +153,16 @@
 .calls > .current { border-color: var(--primary); box-shadow: 0 0 0 1px var(--primary) }
 .repeat { margin: 0; padding: 0.5rem 0.7rem 0; color: var(--primary-text); font-weight: 600 }
 
+.calls { outline: none }
+.call { border-radius: var(--radius); background: var(--secondary) }
+.call .report { margin: 0 }
+
+.decision { display: flex; flex-wrap: wrap; align-items: center; gap: 0.4rem; padding: 0 0.7rem 0.55rem 0.8rem; outline: none }
+.calls .decision { padding-left: 2.75rem }
+.decision .status { margin-right: auto }
+.call .decision button { background: var(--card) }
+.decision > :is(p, form) { flex-basis: 100%; min-width: 0; margin: 0 }
+
 .call-form { display: flex; flex-flow: row wrap; gap: 0.4rem }
 .call-form > * { flex: 1 1 8rem; min-width: 0; margin: 0 }
 .call-form > .address { flex-basis: 12rem }
@@ -230,7 +240,7 @@
   .cards li, .way-home { break-inside: avoid }
   .marker, .badge { print-color-adjust: exact }
 
-  .app :is(.top button, .unread-notes button, .map-bar, .timeline, .map button, [role="tablist"], .trip-tools, .none-blocked, .block-chooser, .call-form, .one-line, .doubt button, .closures button, .homes button) {
+  .app :is(.top button, .unread-notes button, .map-bar, .timeline, .map button, [role="tablist"], .trip-tools, .none-blocked, .block-chooser, .call-form, .one-line, .doubt button, .closures button, .homes button, .decision button) {
     display: none;
   }
 }

@@ -4,7 +4,7 @@ import unicode
 import extra/undo
 import widgets/dialog
 import widgets/toasts
-import ./rules/calls { Call }
+import ./rules/calls { Call, Decision }
 import ./rules/homes { Answer }
 import ./rules/notebook { Notebook, from_text, to_text }
 import ./rules/notes { Notes }
@@ -47,6 +47,7 @@ pub live doubtful_stretches = @stretches.filter(it => it.is_doubtful(@town, @not
 pub live unsettled = @findings.verdicts.filter(it => it.is_unsettled())
 
 pub live calls = @noted.all_calls(@town, @day.calls)
+pub live open_calls = @calls.count(it => not @noted.decisions.has(it.address))
 
 // Saved notes could name a block that the town doesn't have.
 pub live closures = @noted.closures.filter(it => it.block < @town.blocks.size)
@@ -99,6 +100,18 @@ pub fn log_call(address: Address, name: Str, words: Str) -> ignorable Bool {
   own = copy @day.calls
   call = Call { address, name: unicode.trim(name), words: unicode.trim(words) }
   change(notes => notes.log_call(own, call))
+}
+
+pub fn decide(address: Address, decision: Decision) {
+  own = copy @day.calls
+  change_call(notes => notes.decide(own, address, decision))
+}
+
+// The page offers only what a call's state allows, so if nothing changes, this tab was out of date.
+pub fn change_call(make_change: fn(edit Notes)) {
+  if not change(make_change) and not @has_unread_notes {
+    toasts.show("Nothing was changed, since another tab has changed that call.")
+  }
 }
 
 pub fn step_back() {

@@ -7,6 +7,10 @@ import ./town { Address, Town }
 pub data Call { address: Address, name: Text, words: Text }
 pub Call is Json
 
+// What the supervisor has done about a call. One that has no decision is open.
+pub type Decision = closed(note: Text) | promised
+pub Decision is Json
+
 pub fn find_address(town: Town, typed: Str) -> Address? {
   wanted = tidy(typed)
   town.all_addresses().first_where(it => tidy(town.name(it)) == wanted)

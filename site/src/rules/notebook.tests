@@ -11,7 +11,8 @@ test "any notes that are saved read back, with nothing left unread" (days: List<
 test "what the page saved before it had calls is still read, and saved again with none" {
   saved = `{"days":[[1,{"pins":[{"from":5,"to":9,"block":2}],"rulings":[{"curb":{"block":3,"is_forward":true},"finding":"collected","note":"Rang"}],"closures":[{"block":9,"reason":"A tree"}],"revisits_unknown":true}]]}`
   expect from_text(saved).unread is none
-  expect to_text(from_text(saved)) == saved.replace(`true}]]}`, `true,"calls":[]}]]}`)
+  expect to_text(from_text(saved))
+    == saved.replace(`true}]]}`, `true,"calls":[],"decisions":[]}]]}`)
 }
 
 test "a damaged day takes no other with it, wherever it comes" {

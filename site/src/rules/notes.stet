@@ -1,6 +1,6 @@
 // All that the supervisor adds to a day's record. The record itself is never changed.
 import json { Json }
-import ./calls { Call }
+import ./calls { Call, Decision }
 import ./matching { Pin }
 import ./town { Address, Curb, Town }
 import ./verdicts { Ruling }
@@ -9,18 +9,22 @@ import ./verdicts { Ruling }
 pub data Closure { block: Size, reason: Text }
 pub Closure is Json
 
+// Each method claims to change just one of these, so that a correction can't lose a promise, and a
+// call can't touch what the curbs are judged by.
 pub data Notes {
   pins: List<Pin> = [],
   rulings: List<Ruling> = [],
   closures: List<Closure> = [],
   revisits_unknown: Bool = false,
   calls: List<Call> = [],
+  decisions: Map<Address, Decision> = Map(),
 }
 
 pub Notes is Json
 
 // A new pin replaces any that it overlaps.
 pub fn Notes.pin(edit self, pin: Pin) {
+  claim identical(self, Notes { ..old self, pins: @pins })
   claim @pins.last() == pin
   claim every other: Pin {
     if other != pin {
@@ -34,6 +38,7 @@ pub fn Notes.pin(edit self, pin: Pin) {
 }
 
 pub fn Notes.unpin(edit self, pin: Pin) {
+  claim identical(self, Notes { ..old self, pins: @pins })
   claim every other: Pin {
     @pins.has(other) == (other != pin and (old @pins).has(other))
   }
@@ -42,6 +47,7 @@ pub fn Notes.unpin(edit self, pin: Pin) {
 }
 
 pub fn Notes.rule(edit self, take ruling: Ruling) {
+  claim identical(self, Notes { ..old self, rulings: @rulings })
   claim every it: Ruling {
     @rulings.has(it) == if it.curb == ruling.curb { it == ruling } else { (old @rulings).has(it) }
   }
@@ -51,6 +57,7 @@ pub fn Notes.rule(edit self, take ruling: Ruling) {
 }
 
 pub fn Notes.withdraw(edit self, curb: Curb) {
+  claim identical(self, Notes { ..old self, rulings: @rulings })
   claim every it: Ruling {
     @rulings.has(it) == (it.curb != curb and (old @rulings).has(it))
   }
@@ -59,6 +66,7 @@ pub fn Notes.withdraw(edit self, curb: Curb) {
 }
 
 pub fn Notes.close(edit self, take closure: Closure) {
+  claim identical(self, Notes { ..old self, closures: @closures })
   claim every it: Closure {
     @closures.has(it)
       == if it.block == closure.block { it == closure } else { (old @closures).has(it) }
@@ -69,6 +77,7 @@ pub fn Notes.close(edit self, take closure: Closure) {
 }
 
 pub fn Notes.reopen(edit self, block: Size) {
+  claim identical(self, Notes { ..old self, closures: @closures })
   claim every it: Closure {
     @closures.has(it) == (it.block != block and (old @closures).has(it))
   }
@@ -114,6 +123,7 @@ fn Notes.has_call(self, own: [Call], address: Address) -> Bool {
 
 // A home has one call a day, so a second changes nothing.
 pub fn Notes.log_call(edit self, own: [Call], take call: Call) {
+  claim identical(self, Notes { ..old self, calls: @calls })
   claim if old @has_call(own, call.address) {
     identical(self, old self)
   } else {
@@ -121,4 +131,41 @@ pub fn Notes.log_call(edit self, own: [Call], take call: Call) {
   }
 
   if not @has_call(own, call.address) { @calls.push(call) }
+}
+
+// Only an open call can be deleted, so no decision is left without its call.
+pub fn Notes.delete_call(edit self, address: Address) {
+  claim identical(self, Notes { ..old self, calls: @calls })
+  claim every it: Call {
+    @calls.has(it) == ((old @calls).has(it) and (it.address != address or @decisions.has(address)))
+  }
+
+  if not @decisions.has(address) { @calls.retain(call => call.address != address) }
+}
+
+// Only an open call can be decided. A tab that's out of date may offer one that no longer is.
+pub fn Notes.decide(edit self, own: [Call], address: Address, take decision: Decision) {
+  claim identical(self, Notes { ..old self, decisions: @decisions })
+  claim if old @has_call(own, address) and not (old @decisions).has(address) {
+    @decisions.get(address) == decision
+  } else {
+    identical(self, old self)
+  }
+
+  claim every other: Address {
+    other == address or @decisions.get(other) == (old @decisions).get(other)
+  }
+
+  if @has_call(own, address) and not @decisions.has(address) { @decisions[address] = decision }
+}
+
+// `decision` is the one that she was shown. Another tab may have made a different one since.
+pub fn Notes.take_back(edit self, address: Address, decision: Decision) {
+  claim identical(self, Notes { ..old self, decisions: @decisions })
+  claim every other: Address {
+    was = (old @decisions).get(other)
+    @decisions.get(other) == if other == address and was == decision { none } else { was }
+  }
+
+  @decisions.retain((other, made) => other != address or made != decision)
 }

@@ -25,3 +25,20 @@ test "a saved call isn't listed if it's a home's second, or the town lacks its h
   ]
   expect Notes { calls }.all_calls(hamlet(), [call_from(2)]) == [call_from(2), call_from(1)]
 }
+
+test "a decided call can't be deleted or decided again until that decision is taken back" {
+  (first, second) = each((Decision.promised, Decision.closed("Rang")), (:closed("Rang"), :promised))
+  call = call_from(1)
+  var notes = Notes { calls: [call] }
+  notes.decide([], call.address, first)
+  decided = copy notes
+  notes.delete_call(call.address)
+  notes.decide([], call.address, second)
+  notes.take_back(call.address, second)
+  expect notes == decided and notes.decisions.get(call.address) == first
+
+  notes.take_back(call.address, first)
+  notes.delete_call(call.address)
+  notes.decide([], call.address, second)
+  expect notes == Notes {}
+}

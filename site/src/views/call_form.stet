@@ -75,7 +75,12 @@ pub view HomeCallForm(address: Address, on.done) {
 }
 
 view CallerFields(edit name: Text, edit words: Text, has_focus: Bool = false) {
-  <input aria-label="Caller’s name" placeholder="Name (optional)" autofocus={has_focus} value={edit @name}/>
+  <input
+    aria-label="Caller’s name"
+    placeholder="Name (optional)"
+    autofocus={has_focus}
+    value={edit @name}
+  />
   <div class="one-line">
     <input aria-label="What they said" placeholder="What they said (optional)" value={edit @words}/>
     <button>"Log call"</button>

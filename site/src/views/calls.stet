@@ -1,9 +1,10 @@
-// The residents' calls, each with the answer that the record gives.
+// The residents' calls, each with the answer that the record gives, and its state.
 import ../desk
 import ../focus
 import ../rules/calls { Call }
 import ./answers { AnswerBadge }
 import ./call_form { CallForm, Entry }
+import ./decision_form { DecisionForm }
 
 pub view Calls() {
   var entered: Entry? = none
@@ -19,7 +20,7 @@ pub view Calls() {
     "These residents say the truck never came. Here’s what its record says. {answers.caveat}"
   </p>
   <blockquote class="report"><strong>"The driver: "</strong>"“{drivers_report()}”"</blockquote>
-  <ol class="cards calls">
+  <ol class="cards calls" tabindex="-1">
     for i, call in desk.calls key call.address {
       entry = if @entered?.address == call.address { @entered } else { none }
       <CallCard number={i + 1} call={call} entry={entry}/>
@@ -50,5 +51,6 @@ view CallCard(number: Int, call: Call, entry: Entry?) {
       <AnswerBadge answer={@answer} verdict={@verdict}/>
       <span class="detail">{answers.detail(@answer, @verdict)}</span>
     </button>
+    <DecisionForm address={call.address}/>
   </li>
 }

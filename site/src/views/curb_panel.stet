@@ -1,8 +1,10 @@
 // All that's known about the selected curb.
 import ../desk
 import ../focus
+import ../rules/calls { Call }
 import ../rules/town { Curb }
 import ./closures { ClosureForm }
+import ./decision_form { DecisionForm }
 import ./home_list { HomeList }
 import ./parts { StatusBadge }
 import ./reasons
@@ -33,6 +35,16 @@ pub view CurbPanel(curb: Curb) {
     <p class="reason">"Nobody lives on this side, so there’s nothing to collect."</p>
   }
   for call in desk.calls.filter(it => it.address.curb == curb) key call.address {
+    <CallReport call={call}/>
+  }
+  if @verdict is some(verdict) { <HomeList verdict={verdict}/> }
+  <Visits curb={curb}/>
+  if @verdict is some(verdict) { <RulingForm verdict={verdict}/> }
+  if curb.block != desk.town.depot.block { <ClosureForm block={curb.block}/> }
+}
+
+view CallReport(call: Call) {
+  <div class="call">
     <blockquote class="report">
       <strong>
         if not call.name.is_empty() { "{call.name}, " }
@@ -41,11 +53,8 @@ pub view CurbPanel(curb: Curb) {
       </strong>
       if not call.words.is_empty() { "“{call.words}”" }
     </blockquote>
-  }
-  if @verdict is some(verdict) { <HomeList verdict={verdict}/> }
-  <Visits curb={curb}/>
-  if @verdict is some(verdict) { <RulingForm verdict={verdict}/> }
-  if curb.block != desk.town.depot.block { <ClosureForm block={curb.block}/> }
+    <DecisionForm address={call.address}/>
+  </div>
 }
 
 // Each time that the truck was seen on the curb's block, going either way.

@@ -49,7 +49,7 @@ pub view Panel() {
 
 fn count_in(tab: Tab) -> Int {
   match tab {
-    :calls => desk.calls.size
+    :calls => desk.open_calls
     :checks => checks.count
     :return_trip => return_list.count
     :curbs => desk.findings.verdicts.size

@@ -66,3 +66,9 @@ pub fn enter_call(tab: BrowserTab, address: Str, name: Str = "", words: Str = ""
   tab.type("Caller’s address", address)
   tab.press("enter")
 }
+
+pub fn close_call(tab: BrowserTab, address: Str, note: Str = "") {
+  tab.click("Close the call from {address}")
+  tab.type("Closing note", note)
+  tab.click("Close call")
+}

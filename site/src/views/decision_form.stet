@@ -1,0 +1,62 @@
+// A call's state, and what the supervisor can do about it.
+import unicode
+import ../desk
+import ../rules/calls { Decision }
+import ../rules/town { Address }
+
+pub view DecisionForm(address: Address) {
+  <div class="decision" tabindex="-1">
+    if desk.noted.decisions.get(address) is some(decision) {
+      <Decided address={address} decision={decision}/>
+    } else {
+      <Open address={address}/>
+    }
+  </div>
+}
+
+view Decided(address: Address, decision: Decision) {
+  live name = desk.town.name(address)
+
+  fn take_back() {
+    desk.change_call(notes => notes.take_back(address, decision))
+  }
+
+  if decision is :closed(note) {
+    <span class="status">"Closed"</span>
+    <button class="small" aria-label="Reopen the call from {@name}" on.click={take_back()}>
+      "Reopen"
+    </button>
+    if not note.is_empty() { <p class="recorded">"“{note}”"</p> }
+  }
+}
+
+view Open(address: Address) {
+  var is_closing = false
+  var note = ""
+  live name = desk.town.name(address)
+
+  <span class="status warning">"Open"</span>
+  <button
+    class="small"
+    aria-label="Close the call from {@name}"
+    aria-expanded={@is_closing}
+    on.click={@is_closing = not @is_closing}
+  >
+    "Close…"
+  </button>
+  if not desk.day.calls.any(it => it.address == address) {
+    <button
+      class="small"
+      aria-label="Delete the call from {@name}"
+      on.click={desk.change_call(notes => notes.delete_call(address))}
+    >
+      "Delete"
+    </button>
+  }
+  if @is_closing {
+    <form class="one-line" on.submit={desk.decide(address, :closed(unicode.trim(@note)))}>
+      <input aria-label="Closing note" placeholder="Note (optional)" autofocus value={edit @note}/>
+      <button>"Close call"</button>
+    </form>
+  }
+}
