@@ -1,12 +1,13 @@
 // The whole review of a day, from its record and the supervisor's notes to the return trip. The
 // page shows what `review` returns, so the claims here are the rules that it keeps.
+import ./errands { Errand }
 import ./gaps { Gap, is_driven_unseen, is_silence }
 import ./lifts { Lift, is_too_soon, is_working }
 import ./matching { is_from_shift, is_usable, may_be_on, runs_along_path }
 import ./notes { Notes }
 import ./roads { Roads }
 import ./shift { Shift }
-import ./town { Curb, Town }
+import ./town { Address, Curb, Town }
 import ./track { Track }
 import ./trip { Trip }
 import ./verdicts { Finding, Verdict }
@@ -16,10 +17,14 @@ pub data Review {
   lifts: List<Lift>,
   gaps: List<Gap>,
   verdicts: List<Verdict>,
+  errands: List<Errand>,
   return_trip: Trip,
 }
 
 pub fn Review.verdict(self, curb: Curb) -> Verdict? { @verdicts.first_where(it => it.curb == curb) }
+
+// The work at a curb, if it's on the return list.
+pub fn Review.errand(self, curb: Curb) -> Errand? { @errands.first_where(it => it.curb == curb) }
 
 spec fn is_ruled(notes: Notes, curb: Curb, finding: Finding) -> Bool {
   notes.rulings.any(ruling => ruling.curb == curb and ruling.finding == finding)
@@ -33,6 +38,14 @@ spec fn was_seen_standing(track: Track, shift: Shift, curb: Curb) -> Bool {
 }
 
 spec fn is_listed(trip: Trip, curb: Curb) -> Bool { trip.stops.has(curb) or trip.waiting.has(curb) }
+
+spec fn is_promised(town: Town, notes: Notes, address: Address) -> Bool {
+  town.has_home(address) and notes.decisions.get(address) == :promised
+}
+
+spec fn has_promise(town: Town, notes: Notes, curb: Curb) -> Bool {
+  any address: Address { address.curb == curb and is_promised(town, notes, address) }
+}
 
 spec fn is_open_way(town: Town, notes: Notes, way: [Curb]) -> Bool {
   town.is_way_out(way, []) and every curb in way {
@@ -165,13 +178,20 @@ pub fn review(roads: Roads, planned: [Curb], shift: Shift, notes: Notes) -> Revi
     if verdict.status == :passed { result.track.path.has(verdict.curb) }
   }
 
-  // Every miss is on the return list, and nothing that was collected is.
+  // Every miss is on the return list with all its bins. A collected curb is there only for a
+  // promise.
   claim every verdict in result.verdicts {
-    is_listed(result.return_trip, verdict.curb) == match verdict.status {
+    is_owed = match verdict.status {
       :missed | :passed => true
       :unknown => notes.revisits_unknown
       :collected => false
     }
+
+    is_listed(result.return_trip, verdict.curb)
+        == (is_owed or has_promise(town, notes, verdict.curb))
+      and if result.errand(verdict.curb) is some(errand) {
+        errand.bins(town) == if is_owed { town.bins(verdict.curb) } else { errand.promised.size }
+      }
   }
 
   // So is any planned curb that the supervisor says wasn't collected, whatever the record shows.
@@ -196,20 +216,14 @@ pub fn review(roads: Roads, planned: [Curb], shift: Shift, notes: Notes) -> Revi
   placed = lifts.place_all(track, shift.lifts)
   found = gaps.find(roads, track, shift.lifts)
   judged = verdicts.judge_all(roads.town, planned, track, placed, found, notes.rulings)
-  return_trip = plan_return(roads.town, judged, notes)
-  Review { track, lifts: placed, gaps: found, verdicts: judged, return_trip }
-}
-
-fn is_owed(verdict: Verdict, notes: Notes) -> Bool {
-  verdict.status.needs_service or (verdict.status == :unknown and notes.revisits_unknown)
+  listed = errands.list(roads.town, judged, notes)
+  return_trip = plan_return(roads.town, listed.map(it => it.curb), notes)
+  Review { track, lifts: placed, gaps: found, verdicts: judged, errands: listed, return_trip }
 }
 
 // The depot's own drive is always open, or no trip could start.
-fn plan_return(town: Town, judged: [Verdict], notes: Notes) -> Trip {
-  claim every curb: Curb {
-    is_listed(result, curb) == judged.any(it => it.curb == curb and is_owed(it, notes))
-  }
-
+fn plan_return(town: Town, curbs: [Curb], notes: Notes) -> Trip {
+  claim is_permutation(result.stops + result.waiting, curbs)
   claim town.connects(result.path) and every stop in result.stops { result.path.has(stop) }
   claim town.is_round_trip(result.path)
   claim every curb in result.path {
@@ -220,7 +234,6 @@ fn plan_return(town: Town, judged: [Verdict], notes: Notes) -> Trip {
     if is_open_way(town, notes, way) { not result.waiting.has(way[way.size - 1]) }
   }
 
-  owed = judged.filter(it => is_owed(it, notes))
   closed = notes.closures.map(it => it.block).filter(block => block != town.depot.block)
-  trip.plan(Roads(town, closed: closed), owed.map(it => it.curb))
+  trip.plan(Roads(town, closed: closed), curbs)
 }

@@ -1,3 +1,4 @@
+import ./calls { Call, Decision }
 import ./geometry { Point }
 import ./hamlet { Leg, clockwise, down, hamlet, shift_of, up }
 import ./matching { Pin }
@@ -97,6 +98,106 @@ test "a miss that the supervisor confirms joins the return trip" {
 test "a miss on a blocked street stays on the list" {
   back = a_bad_day(Notes { closures: [Closure { block: 3, reason: "Flooded" }] }).return_trip
   expect back.stops == [up(1)] and back.waiting == [down(3)]
+}
+
+fn home_at(curb: Curb, home: Size) -> Address { Address { curb, home } }
+
+fn promising(addresses: List<Address>) -> Notes {
+  Notes { decisions: Map.of(addresses, it => (it, Decision.promised)) }
+}
+
+test "promised bins on a collected curb make one stop for them alone, in driving order" {
+  found = a_bad_day(promising([home_at(up(3), 2), home_at(up(3), 0)]))
+  expect found.return_trip.stops.map(it => it.index()).sorted() == [3, 6, 7]
+  expect found.errand(up(3))?.promised == [home_at(up(3), 0), home_at(up(3), 2)]
+  expect found.errand(up(3))?.bins(hamlet()) == 2
+}
+
+test "a promise on a curb that's owed anyway leaves the trip and its bins as they were" {
+  found = a_bad_day(promising([home_at(up(1), 1)]))
+  expect found.return_trip == a_bad_day(Notes {}).return_trip
+  expect found.errand(up(1))?.promised == [home_at(up(1), 1)]
+  expect found.errand(up(1))?.bins(hamlet()) == 4
+}
+
+test "a saved promise for a home that the town lacks adds no stop" {
+  notes = promising([home_at(up(3), 4), home_at(up(6), 0), home_at(up(0), 0)])
+  expect a_bad_day(notes).return_trip == a_bad_day(Notes {}).return_trip
+}
+
+// With so few, the steps often meet. These are collected, passed, unknown and not planned.
+table Spot | curb: Curb {
+  west     | up(3)
+  south    | up(1)
+  east     | down(4)
+  north    | up(2)
+}
+
+type Door = Size where it <= 1
+
+type Step =
+  | log(Spot, Door)
+  | delete(Spot, Door)
+  | close(Spot, Door)
+  | promise(Spot, Door)
+  | reopen(Spot, Door)
+  | take_back(Spot, Door)
+  | rule(Spot, Finding)
+  | block(Spot)
+  | pin(Spot)
+  | switch
+
+test "whatever she does, each promised bin is listed once, and her calls move no status or miss" (
+  steps: List<Step>,
+) {
+  own = Spot.all.map(spot => Call { address: home_at(spot.curb, 0), name: "", words: "" })
+  var notes = Notes {}
+
+  // The model is just each call's state.
+  var states = Map.of(own, call => (call.address, "open"))
+  for step in steps {
+    match step {
+      :log(spot, door) => {
+        notes.log_call(own, Call { address: home_at(spot.curb, door), name: "", words: "" })
+        _ = states.get_or_insert(home_at(spot.curb, door), "open")
+      }
+      :delete(spot, door) => {
+        at = home_at(spot.curb, door)
+        notes.delete_call(at)
+        if door == 1 and states.get(at) == "open" { _ = states.swap_remove(at) }
+      }
+      :close(spot, door) | :promise(spot, door) => {
+        (at, is_promise) = (home_at(spot.curb, door), step is :promise(_, _))
+        notes.decide(own, at, if is_promise { :promised } else { :closed("") })
+        if states.get(at) == "open" {
+          states[at] = if is_promise { "promised" } else { "closed" }
+        }
+      }
+      :reopen(spot, door) | :take_back(spot, door) => {
+        (at, is_promise) = (home_at(spot.curb, door), step is :take_back(_, _))
+        notes.take_back(at, if is_promise { :promised } else { :closed("") })
+        if states.get(at) == if is_promise { "promised" } else { "closed" } { states[at] = "open" }
+      }
+      :rule(spot, finding) => notes.rule(Ruling { curb: spot.curb, finding, note: "" })
+      :block(spot) => notes.close(Closure { block: spot.curb.block, reason: "" })
+      :pin(spot) => notes.pin(Pin { from: 20, to: 70, block: spot.curb.block })
+      :switch => notes.revisits_unknown = not notes.revisits_unknown
+    }
+  }
+
+  found = a_bad_day(notes)
+  listed = found.return_trip.stops + found.return_trip.waiting
+  promised = listed.flat_map(curb => found.errand(curb)?.promised else [])
+  for address in hamlet().all_addresses() {
+    expect promised.count(it => it == address) == Int(states.get(address) == "promised")
+    expect notes.all_calls(hamlet(), own).any(it => it.address == address) == states.has(address)
+  }
+
+  plain = a_bad_day(Notes { ..notes, calls: [], decisions: Map() })
+  expect found.verdicts == plain.verdicts
+  for curb in plain.return_trip.stops + plain.return_trip.waiting {
+    expect listed.has(curb) and found.errand(curb)?.bins(hamlet()) == 4
+  }
 }
 
 test "any notes at all, even with the depot closed, give a trip that comes home" (notes: Notes) {
