@@ -30,6 +30,7 @@
 [data-status="passed"] { --status: var(--passed) }
 [data-status="missed"] { --status: var(--missed) }
 [data-status="unknown"] { --status: var(--unknown) }
+.promised { --status: var(--route) }
 
 /* The frame */
 
@@ -144,7 +145,8 @@
 
 .cards li > button:hover { background: var(--muted); border-color: var(--input) }
 .cards .detail { grid-column: 2 / -1; color: var(--muted-foreground) }
-.cards .caution { grid-column: 2 / -1 }
+.cards :is(.caution, .promises) { grid-column: 2 / -1 }
+.promises { color: var(--route); font-weight: 600 }
 .cards:empty { display: none }
 .options li > button { grid-template-columns: 1fr auto }
 
@@ -160,6 +162,7 @@
 .decision { display: flex; flex-wrap: wrap; align-items: center; gap: 0.4rem; padding: 0 0.7rem 0.55rem 0.8rem; outline: none }
 .calls .decision { padding-left: 2.75rem }
 .decision .status { margin-right: auto }
+.decision .promised::before { background: var(--route) }
 .call .decision button { background: var(--card) }
 .decision > :is(p, form) { flex-basis: 100%; min-width: 0; margin: 0 }
 

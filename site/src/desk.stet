@@ -5,13 +5,14 @@ import extra/undo
 import widgets/dialog
 import widgets/toasts
 import ./rules/calls { Call, Decision }
+import ./rules/errands { Errand }
 import ./rules/homes { Answer }
 import ./rules/notebook { Notebook, from_text, to_text }
 import ./rules/notes { Notes }
 import ./rules/review
 import ./rules/roads { Roads }
 import ./rules/stretches as legs { Stretch }
-import ./rules/town { Address }
+import ./rules/town { Address, Curb }
 import ./rules/verdicts { Verdict }
 import ./sample/days { DayNumber }
 import ./sample/wrenfield
@@ -75,6 +76,9 @@ pub fn answer(address: Address) -> Answer {
   is_in_doubt = stretch_that_may_explain(verdict) is not none
   homes.answers(@town, verdict, @findings.lifts, is_in_doubt)[address.home]
 }
+
+// The work at a curb that's on the return list.
+pub fn errand_at(curb: Curb) -> Errand { @findings.errand(curb) else panic("it's on the list") }
 
 // The number of the call from a home, if it has one.
 pub fn call_number(address: Address) -> Int? {

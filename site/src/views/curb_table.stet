@@ -89,13 +89,22 @@ view UnplannedBlocks() {
 
 fn download() {
   var sheet = csv.Writer.for_people(',')
-  sheet.write_row(["Curb", "Status", "Lifts", "Bins", "Reason", "Warning"])
+  sheet.write_row(["Curb", "Status", "Lifts", "Bins", "Reason", "Warning", "Promised"])
   for i, row in @rows {
     verdict = desk.findings.verdicts[i]
     reason = reasons.reason_for(verdict)
     warning =
       desk.stretch_that_may_explain(verdict).map(it => "Check first. {reasons.rival(it)}") else ""
-    sheet.write_row([row.name, row.status.label, "{row.lifts}", "{row.bins}", reason, warning])
+    promised = wording.addresses(desk.town, desk.findings.errand(verdict.curb)?.promised else [])
+    sheet.write_row([
+      row.name,
+      row.status.label,
+      "{row.lifts}",
+      "{row.bins}",
+      reason,
+      warning,
+      promised,
+    ])
   }
 
   // The mark at the start tells a spreadsheet that the text is UTF-8.

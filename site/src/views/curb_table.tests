@@ -40,8 +40,9 @@ test "the download has every curb once, whatever the search" {
     "7",
     "Only 1 of 7 bins was lifted at 7:06.",
     "",
+    "",
   ])
-  expect lines[0][1..] == ["Status", "Lifts", "Bins", "Reason", "Warning"]
+  expect lines[0][1..] == ["Status", "Lifts", "Bins", "Reason", "Warning", "Promised"]
 }
 
 test "the keyboard can open a bridge, to see the truck on it and say why it's blocked" {

@@ -21,12 +21,20 @@ view Decided(address: Address, decision: Decision) {
     desk.change_call(notes => notes.take_back(address, decision))
   }
 
-  if decision is :closed(note) {
-    <span class="status">"Closed"</span>
-    <button class="small" aria-label="Reopen the call from {@name}" on.click={take_back()}>
-      "Reopen"
-    </button>
-    if not note.is_empty() { <p class="recorded">"“{note}”"</p> }
+  match decision {
+    :closed(note) => {
+      <span class="status">"Closed"</span>
+      <button class="small" aria-label="Reopen the call from {@name}" on.click={take_back()}>
+        "Reopen"
+      </button>
+      if not note.is_empty() { <p class="recorded">"“{note}”"</p> }
+    }
+    :promised => {
+      <span class="status promised">"Promised"</span>
+      <button class="small" aria-label="Take back the promise to {@name}" on.click={take_back()}>
+        "Take back"
+      </button>
+    }
   }
 }
 
@@ -36,6 +44,13 @@ view Open(address: Address) {
   live name = desk.town.name(address)
 
   <span class="status warning">"Open"</span>
+  <button
+    class="small"
+    aria-label="Promise a return to {@name}"
+    on.click={desk.decide(address, :promised)}
+  >
+    "Promise a return"
+  </button>
   <button
     class="small"
     aria-label="Close the call from {@name}"

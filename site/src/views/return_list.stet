@@ -13,7 +13,8 @@ import ./reasons
 import ./wording
 
 live trip = desk.findings.return_trip
-live directions = wording.directions(desk.town, @trip)
+live bin_counts = @trip.stops.map(curb => desk.errand_at(curb).bins(desk.town))
+live directions = wording.directions(desk.town, @trip, @bin_counts)
 
 pub live count = @trip.stops.size + @trip.waiting.size
 
@@ -29,7 +30,7 @@ pub view ReturnList() {
   } else {
     <dl class="figures">
       <div><dt>"Stops"</dt><dd>"{@trip.stops.size}"</dd></div>
-      <div><dt>"Bins"</dt><dd>"{@trip.stops.sum(curb => desk.town.bins(curb))}"</dd></div>
+      <div><dt>"Bins"</dt><dd>"{@bin_counts.sum()}"</dd></div>
       <div><dt>"Distance"</dt><dd>"{(@trip.meters(desk.town) / 1000.0).to_fixed(1)} km"</dd></div>
     </dl>
   }
@@ -112,12 +113,22 @@ view ObstacleHint(obstacle: Obstacle) {
 
 view Stop(curb: Curb, mark: Str, detail: Str) {
   verdict = desk.findings.verdict(curb) else return
+  errand = desk.findings.errand(curb) else return
+  promised = wording.addresses(desk.town, errand.promised)
 
   <li>
     <button class="plain" on.click={focus.go_to(curb)}>
       <span class="marker route">{mark}</span>
       <strong>{wording.curb(desk.town, curb)}</strong>
-      <StatusBadge status={verdict.status}/>
+      if errand.is_owed {
+        <StatusBadge status={verdict.status}/>
+        if not errand.promised.is_empty() {
+          <span class="promises">"Every bin, with a promise to {promised}"</span>
+        }
+      } else {
+        <span class="badge status-badge promised">"Promised"</span>
+        <span class="promises">"Only {promised}"</span>
+      }
       if desk.stretch_that_may_explain(verdict) is some(stretch) {
         <span class="caution">
           <span class="badge warning">"Check first"</span>

@@ -139,6 +139,7 @@ test "so does the download" {
     "5",
     "The truck only went the other way, so its arm was on the far side of the street.",
     "Check first. {lane_doubt}",
+    "",
   ]
 }
 

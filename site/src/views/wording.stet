@@ -1,7 +1,7 @@
 // How the page names days, times and places.
 import locale
 import ../rules/shift { Time }
-import ../rules/town { Block, Compass, Curb, Home, Town }
+import ../rules/town { Address, Block, Compass, Curb, Home, Town }
 import ../rules/trip { Trip }
 import ../sample/days { DayNumber }
 
@@ -40,15 +40,17 @@ table heading_of(side: Compass) -> Str {
 // The way that a truck is going when it has this curb on its right.
 pub fn heading(town: Town, which: Curb) -> Text { heading_of(town.compass(which)) }
 
-// How to get to each of a trip's stops, and what to do there.
-pub fn directions(town: Town, trip: Trip) -> List<Text> {
+pub fn addresses(town: Town, which: [Address]) -> Text { which.map(it => town.name(it)).join(", ") }
+
+// How to get to each of a trip's stops, and what to do there. `counts` has each stop's bins.
+pub fn directions(town: Town, trip: Trip, counts: [Size]) -> List<Text> {
   var all = List<Text>(), from = town.depot
   for i, approach in trip.approaches() {
     stop = trip.stops[i]
     var sentences = way(town, from, approach)
     last = approach.last() else from
     if stop == last.opposite() { sentences.push(turn_round(town, last)) }
-    sentences.push("Head {heading(town, stop)}, with {bins(town.bins(stop))} on the right.")
+    sentences.push("Head {heading(town, stop)}, with {bins(counts[i])} on the right.")
     all.push(sentences.join(" "))
     from = stop
   }

@@ -3,7 +3,9 @@ import ../rules/roads { Roads }
 import ../rules/trip { plan }
 import ./steps { streets_and_turns, understood }
 
-fn told(trip: Trip) -> List<Text> { directions(hamlet(), trip) + [way_home(hamlet(), trip)] }
+fn told(trip: Trip) -> List<Text> {
+  directions(hamlet(), trip, trip.stops.map(it => hamlet().bins(it))) + [way_home(hamlet(), trip)]
+}
 
 test "a turn round on the way home is given with its place" {
   expect told(plan(Roads(hamlet()), [down(5)])) == [
