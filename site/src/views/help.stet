@@ -3,6 +3,7 @@ import widgets/dialog
 import ../rules/lifts { lift_seconds }
 import ../rules/shift { longest_silence }
 import ../rules/verdicts { Status }
+import ./answers
 import ./parts { StatusBadge }
 
 fn meaning(status: Status) -> Text {
@@ -29,8 +30,11 @@ pub view Help(children: view(), on.close) {
       }
     </dl>
     <p>
-      "Your own finding can settle a curb that’s in doubt. Passed and missed curbs go on the return trip. "
+      "Your own finding can settle a curb that’s in doubt. Passed and missed curbs go on the return trip, and so does any bin that you promise, which is a blue dot there. "
       "On the map, a green dot is a lift, and × is a jolt: one that was logged with the truck moving, or under {lift_seconds} seconds after another."
+    </p>
+    <p>
+      "A call is answered for its own home, by tying each of a curb’s lifts to a different bin. {answers.caveat}"
     </p>
     children()
     <p class="muted">

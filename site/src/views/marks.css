@@ -1,9 +1,11 @@
 path { fill: none; stroke: var(--route); stroke-linecap: round; stroke-linejoin: round; pointer-events: none }
 circle { stroke: var(--background); stroke-width: 2 }
 
-.pin, .roadblock { cursor: pointer }
+.pin, .roadblock, .promised-bin { cursor: pointer }
 .pin circle { fill: var(--status, var(--route)) }
 .pin text { fill: var(--background); font-size: 12px; font-weight: 700; text-anchor: middle; dominant-baseline: central }
+
+.promised-bin { fill: var(--route); stroke-width: 1.5 }
 
 .roadblock circle { fill: var(--foreground) }
 .roadblock path { stroke: var(--background); stroke-width: 3.5 }

@@ -1,7 +1,7 @@
 // The marks that go on top of the map: calls, stops, roadblocks and the stretch in close-up.
 import ../desk
 import ../focus
-import ../rules/geometry { Point }
+import ../rules/geometry { Point, Pose }
 import ../rules/stretches { Stretch }
 import ../rules/town { Address, Curb }
 import ../rules/verdicts { Status }
@@ -26,9 +26,8 @@ pub view Calls() {
   <g class="call-marks">
     for i, call in desk.calls key call.address {
       address = call.address
-      pose = desk.town.pose(address.curb, desk.town.home(address).along)
       <Disc
-        at={pose.beside(shapes.house_offset + if is_crowded(address) { 19.0 } else { 3.0 })}
+        at={outside(address).beside(shapes.house_offset + if is_crowded(address) { 19.0 } else { 3.0 })}
         number={i + 1}
         curb={address.curb}
         status={answers.tone(desk.answer(address), desk.verdict_at(address))}
@@ -36,6 +35,8 @@ pub view Calls() {
     }
   </g>
 }
+
+fn outside(address: Address) -> Pose { desk.town.pose(address.curb, desk.town.home(address).along) }
 
 // Discs next door to each other would overlap, so every other one stands back.
 fn is_crowded(address: Address) -> Bool {
@@ -52,11 +53,17 @@ pub view ReturnTrip() {
     <path class="lane" d={shapes.lane(desk.town, @trip.path)}/>
     <path class="flow" d={shapes.lane(desk.town, @trip.path)}/>
     for i, curb in @trip.stops key curb {
-      <Disc
-        at={desk.town.middle(curb).beside(shapes.house_offset + 3.0)}
-        number={i + 1}
-        curb={curb}
-      />
+      errand = desk.findings.errand(curb) else continue
+
+      // A stop that's only for promised bins is numbered at the first of them.
+      pose = if errand.is_owed { desk.town.middle(curb) } else { outside(errand.promised[0]) }
+      <Disc at={pose.beside(shapes.house_offset + 3.0)} number={i + 1} curb={curb}/>
+      for address in errand.promised key address {
+        at = outside(address).beside(shapes.curb_offset + 1.0)
+        <circle class="promised-bin" data-address={desk.town.name(address)} cx={at.x} cy={at.y} r="4.5" role="presentation" on.click={focus.select(curb)}>
+          <title>"{desk.town.name(address)}: Promised"</title>
+        </circle>
+      }
     }
   </g>
 }

@@ -48,6 +48,22 @@ test "two promised bins on a collected curb are one stop, on the list and the sh
   }
 }
 
+test "the map numbers a promised stop as the list does, and marks just its promised bins" {
+  tab = promise_two_neighbors()
+  open_list(tab, "Return trip")
+  expect tab.texts(css(".return-trip .pin")) == tab.texts(css(".stops .marker"))
+  [number] = tab.texts(css(".stops li:has(.promises) .marker")) else panic("one stop is promised")
+  tab.click(css(".return-trip .pin", text: number))
+  expect tab.texts(css(".subject h2")) == ["17–25 Orchard Avenue"]
+
+  // The block runs south from y = 318 for 128 m, and these homes are 34 and 49 m along it.
+  expect tab.count(css(".promised-bin")) == 2
+  for (address, y) in [(17, 353.0), (19, 368.0)] {
+    drawn = tab.attribute(css("[data-address='{address} Orchard Avenue']"), "cy")
+    expect drawn?.to_float()?.round() == y
+  }
+}
+
 test "the download gives the promised addresses, and the curb is still collected" {
   rows = downloaded_rows(promise_two_neighbors())
   expect rows.filter(row => row[6] != "").map(row => [row[0], row[1], row[6]].join("|")) == [
