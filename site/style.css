@@ -236,7 +236,7 @@
 /* On paper, the map is above the list that's open, with none of the controls. */
 @media print {
   .app, .app > main, .stage { display: block; height: auto }
-  .app .map { height: 11cm }
+  .app .map { height: 12.5cm }
   .panel { border: 0 }
   .panel-body { overflow: visible }
   .cards { grid-template-columns: 1fr 1fr }

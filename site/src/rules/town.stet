@@ -65,7 +65,9 @@ pub fn Town.has_home(self, address: Address) -> Bool {
 pub fn Town.home(self, address: Address) -> Home { @side(address.curb).homes[address.home] }
 
 // As in "17 Orchard Avenue".
-pub fn Town.name(self, address: Address) -> Text { "{@home(address).number} {@street(address.curb)}" }
+pub fn Town.name(self, address: Address) -> Text {
+  "{@home(address).number} {@street(address.curb)}"
+}
 
 // A curb's addresses, in driving order.
 pub fn Town.addresses(self, curb: Curb) -> List<Address> {

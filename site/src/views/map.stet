@@ -28,7 +28,7 @@ pub view TownMap() {
       } else {
         <marks.Calls/>
       }
-      <scenery.StreetNames/>
+      <scenery.StreetNames has_plates={focus.stretch is none and focus.tab == :return_trip}/>
       <marks.Roadblocks/>
       <Truck/>
     </svg>

@@ -27,7 +27,8 @@ pub view Calls() {
     for i, call in desk.calls key call.address {
       address = call.address
       <Disc
-        at={outside(address).beside(shapes.house_offset + if is_crowded(address) { 19.0 } else { 3.0 })}
+        at={outside(address)
+          .beside(shapes.house_offset + if is_crowded(address) { 19.0 } else { 3.0 })}
         number={i + 1}
         curb={address.curb}
         status={answers.tone(desk.answer(address), desk.verdict_at(address))}
@@ -60,7 +61,15 @@ pub view ReturnTrip() {
       <Disc at={pose.beside(shapes.house_offset + 3.0)} number={i + 1} curb={curb}/>
       for address in errand.promised key address {
         at = outside(address).beside(shapes.curb_offset + 1.0)
-        <circle class="promised-bin" data-address={desk.town.name(address)} cx={at.x} cy={at.y} r="4.5" role="presentation" on.click={focus.select(curb)}>
+        <circle
+          class="promised-bin"
+          data-address={desk.town.name(address)}
+          cx={at.x}
+          cy={at.y}
+          r="4.5"
+          role="presentation"
+          on.click={focus.select(curb)}
+        >
           <title>"{desk.town.name(address)}: Promised"</title>
         </circle>
       }

@@ -21,3 +21,6 @@ text { fill: var(--map-text); text-anchor: middle; pointer-events: none }
   stroke-linejoin: round;
   paint-order: stroke;
 }
+
+.plated rect { fill: var(--street); stroke: var(--map-text); stroke-width: 0.5; pointer-events: none }
+.plated text { fill: var(--foreground); stroke: none; font-size: 11.5px; font-weight: 600 }

@@ -42,18 +42,35 @@ pub view Streets() {
   </g>
 }
 
-pub view StreetNames() {
-  <g class="street-names" aria-hidden="true">
+// On plates, the names hide whatever runs under them, as the return trip does.
+pub view StreetNames(has_plates: Bool) {
+  <g class="street-names" class.plated={has_plates} aria-hidden="true">
     for curb in named_curbs(desk.town) key curb {
-      pose = desk.town.pose(curb, min(desk.town.length(curb) / 2.0, 80.0))
+      name = desk.town.street(curb)
+      width = name_width(name)
+
+      // On a blocked street, a plate moves along to clear the roadblock.
+      is_moved = has_plates and desk.noted.closure(curb.block) is not none
+      along = if is_moved { 36.0 + width / 2.0 } else { min(desk.town.length(curb) / 2.0, 80.0) }
+      pose = desk.town.pose(curb, along)
 
       // A name is turned over if it would be upside down.
       degrees = (pose.degrees() + 100.0).floor_mod(180.0) - 100.0
-      <text transform="translate({pose.at.x} {pose.at.y}) rotate({degrees})">
-        {desk.town.street(curb)}
-      </text>
+      <g transform="translate({pose.at.x} {pose.at.y}) rotate({degrees})">
+        if has_plates {
+          <rect x={-width / 2.0 - 3.0} y="-7.5" width={width + 6.0} height="15" rx="3"/>
+          <text textLength={width} lengthAdjust="spacingAndGlyphs">{name}</text>
+        } else {
+          <text>{name}</text>
+        }
+      </g>
     }
   </g>
+}
+
+// About how wide a name is. It's stretched to just this, so it fits its plate in any font.
+fn name_width(name: Str) -> F64 {
+  6.7 * F64(name.char_count()) - 3.2 * F64(name.bytes.count(it => " Iiflrt".has(it)))
 }
 
 // Each street is named on its first block, and on its third if it's long.
