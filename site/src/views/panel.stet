@@ -26,8 +26,9 @@ pub view Panel() {
       view label(tab) { "{tab.label} " <span class="count">"{count_in(tab)}"</span> }
     </tabs.Tabs>
 
-    // The list is only hidden, so that it keeps its order and its filters.
-    <tabs.Panel id="lists" class="panel-body" hidden={@is_inspecting}>
+    // The list is only hidden, so that it keeps its order and its filters. Each list starts at
+    // its top, however far the last was scrolled.
+    <tabs.Panel id="lists" key={focus.tab} class="panel-body" hidden={@is_inspecting}>
       match focus.tab {
         :calls => <calls.Calls key={desk.day_number}/>
         :checks => <checks.Checks/>

@@ -64,6 +64,12 @@ test "the map numbers a promised stop as the list does, and marks just its promi
   }
 }
 
+test "the return trip opens at its top after a call that was far down the list" {
+  tab = promise_two_neighbors()
+  open_list(tab, "Return trip")
+  expect tab.bounding_box(css(".figures")).y > tab.bounding_box(css(".panel-body")).y
+}
+
 test "the download gives the promised addresses, and the curb is still collected" {
   rows = downloaded_rows(promise_two_neighbors())
   expect rows.filter(row => row[6] != "").map(row => [row[0], row[1], row[6]].join("|")) == [
