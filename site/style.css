@@ -162,7 +162,6 @@
 .decision { display: flex; flex-wrap: wrap; align-items: center; gap: 0.4rem; padding: 0 0.7rem 0.55rem 0.8rem; outline: none }
 .calls .decision { padding-left: 2.75rem }
 .decision .status { margin-right: auto }
-.decision .promised::before { background: var(--route) }
 .call .decision button { background: var(--card) }
 .decision > :is(p, form) { flex-basis: 100%; min-width: 0; margin: 0 }
 

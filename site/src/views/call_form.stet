@@ -4,6 +4,9 @@ import ../desk
 import ../rules/calls { find_address, suggestions }
 import ../rules/town { Address }
 
+// The combobox draws every option, and one letter can match most of the town.
+const most_suggestions = 100
+
 // The home whose call was entered. The call isn't new if the home already had one.
 pub data Entry { address: Address, is_new: Bool }
 
@@ -42,7 +45,7 @@ pub view CallForm(on.enter: Entry) {
         aria-invalid={@refusal is not none}
         placeholder="Caller’s address"
         text={@typed}
-        options={@offered}
+        options={@offered[..min(@offered.size, most_suggestions)]}
         no_options=""
         on.input={set_typed(value)}
         on.pick={set_typed(desk.town.name(value))}

@@ -30,7 +30,7 @@ view Decided(address: Address, decision: Decision) {
       if not note.is_empty() { <p class="recorded">"“{note}”"</p> }
     }
     :promised => {
-      <span class="status promised">"Promised"</span>
+      <span class="status primary">"Promised"</span>
       <button class="small" aria-label="Take back the promise to {@name}" on.click={take_back()}>
         "Take back"
       </button>
@@ -47,9 +47,10 @@ view Open(address: Address) {
   <button
     class="small"
     aria-label="Promise a return to {@name}"
+    data-tip="Promise that the truck will come back for this bin"
     on.click={desk.decide(address, :promised)}
   >
-    "Promise a return"
+    "Promise"
   </button>
   <button
     class="small"
