@@ -59,10 +59,26 @@ fn lift_times(homes: [Home], lifts: [Lift], curb: Curb) -> List<Time?> {
 
   credited = lifts.filter(it => it.place == :at(curb)).sorted_by(it => it.time)
   kept = credited[..min(credited.size, homes.size)].sorted_by(it => matched_place(it))
+  prove every time: Time {
+    kept.count(it => it.time == time)
+      <= lifts.count(it => it.place == :at(curb) and it.time == time)
+  } by {
+    prove credited.count(it => it.time == time)
+      == lifts.count(it => it.place == :at(curb) and it.time == time)
+    prove kept.count(it => it.time == time) == credited[..kept.size].count(it => it.time == time)
+    proof count_join(credited[..kept.size], credited[kept.size..], it => it.time == time)
+  }
+
   places = kept.map(it => matched_place(it))
   least = least_totals(homes, places)
   var times = List<Time?>(), next = 0
   for at, home in homes {
+    invariant times.size == at and 0 <= kept.size - next <= homes.size - at
+    invariant next >= 0 and times.count(it => it is not none) == next
+    invariant every time: Time {
+      times.count(it => it == time) == kept[..next].count(it => it.time == time)
+    }
+
     has_homes_to_spare = homes.size - at > kept.size - next
     is_passed_over = next == kept.size
       or (has_homes_to_spare

@@ -1,16 +1,16 @@
 // The whole review of a day, from its record and the supervisor's notes to the return trip. The
 // page shows what `review` returns, so the claims here are the rules that it keeps.
-import ./errands { Errand }
+import ./errands { Errand, has_promise, is_promised }
 import ./gaps { Gap, is_driven_unseen, is_silence }
 import ./lifts { Lift, is_too_soon, is_working }
-import ./matching { is_from_shift, is_usable, may_be_on, runs_along_path }
+import ./matching { Pin, is_from_shift, is_usable, may_be_on, runs_along_path }
 import ./notes { Notes }
 import ./roads { Roads }
 import ./shift { Shift }
 import ./town { Address, Curb, Town }
 import ./track { Track }
 import ./trip { Trip }
-import ./verdicts { Finding, Verdict }
+import ./verdicts { Finding, Ruling, Verdict }
 
 pub data Review {
   track: Track,
@@ -39,12 +39,17 @@ spec fn was_seen_standing(track: Track, shift: Shift, curb: Curb) -> Bool {
 
 spec fn is_listed(trip: Trip, curb: Curb) -> Bool { trip.stops.has(curb) or trip.waiting.has(curb) }
 
-spec fn is_promised(town: Town, notes: Notes, address: Address) -> Bool {
-  town.has_home(address) and notes.decisions.get(address) == :promised
-}
-
-spec fn has_promise(town: Town, notes: Notes, curb: Curb) -> Bool {
-  any address: Address { address.curb == curb and is_promised(town, notes, address) }
+// The verdicts, as they follow from the record, the pins and the findings alone.
+spec fn judged_by(
+  roads: Roads,
+  planned: [Curb],
+  shift: Shift,
+  pins: [Pin],
+  rulings: [Ruling],
+) -> [Verdict] {
+  track = matching.match_trail(roads, shift, pins)
+  (placed, found) = (lifts.place_all(track, shift.lifts), gaps.find(roads, track, shift.lifts))
+  verdicts.judge_all(roads.town, planned, track, placed, found, rulings)
 }
 
 spec fn is_open_way(town: Town, notes: Notes, way: [Curb]) -> Bool {
@@ -80,6 +85,9 @@ pub fn review(roads: Roads, planned: [Curb], shift: Shift, notes: Notes) -> Revi
   claim every curb: Curb {
     result.verdicts.count(it => it.curb == curb) == if planned.has(curb) { 1 } else { 0 }
   }
+
+  // Calls and decisions change no curb's status.
+  claim result.verdicts == judged_by(roads, planned, shift, notes.pins, notes.rulings)
 
   // The review's lifts are the shift's, one for one, and a curb only gets those that were its own.
   claim result.lifts.map(lift => lift.time) == shift.lifts
@@ -194,7 +202,27 @@ pub fn review(roads: Roads, planned: [Curb], shift: Shift, notes: Notes) -> Revi
       }
   }
 
-  // So is any planned curb that the supervisor says wasn't collected, whatever the record shows.
+  // Every promised bin is on the return list exactly once: its curb is there once, and gives its
+  // address once. No other address is given.
+  claim every address: Address {
+    listed = result.return_trip.stops + result.return_trip.waiting
+    given = result.errand(address.curb)?.promised.count(it => it == address) else 0
+    if is_promised(town, notes, address) {
+      listed.count(it => it == address.curb) == 1 and given == 1
+    } else {
+      given == 0
+    }
+  }
+
+  // Each curb on the list has its errand, whose promises are on that curb and in driving order.
+  claim every curb: Curb {
+    is_listed(result.return_trip, curb) == (result.errand(curb) is not none)
+  }
+
+  claim every errand in result.errands { errand.has_its_promises(town, notes) }
+
+  // A planned curb is missed if the supervisor says that it wasn't collected, whatever the record
+  // shows.
   claim every verdict in result.verdicts {
     if notes.ruling(verdict.curb)?.finding == :not_collected { verdict.status == :missed }
   }
@@ -217,13 +245,17 @@ pub fn review(roads: Roads, planned: [Curb], shift: Shift, notes: Notes) -> Revi
   found = gaps.find(roads, track, shift.lifts)
   judged = verdicts.judge_all(roads.town, planned, track, placed, found, notes.rulings)
   listed = errands.list(roads.town, judged, notes)
-  return_trip = plan_return(roads.town, listed.map(it => it.curb), notes)
+  return_trip = plan_return(roads.town, listed, notes)
   Review { track, lifts: placed, gaps: found, verdicts: judged, errands: listed, return_trip }
 }
 
 // The depot's own drive is always open, or no trip could start.
-fn plan_return(town: Town, curbs: [Curb], notes: Notes) -> Trip {
-  claim is_permutation(result.stops + result.waiting, curbs)
+fn plan_return(town: Town, listed: [Errand], notes: Notes) -> Trip {
+  claim every curb: Curb {
+    (result.stops + result.waiting).count(it => it == curb) == listed.count(it => it.curb == curb)
+  }
+
+  claim every curb: Curb { is_listed(result, curb) == listed.any(it => it.curb == curb) }
   claim town.connects(result.path) and every stop in result.stops { result.path.has(stop) }
   claim town.is_round_trip(result.path)
   claim every curb in result.path {
@@ -235,5 +267,5 @@ fn plan_return(town: Town, curbs: [Curb], notes: Notes) -> Trip {
   }
 
   closed = notes.closures.map(it => it.block).filter(block => block != town.depot.block)
-  trip.plan(Roads(town, closed: closed), curbs)
+  trip.plan(Roads(town, closed: closed), listed.map(it => it.curb))
 }
