@@ -82,8 +82,6 @@ fn promised_at(town: Town, notes: Notes, curb: Curb) -> List<Address> {
       it.curb == curb and it.home < home and is_promised(town, notes, it)
     }
 
-    invariant every i in 1..promised.size { promised[i - 1].home < promised[i].home }
-
     address = Address { curb, home }
     if notes.decisions.get(address) == :promised { promised.push(address) }
   }

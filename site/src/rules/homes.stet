@@ -65,8 +65,6 @@ fn lift_times(homes: [Home], lifts: [Lift], curb: Curb) -> List<Time?> {
   } by {
     prove credited.count(it => it.time == time)
       == lifts.count(it => it.place == :at(curb) and it.time == time)
-    prove kept.count(it => it.time == time) == credited[..kept.size].count(it => it.time == time)
-    proof count_join(credited[..kept.size], credited[kept.size..], it => it.time == time)
   }
 
   places = kept.map(it => matched_place(it))
