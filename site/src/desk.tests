@@ -172,6 +172,17 @@ test "a call isn't logged over notes that can't be read, and her typing stays" {
     and tab.value("What they said") == "Full"
 }
 
+test "nor is a call promised, closed or deleted over them" {
+  tab = open_tab("/")
+  enter_call(tab, "17 Orchard Avenue")
+  tab.store(:local, "notebook", damaged, is_heard: false)
+  control = each("Promise a return to", "Close the call from", "Delete the call from")
+  tab.click("{control} 17 Orchard Avenue")
+  if tab.is_visible("Close call") { tab.click("Close call") }
+  expect tab.stored(:local, "notebook") == damaged and warns(tab)
+  expect tab.is_visible("Calls 6") and tab.is_visible("Return trip 8")
+}
+
 type Edit = finding | pin | closure | switch | undo | redo
 
 test "no control overwrites notes that can't be read, even in a tab that slept as they were saved" {

@@ -15,6 +15,11 @@ test "what the page saved before it had calls is still read, and saved again wit
     == saved.replace(`true}]]}`, `true,"calls":[],"decisions":[]}]]}`)
 }
 
+test "calls and decisions keep their saved form" {
+  saved = `{"days":[[0,{"pins":[],"rulings":[],"closures":[],"revisits_unknown":false,"calls":[{"address":{"curb":{"block":3,"is_forward":true},"home":1},"name":"Ann","words":"Full"}],"decisions":[[{"curb":{"block":3,"is_forward":true},"home":1},"promised"],[{"curb":{"block":1,"is_forward":false},"home":0},{"closed":"Rang"}]]}]]}`
+  expect from_text(saved).unread is none and to_text(from_text(saved)) == saved
+}
+
 test "a damaged day takes no other with it, wherever it comes" {
   var entries: List<Text> = ["[1,{json.encode(flooded)}]", "[2,{json.encode(Notes {})}]"]
   entries.insert(each(0..=2), each(`[0,{"pins":7}]`, `[0,{"reminders":[]}]`, `["x",{}]`, "7"))

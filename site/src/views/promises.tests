@@ -1,4 +1,8 @@
 import test_tabs { BrowserTab, css, open_tab }
+import ../rules/calls { Call, Decision }
+import ../rules/notebook { Notebook, to_text }
+import ../rules/notes { Notes }
+import ../sample/wrenfield
 import ./steps { click_curb, close_call, downloaded_rows, enter_call, tally }
 
 with test_tabs
@@ -168,4 +172,27 @@ test "two tabs can each log and promise a call, and both are kept" {
   promise(second, "17 Orchard Avenue")
   promise(first, "3 Hill Road")
   expect figures(first) == "10 45" and figures(second) == "10 45"
+}
+
+test "every home in town can call and be promised, and each is on the list once" {
+  set_time_limit(120s)
+  town = wrenfield.town()
+  homes = town.all_addresses()
+  var notebook = Notebook()
+  notebook.write(0, Notes {
+    calls: homes.map(address => Call { address, name: "", words: "" }),
+    decisions: Map.of(homes, address => (address, Decision.promised)),
+  })
+
+  tab = open_tab("/")
+  tab.store(:local, "notebook", to_text(notebook))
+  tab.reload()
+  expect tab.count(css(".calls > li")) == homes.size and tab.is_visible("Calls 0")
+  expect figures(tab) == "79 {homes.size}" and tally(tab) == "68 3 5 3"
+  given = tab.texts(css(".promises")).flat_map(line => {
+    addresses = line.replace("Only ", "").replace("Every bin, with a promise to ", "")
+    addresses.split_text(", ").map(it => "{it}")
+  })
+
+  expect given.sorted() == homes.map(it => town.name(it)).sorted()
 }
