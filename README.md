@@ -14,7 +14,7 @@ Pick one of twelve Mondays. The latest has one of everything that can go wrong.
 
 - **Calls** answers each resident about their own bin, and counts the calls that are open. Log a call, close it, or promise that the truck will come back. Click any curb on the map for its evidence and its homes.
 - **To check** lists what's in doubt. Move a stretch to any street within 45 m of its readings, or record what you've found out about a curb.
-- **Return trip** covers the curbs that are still owed, and the bins that you've promised. It gives the streets to each stop and then the way home, and says wherever the truck has to turn round. Mark streets as blocked, and print it for the driver.
+- **Return trip** covers the curbs that are still owed, and the bins that you've promised. It gives the streets to each stop and then the way home, and says wherever the truck has to turn round. On its map, each promised bin at a stop is a blue dot, and the street names are on plates over the trip's line. Mark streets as blocked, and print it for the driver.
 - **Curbs** has them all, to search, sort or download, and the blocks with no homes below them.
 - **Replay** plays the day back, with each reading tied to the place that it was matched to.
 
@@ -83,7 +83,7 @@ The first three give no wrong status on the twelve Mondays, but could with a rea
 - **The arm's log doesn't say what was lifted.** One bin that's lifted again counts again, and so does a jolt while the truck stands. A real lift between two moving readings is a jolt.
 - **Some strays can be believed:** a run of four or more, or two near a corner, where the truck might have driven. They can then change a status, and may not be listed under To check.
 - **A lift can be tied to a neighbor's bin,** since positions wobble. A home can then be told "Lifted" when its bin wasn't, and its neighbor "No lift here" when it was.
-- **A half-typed note goes** when you leave the curb.
+- **A half-typed note or call goes** when you leave its curb or its list.
 
 ## What's proved
 
@@ -109,9 +109,18 @@ Most of these are claims on `review` in site/src/rules/review.stet, and the rest
 - **Findings are followed.** A curb that she marks as not collected is missed. One that she marks as collected is collected, if it has a lift or is in a gap.
 - Recording or withdrawing a finding keeps those on other curbs. The same goes for other blocks' closures, and for pins that don't overlap.
 
+**Homes and calls**
+
+- **No home is told "Lifted" without a credited lift on its curb, at that time, that no other home was given.** Unless a doubt or a finding comes first, a lift is left over only if every home there has one. Which home gets which lift is only tested.
+- **On a curb that a gap reaches, a home is told only "Check first", "Lifted" or "Can't tell yet",** unless she has made a finding.
+- **Calls and decisions change no curb's status.** The statuses follow from the record, the pins and the findings alone, and logging, deleting or deciding a call changes none of those.
+- **A home has at most one call on the list,** and logging a second changes nothing. Only an open call can be deleted or decided.
+- **A promise stands until it's taken back.** No pin, finding or closure changes it, and nor does logging, deleting or deciding a call, or taking back another decision. Undo and the switch for unknown curbs are only tested.
+
 **The return trip**
 
-- **Every passed or missed curb is on the return list,** and no collected curb is. Unknown ones are on it just when she asks.
+- **Every passed or missed curb is on the return list with all its bins,** whatever the calls and decisions. So are the unknown ones when she asks. Any other planned curb is there just when it has a promised bin, and then counts those bins alone.
+- **Every promised bin is on the return list exactly once.** Its curb is listed once, as a stop or as out of reach, with its promised addresses in the order of the curb's homes, and no others.
 - **A listed curb is a stop if any open way leads to it,** so it's out of reach only when it really is.
 - **The trip goes from the depot and back** along connected streets, and keeps out of blocked ones.
 - **It takes its stops in the order of the driver's list,** each with that curb on its right. Each stop has one approach, and following those in turn, and then the way home, retraces the whole trip. Putting them into words is only tested.
@@ -131,6 +140,8 @@ The proofs cover calls that return, and stop at the values that the page is give
 - Which readings are strays, and where they're put back. No claim limits how far a reading is moved.
 - The geometry, including the distance from a reading to a street, which the claims share with the code.
 - Which stretches are called doubtful, and which curbs say "Check first".
+- That lifts go to the homes that make the total distance least, which is compared with trying every choice, and the order of a home's answers.
+- Which address her typing means, and what's suggested.
 - That the return trip is short. Its distances are compared with a plain model, but its order is found by a heuristic, and may not be the shortest.
 - Which saved text counts as unreadable, which days are read from it, and that the page neither swaps in another notebook nor saves by another way.
 - Everything that the page draws, says, saves and undoes. The tests press Print, and read the driver's sheet in Chromium's print styles. None sees the browser's own print dialog, or where the pages break.
@@ -139,9 +150,9 @@ The proofs cover calls that return, and stop at the values that the page is give
 
 | In site/src | What's there |
 |-|-|
-| rules/ | The town, the search for strays, the Viterbi matcher, the verdicts, the trip planner and the notebook, with no vars or views. Start at review.stet. |
+| rules/ | The town, the search for strays, the Viterbi matcher, the verdicts, the homes' answers, the calls, the return list, the trip planner and the notebook, with no vars or views. Start at review.stet. |
 | sample/ | Wrenfield, the simulated truck and its days |
 | desk, focus, camera, replay | The page's state |
 | app.stet, views/ | What it draws |
 
-The page uses Stet's look, zoomable, data_table, undo, tabs, combobox, dialog, toasts, tooltips, shortcuts and icons. It leaves out extra/panes, since the map zooms and the panel has to go under it on a phone, and uploads, since no real truck has a record of a made-up town.
+The page uses Stet's look, zoomable, data_table, undo, tabs, combobox, dialog, toasts, tooltips, shortcuts and icons. It leaves out extra/panes, since the map zooms and the panel has to go under it on a phone, and uploads, since no real truck has a record of a made-up town. A curb's homes are a plain list and not a data_table, since they keep their driving order, and a row opens into a form.
