@@ -12,7 +12,7 @@ It's written in Stet, whose pages are experimental. It has no server, and has on
 
 Pick one of twelve Mondays. The latest has one of everything that can go wrong.
 
-- **Calls** answers each resident about their own bin, and counts the calls that are open. Log a call, close it, or promise that the truck will come back. Click any curb on the map for its evidence and its homes.
+- **Calls** answers each resident about their own bin, and counts the calls that are open. Log a call, close it, or promise that the truck will come back. If the resident rings back, "Emptied after all" closes the call and marks its curb as collected. Click any curb on the map for its evidence and its homes.
 - **To check** lists what's in doubt. Move a stretch to any street within 45 m of its readings, or record what you've found out about a curb.
 - **Return trip** covers the curbs that are still owed, and the bins that you've promised. It gives the streets to each stop and then the way home, and says wherever the truck has to turn round. On its map, each promised bin at a stop is a blue dot, and the street names are on plates over the trip's line. Mark streets as blocked, and print it for the driver.
 - **Curbs** has them all, to search, sort or download, and the blocks with no homes below them.
@@ -74,6 +74,23 @@ Three rules always hold:
 - Every promised bin is on the return list exactly once, whatever else changes, until the promise is taken back.
 - Calls and decisions change no curb's status, and take no confirmed miss off the list.
 - No home is told "Lifted" without a credited lift on its curb that no other home was given.
+
+## When a resident rings back
+
+An open call has the button "Emptied after all", in Calls and on its curb's panel. It asks nothing, and closes the call with that note. The first row that fits gives what it does to the caller's curb.
+
+| The curb | What happens to it |
+|-|-|
+| Is collected already | Nothing, so the neighbors keep their own answers. |
+| Had a lift, or is in a gap | It's marked as collected, by a finding such as "22 Willow Drive rang back". That replaces a finding of "not collected". |
+| Had no lift, and isn't in a gap | Nothing. It stays on the return list, and the page tells her why. |
+
+The last row is an exception to the request for this button, which has it mark any curb. Driving past never counts as service, so such a curb can't be marked as collected by hand either.
+
+- One press is one step. A single Undo takes back all that it did, and all of it lasts through a reload.
+- It opens, closes or promises no other call, and changes no other curb's status.
+- Afterwards the call and the finding are separate. Reopening the call leaves the finding, and withdrawing the finding leaves the call closed.
+- None of it shows on the driver's sheet.
 
 ## Limits
 
