@@ -93,8 +93,9 @@ pub fn open(number: DayNumber) {
 // Changes the open day's notes, as one step that can be undone. Returns whether they changed.
 pub fn change(make_change: fn(edit Notes)) -> ignorable Bool {
   var next = notes_to_change() else return false
-  @history.change(edit next, it => make_change(edit it))
+  make_change(edit next)
   is_changed = next != @noted
+  if is_changed { @history.record(@noted) }
   save(next)
   is_changed
 }
@@ -111,11 +112,29 @@ pub fn decide(address: Address, decision: Decision) {
   change_call(notes => notes.decide(own, address, decision))
 }
 
+pub fn close_as_emptied(address: Address) {
+  // The verdict is read inside the change, which first catches up with what other tabs have saved.
+  is_closed = change_call(notes => {
+    notes.close_as_emptied(@town, @day.calls, address, verdict_at(address))
+  })
+
+  if is_closed and verdict_at(address).status.needs_service {
+    toasts.show(
+      "The call from {@town.name(address)} is closed, but its curb stays on the return list. The record shows nothing lifted there, so it can’t be marked as collected.",
+      kind: :warning,
+      duration: 12s,
+    )
+  }
+}
+
 // The page offers only what a call's state allows, so if nothing changes, this tab was out of date.
-pub fn change_call(make_change: fn(edit Notes)) {
-  if not change(make_change) and not @has_unread_notes {
+pub fn change_call(make_change: fn(edit Notes)) -> ignorable Bool {
+  is_changed = change(make_change)
+  if not is_changed and not @has_unread_notes {
     toasts.show("Nothing was changed, since another tab has changed that call.")
   }
+
+  is_changed
 }
 
 pub fn step_back() {

@@ -3,14 +3,14 @@ import json { Json }
 import ./calls { Call, Decision }
 import ./matching { Pin }
 import ./town { Address, Curb, Town }
-import ./verdicts { Ruling }
+import ./verdicts { Ruling, Verdict }
 
 // A block that the return trip can't use.
 pub data Closure { block: Size, reason: Text }
 pub Closure is Json
 
 // Each method claims to change just one of these, so that a correction can't lose a promise, and a
-// call can't touch what the curbs are judged by.
+// call can't touch what the curbs are judged by. Only `close_as_emptied` changes two.
 pub data Notes {
   pins: List<Pin> = [],
   rulings: List<Ruling> = [],
@@ -157,6 +157,26 @@ pub fn Notes.decide(edit self, own: [Call], address: Address, take decision: Dec
   }
 
   if @has_call(own, address) and not @decisions.has(address) { @decisions[address] = decision }
+}
+
+// A resident has rung back to say that their bin was emptied after all. That closes their call, and
+// marks their curb as collected if she could have done so by hand. `verdict` is that curb's, as
+// these notes give it.
+pub fn Notes.close_as_emptied(
+  edit self,
+  town: Town,
+  own: [Call],
+  address: Address,
+  verdict: Verdict,
+) {
+  require verdict.curb == address.curb
+
+  if not @has_call(own, address) or @decisions.has(address) { return }
+  @decide(own, address, :closed("Emptied after all"))
+  if verdict.status != :collected and verdict.evidence.allows(:collected) {
+    note = "{town.name(address)} rang back"
+    @rule(Ruling { curb: address.curb, finding: :collected, note })
+  }
 }
 
 // `decision` is the one that she was shown. Another tab may have made a different one since.

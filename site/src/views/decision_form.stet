@@ -60,6 +60,13 @@ view Open(address: Address) {
   >
     "Close…"
   </button>
+  <button
+    class="small"
+    aria-label="Emptied after all at {@name}"
+    on.click={desk.close_as_emptied(address)}
+  >
+    "Emptied after all"
+  </button>
   if not desk.day.calls.any(it => it.address == address) {
     <button
       class="small"

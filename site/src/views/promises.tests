@@ -3,11 +3,9 @@ import ../rules/calls { Call, Decision }
 import ../rules/notebook { Notebook, to_text }
 import ../rules/notes { Notes }
 import ../sample/wrenfield
-import ./steps { click_curb, close_call, downloaded_rows, enter_call, tally }
+import ./steps { click_curb, close_call, downloaded_rows, enter_call, figures, open_list, tally }
 
 with test_tabs
-
-fn open_list(tab: BrowserTab, name: Str) { tab.click(css("[role=tab]", showing: name)) }
 
 fn promise(tab: BrowserTab, address: Str) {
   open_list(tab, "Calls")
@@ -17,12 +15,6 @@ fn promise(tab: BrowserTab, address: Str) {
 fn take_back(tab: BrowserTab, address: Str) {
   open_list(tab, "Calls")
   tab.click("Take back the promise to {address}")
-}
-
-// Opens the return trip, and gives its counts of stops and bins.
-fn figures(tab: BrowserTab) -> Text {
-  open_list(tab, "Return trip")
-  tab.texts(css(".figures dd"))[..2].join(" ")
 }
 
 // The name, the badge and the addresses of each curb on the list that has a promise.

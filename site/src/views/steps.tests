@@ -13,6 +13,14 @@ pub fn click_curb(tab: BrowserTab, number: Int, street: Str) {
 // The counts of collected, passed, missed and unknown curbs.
 pub fn tally(tab: BrowserTab) -> Text { tab.texts(css(".tally strong")).join(" ") }
 
+pub fn open_list(tab: BrowserTab, name: Str) { tab.click(css("[role=tab]", showing: name)) }
+
+// Opens the return trip, and gives its counts of stops and bins.
+pub fn figures(tab: BrowserTab) -> Text {
+  open_list(tab, "Return trip")
+  tab.texts(css(".figures dd"))[..2].join(" ")
+}
+
 // Downloads the curbs, and gives the file's rows, with the headings first.
 pub fn downloaded_rows(tab: BrowserTab) -> List<List<Text>> {
   tab.click("Curbs 79")

@@ -1,0 +1,145 @@
+// The button "Emptied after all", for a resident who rings back.
+import test_tabs { BrowserTab, css, open_tab }
+import ./steps { click_curb, close_call, downloaded_rows, enter_call, figures, open_list, tally }
+
+with test_tabs
+
+const willow_finding = "You marked this curb as collected. “22 Willow Drive rang back”"
+
+fn ring_back(tab: BrowserTab, address: Str) {
+  open_list(tab, "Calls")
+  tab.click("Emptied after all at {address}")
+}
+
+// A call's answer, its state and any closing note, from Calls.
+fn call(tab: BrowserTab, number: Int) -> List<Text> {
+  open_list(tab, "Calls")
+  tab.texts(css("#call-{number} :is(.badge, .status, .recorded)"))
+}
+
+// Opens a caller's curb, and gives the finding on its panel.
+fn finding(tab: BrowserTab, address: Str) -> Text? {
+  open_list(tab, "Calls")
+  tab.click(css(".calls strong", text: address))
+  tab.texts(css(".task .recorded")).first()
+}
+
+fn warning(address: Str) -> Text {
+  "The call from {address} is closed, but its curb stays on the return list. The record shows nothing lifted there, so it can’t be marked as collected."
+}
+
+test "one press closes the call and marks its curb as collected" {
+  tab = open_tab("/")
+  ring_back(tab, "22 Willow Drive")
+  expect call(tab, 3) == ["The truck came", "Closed", "“Emptied after all”"]
+  expect tab.texts(css(".decision .status")).join(" ") == "Open Open Closed Open Open Open"
+  expect not tab.is_visible("Emptied after all at 22 Willow Drive")
+  expect tab.is_visible("Calls 5") and tab.is_visible("To check 4") and tally(tab) == "69 3 5 2"
+  expect tab.count(css(".curb[data-status=collected]")) == 69
+  expect not tab.is_visible(warning("22 Willow Drive"))
+  expect finding(tab, "22 Willow Drive") == willow_finding
+  expect tab.texts(css(".subject > *")) == ["20–28 Willow Drive", "Collected"]
+  expect figures(tab) == "8 43"
+}
+
+test "the download changes in that curb's row alone" {
+  tab = open_tab("/")
+  before = downloaded_rows(tab)
+  ring_back(tab, "22 Willow Drive")
+  changed = downloaded_rows(tab).filter(row => not before.has(row))
+  expect changed.map(row => row[..2].join("|")) == ["20–28 Willow Drive|Collected"]
+}
+
+test "a press is one step, which lasts through a reload and belongs to its day" {
+  tab = open_tab("/")
+  open_list(tab, "Return trip")
+  tab.click("Also visit the 3 unknown curbs")
+  expect figures(tab) == "11 59"
+  ring_back(tab, "22 Willow Drive")
+  expect figures(tab) == "10 54"
+
+  tab.click("Undo")
+  expect figures(tab) == "11 59" and tab.is_visible("Calls 6")
+  expect finding(tab, "22 Willow Drive") is none
+  expect tab.texts(css(".subject .badge")) == ["Unknown"]
+
+  tab.click("Redo")
+  tab.reload()
+  expect figures(tab) == "10 54" and tab.is_visible("Calls 5")
+  expect call(tab, 3) == ["The truck came", "Closed", "“Emptied after all”"]
+  expect finding(tab, "22 Willow Drive") == willow_finding
+  tab.type("Day", "Monday, Dec 28, 2026")
+  expect tally(tab) == "73 3 0 3"
+}
+
+test "on a collected curb it only closes the call, and the homes keep their own answers" {
+  tab = open_tab("/")
+  ring_back(tab, "19 Orchard Avenue")
+  expect call(tab, 6) == ["Lifted", "Closed", "“Emptied after all”"]
+  expect tab.is_visible("Calls 5") and tally(tab) == "68 3 5 3"
+  expect finding(tab, "19 Orchard Avenue") is none
+  expect tab.texts(css(".homes .answer"))[..2] == ["No lift here", "Lifted at 7:59"]
+}
+
+test "it can be pressed on the curb's panel, for a call that she logged" {
+  tab = open_tab("/")
+  enter_call(tab, "1 Linden Street")
+  click_curb(tab, 1, "Linden Street")
+  tab.click("Emptied after all at 1 Linden Street")
+  expect tab.texts(css(".subject > *")) == ["1–11 Linden Street", "Collected"]
+  expect tab.is_visible("You marked this curb as collected. “1 Linden Street rang back”")
+  expect tally(tab) == "69 3 5 2" and tab.is_visible("Calls 6")
+  expect call(tab, 3) == ["Can’t tell yet", "Open"]
+}
+
+test "reopening the call leaves the finding" {
+  tab = open_tab("/")
+  ring_back(tab, "22 Willow Drive")
+  tab.click("Reopen the call from 22 Willow Drive")
+  expect tab.is_visible("Calls 6") and tally(tab) == "69 3 5 2"
+  expect finding(tab, "22 Willow Drive") == willow_finding
+}
+
+test "withdrawing the finding leaves the call closed" {
+  tab = open_tab("/")
+  ring_back(tab, "22 Willow Drive")
+  click_curb(tab, 22, "Willow Drive")
+  tab.click("Withdraw finding")
+  expect tally(tab) == "68 3 5 3"
+  expect call(tab, 3) == ["Can’t tell yet", "Closed", "“Emptied after all”"]
+}
+
+test "a neighbor's call stays open, and closing it too keeps the first finding" {
+  tab = open_tab("/")
+  enter_call(tab, "26 Willow Drive")
+  ring_back(tab, "22 Willow Drive")
+  expect tab.is_visible("Calls 6") and call(tab, 7) == ["The truck came", "Open"]
+  ring_back(tab, "26 Willow Drive")
+  expect tab.is_visible("Calls 5") and finding(tab, "26 Willow Drive") == willow_finding
+  tab.click("Undo")
+  expect call(tab, 7) == ["The truck came", "Open"] and tally(tab) == "69 3 5 2"
+}
+
+test "a call that's closed or promised doesn't have the button" {
+  tab = open_tab("/")
+  buttons = css(".decision button", text: "Emptied after all")
+  expect tab.count(buttons) == 6
+  close_call(tab, "13 Hill Road")
+  tab.click("Promise a return to 22 Willow Drive")
+  expect tab.count(buttons) == 4
+}
+
+test "a curb with no lift and no gap stays on the return list, and she's told why" {
+  (number, address, answer) = each(
+    (1, "13 Hill Road", "It only passed"),
+    (2, "15 Foundry Street", "Check first"),
+    (4, "9 Medlar Close", "It was missed"),
+  )
+
+  tab = open_tab("/")
+  ring_back(tab, address)
+  expect tab.is_visible(warning(address))
+  expect call(tab, number) == [answer, "Closed", "“Emptied after all”"]
+  expect tally(tab) == "68 3 5 3" and figures(tab) == "8 43"
+  expect finding(tab, address) is none
+}
