@@ -143,3 +143,94 @@ test "a curb with no lift and no gap stays on the return list, and she's told wh
   expect tally(tab) == "68 3 5 3" and figures(tab) == "8 43"
   expect finding(tab, address) is none
 }
+
+test "a passed curb that had a lift is marked as collected, and leaves the return trip" {
+  tab = open_tab("/")
+  enter_call(tab, "13 Kiln Road")
+  ring_back(tab, "13 Kiln Road")
+  expect tally(tab) == "69 2 5 3" and figures(tab) == "7 36"
+}
+
+test "it replaces a finding of not collected, which one Undo brings back" {
+  (number, street) = each((22, "Willow Drive"), (19, "Orchard Avenue"))
+  address = "{number} {street}"
+  tab = open_tab("/")
+  click_curb(tab, number, street)
+  tab.type("How you know", "Saw a photo")
+  tab.click("Mark not collected")
+  ring_back(tab, address)
+  expect finding(tab, address) == "You marked this curb as collected. “{address} rang back”"
+  expect figures(tab) == "8 43"
+  tab.click("Undo")
+  expect finding(tab, address) == "You marked this curb as not collected. “Saw a photo”"
+  expect figures(tab) == "9 48" and tab.is_visible("Calls 6")
+}
+
+test "a neighbor's promised bin keeps its stop" {
+  tab = open_tab("/")
+  enter_call(tab, "26 Willow Drive")
+  tab.click("Promise a return to 26 Willow Drive")
+  ring_back(tab, "22 Willow Drive")
+  expect tally(tab) == "69 3 5 2" and figures(tab) == "9 44"
+  expect tab.texts(css(".promises")) == ["Only 26 Willow Drive"]
+}
+
+// A tab that hasn't heard of what `other` has saved.
+fn asleep_beside(other: BrowserTab) -> BrowserTab {
+  tab = open_tab("/")
+  tab.store(:local, "notebook", other.stored(:local, "notebook"), is_heard: false)
+  tab
+}
+
+test "a tab that slept through another's decision on the call does neither half" {
+  address = each("22 Willow Drive", "13 Hill Road")
+  other = open_tab("/", browser: "elsewhere")
+  if each(true, false) {
+    close_call(other, address)
+  } else {
+    other.click("Promise a return to {address}")
+  }
+
+  tab = asleep_beside(other)
+  ring_back(tab, address)
+  expect tab.is_visible("Nothing was changed, since another tab has changed that call.")
+  expect not tab.is_visible(warning(address))
+  expect tab.stored(:local, "notebook") == other.stored(:local, "notebook")
+}
+
+test "a tab that slept through another's finding of collected leaves it alone" {
+  other = open_tab("/", browser: "elsewhere")
+  enter_call(other, "26 Willow Drive")
+  ring_back(other, "26 Willow Drive")
+  tab = asleep_beside(other)
+  ring_back(tab, "22 Willow Drive")
+  expect tab.is_visible("Calls 5")
+  expect finding(tab, "22 Willow Drive")
+    == "You marked this curb as collected. “26 Willow Drive rang back”"
+}
+
+test "a tab that slept through another's finding of not collected still marks the curb" {
+  other = open_tab("/", browser: "elsewhere")
+  click_curb(other, 19, "Orchard Avenue")
+  other.click("Mark not collected")
+  tab = asleep_beside(other)
+  ring_back(tab, "19 Orchard Avenue")
+  expect call(tab, 6) == ["The truck came", "Closed", "“Emptied after all”"]
+}
+
+test "it changes nothing while there are saved notes that can't be read" {
+  tab = open_tab("/")
+  tab.store(:local, "notebook", "Not JSON")
+  ring_back(tab, "22 Willow Drive")
+  expect tab.is_visible("Nothing was changed, since there are saved notes that can’t be read.")
+  expect tab.is_visible("Calls 6") and tab.stored(:local, "notebook") == "Not JSON"
+}
+
+test "a double click is one press" {
+  tab = open_tab("/")
+  if each(false, true) { click_curb(tab, 22, "Willow Drive") }
+  tab.double_click("Emptied after all at 22 Willow Drive")
+  expect tab.is_visible("Calls 5") and tally(tab) == "69 3 5 2"
+  tab.click("Undo")
+  expect tab.is_disabled("Undo")
+}
