@@ -159,7 +159,7 @@
 .call { border-radius: var(--radius); background: var(--secondary) }
 .call .report { margin: 0 }
 
-.decision { display: flex; flex-wrap: wrap; align-items: center; gap: 0.4rem; padding: 0 0.7rem 0.55rem 0.8rem; outline: none }
+.decision { display: flex; flex-wrap: wrap; align-items: center; justify-content: end; gap: 0.4rem; padding: 0 0.7rem 0.55rem 0.8rem; outline: none }
 .calls .decision { padding-left: 2.75rem }
 .decision .status { margin-right: auto }
 .call .decision button { background: var(--card) }
@@ -181,7 +181,7 @@
 
 /* Each thing that can be done about the selection. */
 .task { display: grid; gap: 0.55rem; padding-top: 0.85rem; border-top: 1px solid var(--border); outline: none }
-.task > * { margin: 0 }
+.task > * { min-width: 0; margin: 0 }
 .task .row { --gap: 0.5rem }
 .recorded, .detail, .report { overflow-wrap: anywhere }
 
@@ -230,6 +230,9 @@
   .tally strong { font-size: 1rem }
   .tally li::before { width: 0.8rem; margin-right: 0.25rem }
   .map-bar, .panel-body { padding-inline: 0.6rem }
+  .panel [role="tablist"] { gap: 0.25rem }
+  .calls .decision { padding-left: 0.8rem }
+  .decision button { padding-inline: 0.55rem }
 }
 
 /* On paper, the map is above the list that's open, with none of the controls. */

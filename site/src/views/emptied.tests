@@ -1,6 +1,8 @@
 // The button "Emptied after all", for a resident who rings back.
 import test_tabs { BrowserTab, css, open_tab }
-import ./steps { click_curb, close_call, downloaded_rows, enter_call, figures, open_list, tally }
+import ./steps {
+  click_curb, close_call, downloaded_rows, encloses, enter_call, figures, open_list, tally,
+}
 
 with test_tabs
 
@@ -233,4 +235,32 @@ test "a double click is one press" {
   expect tab.is_visible("Calls 5") and tally(tab) == "69 3 5 2"
   tab.click("Undo")
   expect tab.is_disabled("Undo")
+}
+
+test "a call's four buttons fit on a phone, in Calls and on its curb's panel" {
+  set_time_limit(120s)
+  tab = open_tab("/")
+  tab.resize(each(320, 390), 800)
+  enter_call(tab, "1 Linden Street")
+  for card in ["#call-7", ".call"] {
+    if card == ".call" { tab.click(css("#call-7 strong")) }
+    edge = tab.bounding_box(css(card))
+    expect tab.bounding_boxes(css("{card} .decision button")).count(it => encloses(edge, it)) == 4
+    expect not tab.overflows_horizontally(css("html"))
+  }
+}
+
+test "none of it shows on the driver's sheet, even where its curb is still a stop" {
+  set_time_limit(120s)
+  tab = open_tab("/")
+  enter_call(tab, "26 Willow Drive")
+  tab.click("Promise a return to 26 Willow Drive")
+  ring_back(tab, "22 Willow Drive")
+  ring_back(tab, "13 Hill Road")
+  traces = ["Emptied after all", "rang back", "22 Willow Drive", warning("13 Hill Road")]
+  expect traces.all(it => tab.screen().contains(it))
+  open_list(tab, "Return trip")
+  tab.set_printing(true)
+  expect tab.is_visible("20–28 Willow Drive") and tab.is_visible("11–19 Hill Road")
+  expect traces.filter(it => tab.screen().contains(it)) == []
 }

@@ -1,10 +1,10 @@
-import test_tabs { BoundingBox, BrowserTab, css, open_tab }
+import test_tabs { BrowserTab, css, open_tab }
 import ../rules/notes { Notes }
 import ../rules/review
 import ../rules/roads { Roads }
 import ../sample/days
 import ../sample/wrenfield
-import ./steps { click_curb, downloaded_rows, streets_and_turns, tally, understood }
+import ./steps { click_curb, downloaded_rows, encloses, streets_and_turns, tally, understood }
 
 with test_tabs
 
@@ -286,13 +286,6 @@ test "the sheet has none of the controls" {
   tab.click("Print")
   tab.set_printing(true)
   expect controls.filter(it => tab.is_visible(it)) == []
-}
-
-fn encloses(outer: BoundingBox, inner: BoundingBox) -> Bool {
-  outer.x <= inner.x
-    and outer.y <= inner.y
-    and inner.x + inner.width <= outer.x + outer.width
-    and inner.y + inner.height <= outer.y + outer.height
 }
 
 test "a long sheet loses no stop from its map or its list, on upright or sideways paper" {

@@ -1,7 +1,7 @@
 // Steps that the page tests share. They all use the latest Monday, whose incidents are listed in
 // sample/days.stet.
 import csv
-import test_tabs { BrowserTab, css }
+import test_tabs { BoundingBox, BrowserTab, css }
 import ../rules/town { Curb, Town }
 import ../sample/wrenfield
 
@@ -28,6 +28,13 @@ pub fn downloaded_rows(tab: BrowserTab) -> List<List<Text>> {
   tab.click("Download every curb")
   file = tab.downloads().get(earlier) else panic("a file was downloaded")
   csv.rows(file.text(), ',')
+}
+
+pub fn encloses(outer: BoundingBox, inner: BoundingBox) -> Bool {
+  outer.x <= inner.x
+    and outer.y <= inner.y
+    and inner.x + inner.width <= outer.x + outer.width
+    and inner.y + inner.height <= outer.y + outer.height
 }
 
 // A path as a driver would tell it: its streets in order, with "turn" wherever it turns round.
