@@ -264,3 +264,9 @@ test "none of it shows on the driver's sheet, even where its curb is still a sto
   expect tab.is_visible("20–28 Willow Drive") and tab.is_visible("11–19 Hill Road")
   expect traces.filter(it => tab.screen().contains(it)) == []
 }
+
+test "the help says what the button does" {
+  tab = open_tab("/")
+  tab.press("?")
+  expect tab.has_text(css(".help"), "“Emptied after all” closes their call and marks their curb")
+}

@@ -36,6 +36,10 @@ pub view Help(children: view(), on.close) {
     <p>
       "A call is answered for its own home, by tying each of a curb’s lifts to a different bin. {answers.caveat}"
     </p>
+    <p>
+      "If a resident rings back, “Emptied after all” closes their call and marks their curb as collected, as your finding. One Undo takes back both. "
+      "It only closes the call if the curb is collected already, or if it had no lift and isn’t in a gap in the readings, when it stays on the return list."
+    </p>
     children()
     <p class="muted">
       "Wrenfield, its people and its days are made up. Your notes stay in this browser."
