@@ -72,7 +72,7 @@ Each of a curb's credited lifts is tied to a different home there. The lifts kee
 Three rules always hold:
 
 - Every promised bin is on the return list exactly once, whatever else changes, until the promise is taken back.
-- Calls and decisions change no curb's status, and take no confirmed miss off the list.
+- Calls and decisions change no curb's status, and take no confirmed miss off the list. "Emptied after all" does so only by making a finding.
 - No home is told "Lifted" without a credited lift on its curb that no other home was given.
 
 ## When a resident rings back
@@ -133,6 +133,8 @@ Most of these are claims on `review` in site/src/rules/review.stet, and the rest
 - **Calls and decisions change no curb's status.** The statuses follow from the record, the pins and the findings alone, and logging, deleting or deciding a call changes none of those.
 - **A home has at most one call on the list,** and logging a second changes nothing. Only an open call can be deleted or decided.
 - **A promise stands until it's taken back.** No pin, finding or closure changes it, and nor does logging, deleting or deciding a call, or taking back another decision. Undo and the switch for unknown curbs are only tested.
+- **"Emptied after all" closes an open call with that note, and changes no other call.** It does nothing to a call that isn't open.
+- **It leaves the caller's curb collected if that had a lift or is in a gap, and changes no other status.** Its finding gives the caller's address. It adds no finding and changes none if the curb was collected already, or has neither a lift nor a gap. That the page gives it the curb's latest verdict is only tested, and so are Undo and reloading.
 
 **The return trip**
 

@@ -3,7 +3,7 @@ import json { Json }
 import ./calls { Call, Decision }
 import ./matching { Pin }
 import ./town { Address, Curb, Town }
-import ./verdicts { Ruling, Verdict }
+import ./verdicts { Evidence, Ruling, Verdict, followed, others_are_kept }
 
 // A block that the return trip can't use.
 pub data Closure { block: Size, reason: Text }
@@ -50,6 +50,16 @@ pub fn Notes.rule(edit self, take ruling: Ruling) {
   claim identical(self, Notes { ..old self, rulings: @rulings })
   claim every it: Ruling {
     @rulings.has(it) == if it.curb == ruling.curb { it == ruling } else { (old @rulings).has(it) }
+  }
+
+  claim every curb: Curb {
+    every evidence: Evidence {
+      if curb != ruling.curb {
+        followed(@rulings, curb, evidence) == followed(old @rulings, curb, evidence)
+      }
+    }
+  } by {
+    others_are_kept(old @rulings, ruling, curb, evidence)
   }
 
   @withdraw(ruling.curb)
@@ -170,6 +180,32 @@ pub fn Notes.close_as_emptied(
   verdict: Verdict,
 ) {
   require verdict.curb == address.curb
+
+  spec was_open = old @has_call(own, address) and not (old @decisions).has(address)
+  claim identical(self, Notes { ..old self, decisions: @decisions, rulings: @rulings })
+  claim if was_open {
+    @decisions.get(address) == :closed("Emptied after all")
+  } else {
+    identical(self, old self)
+  }
+
+  claim every other: Address {
+    other == address or @decisions.get(other) == (old @decisions).get(other)
+  }
+
+  // A finding that the record doesn't allow isn't kept, where a later correction could wake it.
+  spec is_credible = verdict.evidence.lifts > 0 or verdict.evidence.is_in_gap
+  claim if was_open and verdict.status != :collected and is_credible {
+    @ruling(address.curb) is some(made)
+      and made.finding == :collected
+      and made.note == "{town.name(address)} rang back"
+  } else {
+    identical(@rulings, old @rulings)
+  }
+
+  claim every it: Ruling {
+    it.curb == address.curb or @rulings.has(it) == (old @rulings).has(it)
+  }
 
   if not @has_call(own, address) or @decisions.has(address) { return }
   @decide(own, address, :closed("Emptied after all"))

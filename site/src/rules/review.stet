@@ -1,5 +1,6 @@
 // The whole review of a day, from its record and the supervisor's notes to the return trip. The
 // page shows what `review` returns, so the claims here are the rules that it keeps.
+import ./calls { Call }
 import ./errands { Errand, has_promise, is_promised }
 import ./gaps { Gap, is_driven_unseen, is_silence }
 import ./lifts { Lift, is_too_soon, is_working }
@@ -247,6 +248,68 @@ pub fn review(roads: Roads, planned: [Curb], shift: Shift, notes: Notes) -> Revi
   listed = errands.list(roads.town, judged, notes)
   return_trip = plan_return(roads.town, listed, notes)
   Review { track, lifts: placed, gaps: found, verdicts: judged, errands: listed, return_trip }
+}
+
+// Nothing calls this. It compares the reviews from before and after "Emptied after all", which a
+// lemma can't do, since that edits the notes.
+pub fn emptied_settles_only_its_curb(
+  roads: Roads,
+  planned: [Curb],
+  shift: Shift,
+  notes: Notes,
+  own: [Call],
+  address: Address,
+) -> ProofOnly<Bool> {
+  claim result
+
+  before = review(roads, planned, shift, notes)
+  verdict = before.verdict(address.curb) else return proof_only(true)
+  var changed = notes
+  changed.close_as_emptied(roads.town, own, address, verdict)
+  after = review(roads, planned, shift, changed)
+  is_closed = changed.decisions.has(address) and not notes.decisions.has(address)
+  is_credible = verdict.evidence.lifts > 0 or verdict.evidence.is_in_gap
+  prove every was in before.verdicts {
+    every now in after.verdicts {
+      if now.curb == was.curb { now.evidence == was.evidence }
+    }
+  }
+
+  prove every was in before.verdicts {
+    was.ruling == verdicts.followed(notes.rulings, was.curb, was.evidence)
+  }
+
+  prove every now in after.verdicts {
+    now.ruling == verdicts.followed(changed.rulings, now.curb, now.evidence)
+  }
+
+  prove every now in after.verdicts {
+    if now.curb == address.curb and is_closed and is_credible { now.status == :collected }
+  }
+
+  prove every was in before.verdicts {
+    every now in after.verdicts {
+      if now.curb == was.curb and not (now.curb == address.curb and is_closed and is_credible) {
+        now.ruling == was.ruling
+      }
+    }
+  }
+
+  prove every was in before.verdicts {
+    every now in after.verdicts {
+      if now.curb == was.curb and now.ruling == was.ruling { now.status == was.status }
+    }
+  }
+
+  proof_only(
+    every now in after.verdicts {
+      if now.curb == address.curb and is_closed and is_credible {
+        now.status == :collected
+      } else {
+        every was in before.verdicts { was.curb != now.curb or was.status == now.status }
+      }
+    }
+  )
 }
 
 // The depot's own drive is always open, or no trip could start.
