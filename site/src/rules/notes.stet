@@ -3,7 +3,7 @@ import json { Json }
 import ./calls { Call, Decision }
 import ./matching { Pin }
 import ./town { Address, Curb, Town }
-import ./verdicts { Evidence, Ruling, Verdict, followed, others_are_kept }
+import ./verdicts { Evidence, Ruling, Verdict, followed }
 
 // A block that the return trip can't use.
 pub data Closure { block: Size, reason: Text }
@@ -52,14 +52,13 @@ pub fn Notes.rule(edit self, take ruling: Ruling) {
     @rulings.has(it) == if it.curb == ruling.curb { it == ruling } else { (old @rulings).has(it) }
   }
 
+  // Saved notes could have several rulings on one curb, so the others' order matters too.
   claim every curb: Curb {
     every evidence: Evidence {
       if curb != ruling.curb {
         followed(@rulings, curb, evidence) == followed(old @rulings, curb, evidence)
       }
     }
-  } by {
-    others_are_kept(old @rulings, ruling, curb, evidence)
   }
 
   @withdraw(ruling.curb)

@@ -269,6 +269,8 @@ pub fn emptied_settles_only_its_curb(
   after = review(roads, planned, shift, changed)
   is_closed = changed.decisions.has(address) and not notes.decisions.has(address)
   is_credible = verdict.evidence.lifts > 0 or verdict.evidence.is_in_gap
+
+  // Each curb keeps its evidence, so its status changes only with the ruling that's followed.
   prove every was in before.verdicts {
     every now in after.verdicts {
       if now.curb == was.curb { now.evidence == was.evidence }

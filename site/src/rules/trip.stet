@@ -55,6 +55,8 @@ fn Trip.cut_at_stops(self) -> (List<List<Curb>>, List<Curb>) {
   var approaches = List<List<Curb>>(), approach = List<Curb>()
   for at, curb in @path[1..] {
     invariant approaches.size == ticked_off(@stops, @path[1..][..at])
+
+    // The approaches so far, and the one that's under way, retrace the path so far.
     invariant followed(approaches, @stops) + approach == @path[1..][..at]
 
     if @stops.get(approaches.size) == curb {

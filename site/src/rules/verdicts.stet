@@ -91,19 +91,9 @@ fn judge(curb: Curb, evidence: Evidence, rulings: [Ruling]) -> Verdict {
   Verdict { curb, status, evidence, ruling }
 }
 
+// The ruling that a curb's verdict follows.
 pub spec fn followed(rulings: [Ruling], curb: Curb, evidence: Evidence) -> Ruling? {
   rulings.last_where(it => it.curb == curb and evidence.allows(it.finding))
-}
-
-// Replacing one curb's ruling changes the one that's followed on no other.
-pub proof fn others_are_kept(rulings: [Ruling], made: Ruling, curb: Curb, evidence: Evidence) {
-  require curb != made.curb
-  claim followed(rulings.filter(it => it.curb != made.curb) + [made], curb, evidence)
-    == followed(rulings, curb, evidence)
-
-  if rulings.size > 0 {
-    others_are_kept(rulings[..rulings.size - 1], made, curb, evidence)
-  }
 }
 
 // A curb that's planned twice is judged once.
