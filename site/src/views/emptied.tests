@@ -1,5 +1,9 @@
 // The button "Emptied after all", for a resident who rings back.
 import test_tabs { BrowserTab, css, open_tab }
+import ../rules/calls { Call }
+import ../rules/notebook { Notebook, to_text }
+import ../rules/notes { Notes }
+import ../sample/wrenfield
 import ./steps {
   click_curb, close_call, downloaded_rows, encloses, enter_call, figures, open_list, tally,
 }
@@ -269,4 +273,15 @@ test "the help says what the button does" {
   tab = open_tab("/")
   tab.press("?")
   expect tab.has_text(css(".help"), "“Emptied after all” closes their call and marks their curb")
+}
+
+test "with a call from every home, a press closes just one, and changes just its curb" {
+  set_time_limit(120s)
+  homes = wrenfield.town().all_addresses()
+  var notebook = Notebook()
+  notebook.write(0, Notes { calls: homes.map(address => Call { address, name: "", words: "" }) })
+  tab = open_tab("/")
+  tab.store(:local, "notebook", to_text(notebook))
+  ring_back(tab, "26 Willow Drive")
+  expect tab.is_visible("Calls {homes.size - 1}") and tally(tab) == "69 3 5 2"
 }
