@@ -209,6 +209,7 @@
 /* Help */
 
 .help { width: min(38rem, calc(100vw - 2rem)); max-width: none }
+.help h2 { outline: none }
 .meanings { display: grid; grid-template-columns: auto 1fr; gap: 0.5rem 0.8rem }
 .meanings > * { margin: 0 }
 

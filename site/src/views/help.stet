@@ -18,7 +18,8 @@ fn meaning(status: Status) -> Text {
 // `children` is the list of keys.
 pub view Help(children: view(), on.close) {
   <dialog.Dialog class="help" aria-label="How it works" on.close={on.close()}>
-    <h2>"How it works"</h2>
+    // Otherwise the focus would go to Close, and scroll the top out of view.
+    <h2 tabindex="-1" autofocus>"How it works"</h2>
     <p>
       "The truck logs a wobbly position every five seconds, and the time of each bin that it lifts. "
       "The page finds the connected path that best fits those readings, and then judges each side of each block."
@@ -38,7 +39,7 @@ pub view Help(children: view(), on.close) {
     </p>
     <p>
       "If a resident rings back, “Emptied after all” closes their call and marks their curb as collected, as your finding. One Undo takes back both. "
-      "It only closes the call if the curb is collected already, or if it had no lift and isn’t in a gap in the readings, when it stays on the return list."
+      "A curb that’s collected already gets no finding. Nor does one with no lift and no gap in its readings, which stays on the return list."
     </p>
     children()
     <p class="muted">
