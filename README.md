@@ -104,7 +104,11 @@ The first three give no wrong status on the twelve Mondays, but could with a rea
 
 ## What's proved
 
-Most of these are claims on `review` in site/src/rules/review.stet, and the rest are in the files beside it, but for one in app.stet. They hold for any town, readings, lifts and notes.
+These hold for any town, readings, lifts and notes. Their claims are in site/src/rules, mostly in review.stet, but for one in app.stet. They share three limits:
+
+- **They go by the matched path.** That it's the way the truck really went, on the right street and in the right direction, is only tested. So is which readings are moved as strays, and how far.
+- **How far a gap reaches beyond that path is only tested.** A curb is "in a gap" if it's found to be within that reach. Too long a reach would make real misses unknown, which keeps them off the return trip by default. Too short a one would have collected curbs called missed.
+- **They're about the answers that the rules give the page.** That the rules always finish, and that the page gives them the right day and notes, and shows, saves and undoes correctly, is only tested.
 
 **The path**
 
@@ -116,25 +120,25 @@ Most of these are claims on `review` in site/src/rules/review.stet, and the rest
 **The statuses**
 
 - **Every planned curb has exactly one status.**
-- **The lifts are the shift's, one for one.** A lift is credited only if it's outside any gap and beside a matched reading of 0 km/h, and then to that reading's curb. The two that are added at the depot never earn a lift.
-- **No two credited lifts are under 9 seconds apart.** A lift beside a standing reading goes uncredited only if it's that soon after another such lift.
+- **No lift is made up or dropped from the arm's log.** A lift is credited only if it's outside any gap and beside a matched reading of 0 km/h, and then to that reading's curb. The two readings that are added at the depot never earn a lift.
+- **No two credited lifts are under 9 seconds apart.** Outside a gap, a lift beside a standing reading goes uncredited only if it's that soon after another such lift.
 - **Lifts earn the status.** Without a finding, a curb is collected just when it's credited with at least one lift, and with two for every three of its bins.
-- **Driving past is never service.** Even with a finding, a collected curb had a lift beside a standing reading that was matched to it. So a curb where the truck was never seen standing is never collected. The one exception is a curb in a gap that the supervisor vouches for.
-- **A passed curb was driven in its own direction,** and without a finding, a missed one wasn't.
-- **A gap is unknown.** Any planned curb that the path runs along during a gap is unknown, unless enough of its lifts were seen or the supervisor has made a finding on it. So is any other that's found to be within the gap's reach.
-- **Nothing else is unknown,** and each gap really is over 20 seconds between one matched reading and the next. How far it reaches beyond the path is only tested.
-- **Findings are followed.** A curb that she marks as not collected is missed. One that she marks as collected is collected, if it has a lift or is in a gap.
-- Recording or withdrawing a finding keeps those on other curbs. The same goes for other blocks' closures, and for pins that don't overlap.
+- **Driving past is never service.** A curb is collected only if the truck was seen standing there as a lift was logged. The one exception is a curb in a gap that the supervisor marks as collected.
+- **The path runs along a passed curb in that curb's own direction.** Without a finding, it doesn't for a missed one.
+- **A planned curb in a gap is unknown,** unless enough of its lifts were seen or the supervisor has made a finding on it. That includes every curb that the path runs along during the gap.
+- **Nothing else is unknown,** and each gap really is over 20 seconds between one matched reading and the next.
+- **Findings are followed.** A curb that she marks as not collected is missed. One that she marks as collected is collected, if it has a credited lift or is in a gap.
+- **Changing one note keeps the rest.** A finding replaces only one on the same curb, a closure only one on the same block, and a pin only those that overlap it in time. Removing one removes no other.
 
 **Homes and calls**
 
-- **No home is told "Lifted" without a credited lift on its curb, at that time, that no other home was given.** Unless a doubt or a finding comes first, a lift is left over only if every home there has one. Which home gets which lift is only tested.
+- **No home is told "Lifted" without a credited lift on its curb, at that time, that no other home was given.** Unless the curb says "Check first" or has a finding, a lift is left over only if every home there has one. It isn't proved that the lift was of that home's own bin, and sometimes it's a neighbor's.
 - **On a curb that a gap reaches, a home is told only "Check first", "Lifted" or "Can't tell yet",** unless she has made a finding.
-- **Calls and decisions change no curb's status.** The statuses follow from the record, the pins and the findings alone, and logging, deleting or deciding a call changes none of those.
-- **A home has at most one call on the list,** and logging a second changes nothing. Only an open call can be deleted or decided.
-- **A promise stands until it's taken back.** No pin, finding or closure changes it, and nor does logging, deleting or deciding a call, or taking back another decision. Undo and the switch for unknown curbs are only tested.
+- **Logging, deleting, closing, promising or reopening a call changes no curb's status.** The statuses follow from the record, the pins and the findings alone. "Emptied after all" can change one, since it can make a finding.
+- **A home has at most one call on the list,** and logging a second changes nothing. Only an open call can be deleted, closed or promised.
+- **A promise stands until it's taken back.** No pin, finding or closure changes it, and nor does anything that's done to another call. That the switch for unknown curbs leaves it alone is only tested.
 - **"Emptied after all" closes an open call with that note, and changes no other call.** It does nothing to a call that isn't open.
-- **It leaves the caller's curb collected if that had a lift or is in a gap, and changes no other status.** Its finding gives the caller's address. It adds no finding and changes none if the curb was collected already, or has neither a lift nor a gap. That the page gives it the curb's latest verdict is only tested, and so are Undo and reloading.
+- **When it closes a call, the caller's curb ends up collected if that has a credited lift or is in a gap,** even if she had marked it as not collected. No other curb's status changes. The finding gives the caller's address. None is made or changed if the curb was collected already, or has neither a lift nor a gap.
 
 **The return trip**
 
@@ -144,13 +148,11 @@ Most of these are claims on `review` in site/src/rules/review.stet, and the rest
 - **The trip goes from the depot and back** along connected streets, and keeps out of blocked ones.
 - **It takes its stops in the order of the driver's list,** each with that curb on its right. Each stop has one approach, and following those in turn, and then the way home, retraces the whole trip. Putting them into words is only tested.
 
-**The notebook**
+**Saved notes**
 
-- **Once saved text is found to be unreadable, the notebook gives back that same text to save,** and takes no notes until it's discarded.
-- **It's discarded only after a yes in a dialog,** and the days that were read are kept.
-- Writing one day's notes keeps every other day's.
-
-The proofs cover calls that return, and stop at the values that the page is given.
+- **Saved notes that are found to be unreadable are kept just as they are,** and no new note is taken until they're discarded.
+- **They're discarded only after a yes in a dialog,** and the days that could be read are kept.
+- **Changing one day's notes keeps every other day's.**
 
 ## What's only tested
 
@@ -160,9 +162,10 @@ The proofs cover calls that return, and stop at the values that the page is give
 - The geometry, including the distance from a reading to a street, which the claims share with the code.
 - Which stretches are called doubtful, and which curbs say "Check first".
 - That lifts go to the homes that make the total distance least, which is compared with trying every choice, and the order of a home's answers.
+- That the planned route takes in every curb that has homes.
 - Which address her typing means, and what's suggested.
 - That the return trip is short. Its distances are compared with a plain model, but its order is found by a heuristic, and may not be the shortest.
-- Which saved text counts as unreadable, which days are read from it, and that the page neither swaps in another notebook nor saves by another way.
+- Which saved text counts as unreadable, which days are read from it, and that nothing else in the page overwrites it.
 - Everything that the page draws, says, saves and undoes. The tests press Print, and read the driver's sheet in Chromium's print styles. None sees the browser's own print dialog, or where the pages break.
 
 ## The code
