@@ -27,3 +27,33 @@ These follow the ticket or README.md, but could hurt a resident. Each starts fro
 3. **The button does half of what the ticket asks on four of January 4's six calls.** On a curb with no lift and no gap, such as 13 Hill Road's, it closes the call and says that the curb stays on the trip. The ticket has it mark any curb, but SPEC.md says that driving past is never service. Is a resident's word enough there?
 4. **Some homes are told "Lifted" when their bin wasn't, on the page's own days.** With the doubtful stretches corrected, that's 13 homes over the twelve Mondays, and 11 neighbors are wrongly told "No lift here". On December 28, log 31 and 29 Quay Road. Number 31 is told "A lift at 7:12 is tied to this bin", though it's the one that wasn't lifted, and 29 is told "No lift here". None of the days' own callers is affected. The page warns that positions wobble, but says the same for every home. Should it give a less certain answer when a curb has fewer lifts than bins?
 5. **Six curbs that really weren't collected are Unknown, and so off the trip by default.** They're 1–9 Meadow Way on November 30, 30–36 Baker Street on November 23, 9–15 Orchard Avenue and 2–12 Beacon Road on November 16, 19–27 Baker Street on November 9, and 9–17 Baker Street on October 19. Each is under To check. Should unknown curbs be visited unless she says otherwise?
+
+## January 9, 2027, at 4edb16a
+
+A second review, which looked where the first didn't. One more small bug was found. No wrong status, lost saved note or panic was seen on the twelve Mondays, and no proved rule was broken.
+
+### What was tried
+
+All of it was in Chromium, on the site that `stet build` makes, but for the last item.
+
+- Where a click lands, for every planned curb's line and each of the 410 houses, at desktop and phone widths.
+- The browser's own print dialog, with the map zoomed in, in dark mode and with a notice on screen. The sheet's first page had the whole map each time, and no notice.
+- Touch and double taps, a held Enter, the keys under the help and in a field, small windows, high contrast, and four time zones.
+- The replay from end to end on every day, the reason given for every curb that isn't collected, and sorting and searching Curbs.
+- 158 pins, 10 to 18 at once on each day, around the depot and the foundry. Each could be removed again, and the first statuses came back.
+- Storage that the browser refuses, a slow load, and coming Back to the page after another tab had saved.
+- In code that wasn't committed, two of README.md's limits. A lone jolt in a gap made no emptied curb a miss. On October 26, runs of readings were moved 106 m at 109 places. Three in a row gave no wrong status, four did at 5 places, and six at 58. Only one of those had nothing under To check, and none hid a real miss.
+
+### Bugs
+
+1. **Clicking the homes at 11–19 Foundry Street opens another street, and says that nobody lives there.** No status changes, and the curb's thin line still opens it. But this is the curb that says "Check first" on six of the twelve Mondays.
+   - Input: on January 4, click any of the red houses beside call 2's disc on the map, between Foundry Street and Tanner's Lane. It's the same zoomed in.
+   - Right answer: the panel for 11–19 Foundry Street, which is Missed, with 5 bins and an open call. README.md says "Click any curb on the map for its evidence and its homes", and no other house in town opens a curb that isn't its own.
+   - What it did: it highlighted those red houses, and opened "Tanner’s Lane, north side", which says "Nobody lives on this side, so there’s nothing to collect." That panel's "Mark blocked" is for Tanner's Lane too.
+
+### For the owner to decide
+
+These follow README.md, but could hurt a resident. Each starts from January 4 with no notes.
+
+1. **She can promise a bin that the truck can't reach, and Calls doesn't say so.** In Return trip, press "Medlar Close is still blocked". Then, in Calls, press Promise on 9 Medlar Close. The call says "Promised" and is no longer open, with no warning. Only Return trip shows that the bin is out of reach, and so on no stop. Should the call say so while the resident is on the phone?
+2. **Looking something up during a call loses the call that she's typing.** In Calls, type `5 Hill Road` and what they said. Open Return trip to see whether the truck is going that way, and come back to Calls. The fields are empty, nothing was logged, and Undo has nothing to bring back. Should the typing be kept until the day changes?
