@@ -11,6 +11,7 @@ import ./steps {
 with test_tabs
 
 const willow_finding = "You marked this curb as collected. “22 Willow Drive rang back”"
+const nothing_lifted = "The record shows nothing lifted there, so it can’t be marked as collected."
 
 fn ring_back(tab: BrowserTab, address: Str) {
   open_list(tab, "Calls")
@@ -30,8 +31,8 @@ fn finding(tab: BrowserTab, address: Str) -> Text? {
   tab.texts(css(".task .recorded")).first()
 }
 
-fn warning(address: Str) -> Text {
-  "The call from {address} is closed, but its curb stays on the return list. The record shows nothing lifted there, so it can’t be marked as collected."
+fn warning(address: Str, reason: Str = nothing_lifted) -> Text {
+  "The call from {address} is closed, but its curb stays on the return list. {reason}"
 }
 
 test "one press closes the call and marks its curb as collected" {
@@ -150,11 +151,31 @@ test "a curb with no lift and no gap stays on the return list, and she's told wh
   expect finding(tab, address) is none
 }
 
-test "a passed curb that had a lift is marked as collected, and leaves the return trip" {
+test "a curb with too few lifts stays on the return list, until she marks it by hand" {
   tab = open_tab("/")
+  enter_call(tab, "11 Kiln Road")
   enter_call(tab, "13 Kiln Road")
-  ring_back(tab, "13 Kiln Road")
+  ring_back(tab, "11 Kiln Road")
+  expect tally(tab) == "68 3 5 3" and tab.is_visible("To check 5")
+  expect tab.is_visible(warning("11 Kiln Road", "Too few bins were lifted there: 1 of 7."))
+  expect not tab.screen().contains(nothing_lifted)
+  expect call(tab, 7) == ["Lifted", "Closed", "“Emptied after all”"]
+  expect call(tab, 8) == ["No lift here", "Open"]
+  expect figures(tab) == "8 43" and finding(tab, "11 Kiln Road") is none
+  tab.click("Mark collected")
   expect tally(tab) == "69 2 5 3" and figures(tab) == "7 36"
+}
+
+test "an unknown curb is marked as collected, even if too few of its lifts were seen" {
+  tab = open_tab("/")
+  tab.type("Day", "Monday, Nov 23, 2026")
+  enter_call(tab, "11 Kiln Road")
+  expect tally(tab) == "73 0 2 4"
+  ring_back(tab, "11 Kiln Road")
+  expect tally(tab) == "74 0 2 3"
+  expect finding(tab, "11 Kiln Road")
+    == "You marked this curb as collected. “11 Kiln Road rang back”"
+  expect tab.has_text(css(".reason"), "Outside that gap, 4 of 7 bins were lifted")
 }
 
 test "it replaces a finding of not collected, which one Undo brings back" {
