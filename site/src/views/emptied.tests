@@ -12,6 +12,7 @@ with test_tabs
 
 const willow_finding = "You marked this curb as collected. “22 Willow Drive rang back”"
 const nothing_lifted = "The record shows nothing lifted there, so it can’t be marked as collected."
+const her_finding = "You marked it as not collected, and your finding stands."
 
 fn ring_back(tab: BrowserTab, address: Str) {
   open_list(tab, "Calls")
@@ -178,19 +179,29 @@ test "an unknown curb is marked as collected, even if too few of its lifts were 
   expect tab.has_text(css(".reason"), "Outside that gap, 4 of 7 bins were lifted")
 }
 
-test "it replaces a finding of not collected, which one Undo brings back" {
-  (number, street) = each((22, "Willow Drive"), (19, "Orchard Avenue"))
-  address = "{number} {street}"
+test "her finding of not collected stays, with its note, and so does its stop" {
   tab = open_tab("/")
-  click_curb(tab, number, street)
-  tab.type("How you know", "Saw a photo")
+  click_curb(tab, 22, "Willow Drive")
+  tab.type("How you know", "Went and saw 26 still full")
   tab.click("Mark not collected")
-  ring_back(tab, address)
-  expect finding(tab, address) == "You marked this curb as collected. “{address} rang back”"
-  expect figures(tab) == "8 43"
+  ring_back(tab, "22 Willow Drive")
+  expect tally(tab) == "68 3 6 2" and tab.is_visible(warning("22 Willow Drive", her_finding))
+  tab.reload()
+  expect tab.is_visible("Calls 5") and tally(tab) == "68 3 6 2" and figures(tab) == "9 48"
+  expect finding(tab, "22 Willow Drive")
+    == "You marked this curb as not collected. “Went and saw 26 still full”"
+}
+
+test "her finding stays on a curb that had enough lifts, and one Undo only reopens the call" {
+  tab = open_tab("/")
+  click_curb(tab, 19, "Orchard Avenue")
+  tab.click("Mark not collected")
+  ring_back(tab, "19 Orchard Avenue")
+  expect call(tab, 6) == ["It was missed", "Closed", "“Emptied after all”"]
+  expect tally(tab) == "67 3 6 3" and tab.is_visible(warning("19 Orchard Avenue", her_finding))
   tab.click("Undo")
-  expect finding(tab, address) == "You marked this curb as not collected. “Saw a photo”"
-  expect figures(tab) == "9 48" and tab.is_visible("Calls 6")
+  expect call(tab, 6) == ["It was missed", "Open"] and tally(tab) == "67 3 6 3"
+  expect finding(tab, "19 Orchard Avenue") == "You marked this curb as not collected."
 }
 
 test "a neighbor's promised bin keeps its stop" {
@@ -236,13 +247,14 @@ test "a tab that slept through another's finding of collected leaves it alone" {
     == "You marked this curb as collected. “26 Willow Drive rang back”"
 }
 
-test "a tab that slept through another's finding of not collected still marks the curb" {
+test "a tab that slept through another's finding of not collected leaves that alone too" {
   other = open_tab("/", browser: "elsewhere")
   click_curb(other, 19, "Orchard Avenue")
   other.click("Mark not collected")
   tab = asleep_beside(other)
   ring_back(tab, "19 Orchard Avenue")
-  expect call(tab, 6) == ["The truck came", "Closed", "“Emptied after all”"]
+  expect call(tab, 6) == ["It was missed", "Closed", "“Emptied after all”"]
+  expect tab.is_visible(warning("19 Orchard Avenue", her_finding))
 }
 
 test "it changes nothing while there are saved notes that can't be read" {
