@@ -314,6 +314,40 @@ pub fn emptied_settles_only_its_curb(
   )
 }
 
+// Nothing calls this either. It says what a resident's word must never cost the neighbors or the
+// supervisor, whichever curbs the button is meant to mark.
+pub fn emptied_loses_no_miss_or_finding(
+  roads: Roads,
+  planned: [Curb],
+  shift: Shift,
+  notes: Notes,
+  own: [Call],
+  address: Address,
+) -> ProofOnly<Bool> {
+  claim result
+
+  before = review(roads, planned, shift, notes)
+  verdict = before.verdict(address.curb) else return proof_only(true)
+  var changed = notes
+  changed.close_as_emptied(roads.town, own, address, verdict)
+  after = review(roads, planned, shift, changed)
+
+  // Every passed or missed curb is still on the return list, with all its bins.
+  spec keeps_misses = every was in before.verdicts {
+    if was.status is :passed | :missed {
+      is_listed(after.return_trip, was.curb)
+        and after.errand(was.curb)?.bins(roads.town) == roads.town.bins(was.curb)
+    }
+  }
+
+  // Each of her findings is still there, even one that's set aside, and none is overruled.
+  spec keeps_findings = every made in notes.rulings {
+    changed.rulings.has(made) and changed.ruling(made.curb) == notes.ruling(made.curb)
+  }
+
+  proof_only(keeps_misses and keeps_findings)
+}
+
 // The depot's own drive is always open, or no trip could start.
 fn plan_return(town: Town, listed: [Errand], notes: Notes) -> Trip {
   claim every curb: Curb {
