@@ -12,7 +12,7 @@ It's written in Stet, whose pages are experimental. It has no server, and has on
 
 Pick one of twelve Mondays. The latest has one of everything that can go wrong.
 
-- **Calls** answers each resident about their own bin, and counts the calls that are open. Log a call, close it, or promise that the truck will come back. If the resident rings back, "Emptied after all" closes the call and marks its curb as collected. Click any curb on the map for its evidence and its homes.
+- **Calls** answers each resident about their own bin, and counts the calls that are open. Log a call, close it, or promise that the truck will come back. If the resident rings back, "Emptied after all" closes the call, and marks its curb as collected if that's Unknown. Click any curb on the map for its evidence and its homes.
 - **To check** lists what's in doubt. Move a stretch to any street within 45 m of its readings, or record what you've found out about a curb.
 - **Return trip** covers the curbs that are still owed, and the bins that you've promised. It gives the streets to each stop and then the way home, and says wherever the truck has to turn round. On its map, each promised bin at a stop is a blue dot, and the street names are on plates over the trip's line. Mark streets as blocked, and print it for the driver.
 - **Curbs** has them all, to search, sort or download, and the blocks with no homes below them.
@@ -72,20 +72,20 @@ Each of a curb's credited lifts is tied to a different home there. The lifts kee
 Three rules always hold:
 
 - Every promised bin is on the return list exactly once, whatever else changes, until the promise is taken back.
-- Calls and decisions change no curb's status, and take no confirmed miss off the list. "Emptied after all" does so only by making a finding.
+- Calls and decisions take no confirmed miss off the list, and never change or remove a finding. They change no curb's status, except that "Emptied after all" makes an Unknown curb Collected.
 - No home is told "Lifted" without a credited lift on its curb that no other home was given.
 
 ## When a resident rings back
 
-An open call has the button "Emptied after all", in Calls and on its curb's panel. It asks nothing, and closes the call with that note. The first row that fits gives what it does to the caller's curb.
+An open call has the button "Emptied after all", in Calls and on its curb's panel. It asks nothing, and closes the call with that note. What it does to the caller's curb goes by that curb's status at that moment.
 
 | The curb | What happens to it |
 |-|-|
-| Is collected already | Nothing, so the neighbors keep their own answers. |
-| Had a lift, or is in a gap | It's marked as collected, by a finding such as "22 Willow Drive rang back". That replaces a finding of "not collected". |
-| Had no lift, and isn't in a gap | Nothing. It stays on the return list, and the page tells her why. |
+| Unknown | It's marked as collected, by a finding such as "22 Willow Drive rang back". |
+| Collected | Nothing, so the neighbors keep their own answers. |
+| Passed or Missed | Nothing. It stays on the return list, and the page tells her why: she marked it as not collected, or else too few bins were lifted, or none. |
 
-The last row is an exception to the request for this button, which has it mark any curb. Driving past never counts as service, so such a curb can't be marked as collected by hand either.
+She can still mark a curb that had a lift as collected by hand. Driving past never counts as service, so a resident's word doesn't make a curb with no lift and no gap Collected, by the button or by hand.
 
 - One press is one step. A single Undo takes back all that it did, and all of it lasts through a reload.
 - It opens, closes or promises no other call, and changes no other curb's status.
@@ -138,7 +138,8 @@ These hold for any town, readings, lifts and notes. Their claims are in site/src
 - **A home has at most one call on the list,** and logging a second changes nothing. Only an open call can be deleted, closed or promised.
 - **A promise stands until it's taken back.** No pin, finding or closure changes it, and nor does anything that's done to another call. That the switch for unknown curbs leaves it alone is only tested.
 - **"Emptied after all" closes an open call with that note, and changes no other call.** It does nothing to a call that isn't open.
-- **When it closes a call, the caller's curb ends up collected if that has a credited lift or is in a gap,** even if she had marked it as not collected. No other curb's status changes. The finding gives the caller's address. None is made or changed if the curb was collected already, or has neither a lift nor a gap.
+- **When it closes a call, the caller's curb ends up collected if it was unknown,** by a finding that gives the caller's address. Otherwise no finding is made. No other status changes.
+- **It takes no passed or missed curb off the return list, and never changes or removes a finding.** Each such curb keeps all its bins. The reason that she's given is only tested.
 
 **The return trip**
 

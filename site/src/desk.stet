@@ -118,12 +118,24 @@ pub fn close_as_emptied(address: Address) {
     notes.close_as_emptied(@town, @day.calls, address, verdict_at(address))
   })
 
-  if is_closed and verdict_at(address).status.needs_service {
+  verdict = verdict_at(address)
+  if is_closed and verdict.status.needs_service {
     toasts.show(
-      "The call from {@town.name(address)} is closed, but its curb stays on the return list. The record shows nothing lifted there, so it can’t be marked as collected.",
+      "The call from {@town.name(address)} is closed, but its curb stays on the return list. {why_owed(verdict)}",
       kind: :warning,
       duration: 12s,
     )
+  }
+}
+
+// The reason for a passed or missed curb. Her finding comes first, whatever the record shows.
+fn why_owed(verdict: Verdict) -> Text {
+  if verdict.ruling is not none {
+    "You marked it as not collected, and your finding stands."
+  } else if verdict.evidence.lifts > 0 {
+    "Too few bins were lifted there: {verdict.evidence.lifts} of {verdict.evidence.bins}."
+  } else {
+    "The record shows nothing lifted there, so it can’t be marked as collected."
   }
 }
 

@@ -61,6 +61,8 @@ pub fn Notes.rule(edit self, take ruling: Ruling) {
     }
   }
 
+  claim every curb: Curb { curb == ruling.curb or @ruling(curb) == old @ruling(curb) }
+
   @withdraw(ruling.curb)
   @rulings.push(ruling)
 }
@@ -169,8 +171,8 @@ pub fn Notes.decide(edit self, own: [Call], address: Address, take decision: Dec
 }
 
 // A resident has rung back to say that their bin was emptied after all. That closes their call, and
-// marks their curb as collected if she could have done so by hand. `verdict` is that curb's, as
-// these notes give it.
+// marks their curb as collected only if it's unknown, since one home's word can't outweigh the
+// record or her own finding. `verdict` is that curb's, as these notes give it.
 pub fn Notes.close_as_emptied(
   edit self,
   town: Town,
@@ -192,9 +194,7 @@ pub fn Notes.close_as_emptied(
     other == address or @decisions.get(other) == (old @decisions).get(other)
   }
 
-  // A finding that the record doesn't allow isn't kept, where a later correction could wake it.
-  spec is_credible = verdict.evidence.lifts > 0 or verdict.evidence.is_in_gap
-  claim if was_open and verdict.status != :collected and is_credible {
+  claim if was_open and verdict.status == :unknown {
     @ruling(address.curb) is some(made)
       and made.finding == :collected
       and made.note == "{town.name(address)} rang back"
@@ -206,9 +206,11 @@ pub fn Notes.close_as_emptied(
     it.curb == address.curb or @rulings.has(it) == (old @rulings).has(it)
   }
 
+  claim every curb: Curb { curb == address.curb or @ruling(curb) == old @ruling(curb) }
+
   if not @has_call(own, address) or @decisions.has(address) { return }
   @decide(own, address, :closed("Emptied after all"))
-  if verdict.status != :collected and verdict.evidence.allows(:collected) {
+  if verdict.status == :unknown {
     note = "{town.name(address)} rang back"
     @rule(Ruling { curb: address.curb, finding: :collected, note })
   }

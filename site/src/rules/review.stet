@@ -268,7 +268,7 @@ pub fn emptied_settles_only_its_curb(
   changed.close_as_emptied(roads.town, own, address, verdict)
   after = review(roads, planned, shift, changed)
   is_closed = changed.decisions.has(address) and not notes.decisions.has(address)
-  is_credible = verdict.evidence.lifts > 0 or verdict.evidence.is_in_gap
+  is_unknown = verdict.status == :unknown
 
   // Each curb keeps its evidence, so its status changes only with the ruling that's followed.
   prove every was in before.verdicts {
@@ -286,12 +286,12 @@ pub fn emptied_settles_only_its_curb(
   }
 
   prove every now in after.verdicts {
-    if now.curb == address.curb and is_closed and is_credible { now.status == :collected }
+    if now.curb == address.curb and is_closed and is_unknown { now.status == :collected }
   }
 
   prove every was in before.verdicts {
     every now in after.verdicts {
-      if now.curb == was.curb and not (now.curb == address.curb and is_closed and is_credible) {
+      if now.curb == was.curb and not (now.curb == address.curb and is_closed and is_unknown) {
         now.ruling == was.ruling
       }
     }
@@ -305,7 +305,7 @@ pub fn emptied_settles_only_its_curb(
 
   proof_only(
     every now in after.verdicts {
-      if now.curb == address.curb and is_closed and is_credible {
+      if now.curb == address.curb and is_closed and is_unknown {
         now.status == :collected
       } else {
         every was in before.verdicts { was.curb != now.curb or was.status == now.status }
@@ -332,6 +332,43 @@ pub fn emptied_loses_no_miss_or_finding(
   changed.close_as_emptied(roads.town, own, address, verdict)
   after = review(roads, planned, shift, changed)
 
+  // An unknown curb has no finding to lose.
+  prove every made in notes.rulings { made.curb != address.curb or verdict.status != :unknown }
+
+  // Each curb that was passed or missed follows the same ruling as before, on the same evidence.
+  prove every was in before.verdicts { was.curb != address.curb or was.status == verdict.status }
+  prove every was in before.verdicts {
+    if was.status != :unknown {
+      verdicts.followed(changed.rulings, was.curb, was.evidence)
+        == verdicts.followed(notes.rulings, was.curb, was.evidence)
+    }
+  }
+
+  prove every was in before.verdicts {
+    every now in after.verdicts {
+      if now.curb == was.curb and was.status != :unknown { now.status == was.status }
+    }
+  }
+
+  prove every was in before.verdicts { planned.has(was.curb) }
+  prove every was in before.verdicts { after.verdicts.count(now => now.curb == was.curb) == 1 }
+
+  prove every now in after.verdicts {
+    if now.status is :passed | :missed { is_listed(after.return_trip, now.curb) }
+  }
+
+  prove every now in after.verdicts {
+    if now.status is :passed | :missed {
+      after.errand(now.curb)?.bins(roads.town) == roads.town.bins(now.curb)
+    }
+  }
+
+  prove every was in before.verdicts {
+    if was.status != :unknown {
+      after.verdict(was.curb) is some(now) and now.curb == was.curb and now.status == was.status
+    }
+  }
+
   // Every passed or missed curb is still on the return list, with all its bins.
   spec keeps_misses = every was in before.verdicts {
     if was.status is :passed | :missed {
@@ -345,6 +382,8 @@ pub fn emptied_loses_no_miss_or_finding(
     changed.rulings.has(made) and changed.ruling(made.curb) == notes.ruling(made.curb)
   }
 
+  prove keeps_misses
+  prove keeps_findings
   proof_only(keeps_misses and keeps_findings)
 }
 

@@ -3,6 +3,7 @@ import test_tabs { BrowserTab, css, open_tab }
 import ../rules/calls { Call }
 import ../rules/notebook { Notebook, to_text }
 import ../rules/notes { Notes }
+import ../rules/verdicts { Finding, Ruling }
 import ../sample/wrenfield
 import ./steps {
   click_curb, close_call, downloaded_rows, encloses, enter_call, figures, open_list, tally,
@@ -204,6 +205,19 @@ test "her finding stays on a curb that had enough lifts, and one Undo only reope
   expect finding(tab, "19 Orchard Avenue") == "You marked this curb as not collected."
 }
 
+test "where nothing was lifted, her finding is the reason unless it's set aside, and is kept" {
+  (found, reason) = each((Finding.not_collected, her_finding), (Finding.collected, nothing_lifted))
+  curb = wrenfield.curb_at(wrenfield.town(), 13, "Hill Road")
+  var notebook = Notebook()
+  notebook.write(0, Notes { rulings: [Ruling { curb, finding: found, note: "Saw a photo" }] })
+  tab = open_tab("/")
+  tab.store(:local, "notebook", to_text(notebook))
+  before = finding(tab, "13 Hill Road") else panic("she has made one")
+  ring_back(tab, "13 Hill Road")
+  expect tab.is_visible(warning("13 Hill Road", reason))
+  expect finding(tab, "13 Hill Road") == before and figures(tab) == "8 43"
+}
+
 test "a neighbor's promised bin keeps its stop" {
   tab = open_tab("/")
   enter_call(tab, "26 Willow Drive")
@@ -305,7 +319,10 @@ test "none of it shows on the driver's sheet, even where its curb is still a sto
 test "the help opens at its top, and says what the button does" {
   tab = open_tab("/")
   tab.press("?")
-  expect tab.has_text(css(".help"), "“Emptied after all” closes their call and marks their curb")
+  expect tab.has_text(
+    css(".help"),
+    "“Emptied after all” closes their call. It marks their curb as collected only if that’s Unknown",
+  )
   expect encloses(tab.bounding_box(css(".help")), tab.bounding_box(css(".help h2")))
 }
 

@@ -38,8 +38,8 @@ pub view Help(children: view(), on.close) {
       "A call is answered for its own home, by tying each of a curb’s lifts to a different bin. {answers.caveat}"
     </p>
     <p>
-      "If a resident rings back, “Emptied after all” closes their call and marks their curb as collected, as your finding. One Undo takes back both. "
-      "A curb that’s collected already gets no finding. Nor does one with no lift and no gap in its readings, which stays on the return list."
+      "If a resident rings back, “Emptied after all” closes their call. It marks their curb as collected only if that’s Unknown, and one Undo takes back both. "
+      "A passed or missed curb stays on the return list, and you’re told why. The button never changes a finding that you’ve made."
     </p>
     children()
     <p class="muted">
