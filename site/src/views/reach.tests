@@ -1,6 +1,14 @@
 // The warning on a call whose curb the truck can't get to.
+import random
 import test_tabs { BrowserTab, css, open_tab }
+import ../rules/calls { Call, Decision }
+import ../rules/notebook { Notebook, to_text }
+import ../rules/notes { Closure, Notes }
+import ../rules/town { Address }
+import ../sample/days
+import ../sample/wrenfield
 import ./steps { click_curb, close_call, enter_call, figures, open_list }
+import ./wording
 
 with test_tabs
 
@@ -40,4 +48,46 @@ test "so does one on a collected curb or behind a blocked street, unless it's cl
   expect tab.texts(css("#call-7 > button .badge")) == ["Lifted"]
   close_call(tab, "9 Medlar Close")
   expect warnings(tab) == ["1 Damson Way", closed]
+}
+
+fn store(tab: BrowserTab, notes: Notes) {
+  var notebook = Notebook()
+  notebook.write(0, notes)
+  tab.store(:local, "notebook", to_text(notebook))
+}
+
+// Every curb has a call, whatever its status. The more blocks are closed, the more are cut off.
+test "whichever blocks are closed, a call warns just as Return trip would of a promise to it" {
+  set_time_limit(120s)
+  town = wrenfield.town()
+  planned = town.curbs().filter(curb => town.bins(curb) > 0)
+  var notes = Notes {
+    calls: planned.map(curb => Call { address: Address { curb, home: 0 }, name: "", words: "" }),
+  }
+
+  callers = notes.all_calls(town, days.make(town, planned, 0).calls).map(it => it.address)
+  promises = Map.of(callers, address => (address, Decision.promised))
+  tab = open_tab("/")
+  var rng = random.new(1), reasons = Set<Text>()
+  for count in [0, 2, 6, 12, 18, 24, 40] {
+    notes.closures =
+      List.filled_by(count, _ => Closure { block: rng.below(town.blocks.size), reason: "" })
+    store(tab, Notes { ..notes, decisions: promises })
+    open_list(tab, "Return trip")
+    (waiting, why) = (tab.texts(css(".waiting strong")), tab.texts(css(".waiting .detail")))
+    var expected = List<Text>()
+    for address in callers {
+      at = waiting.find(wording.curb(town, address.curb)) else continue
+      expected += [town.name(address), "Out of reach {why[at]}"]
+      reasons.add(why[at])
+    }
+
+    expect (count, warnings(tab)) == (count, expected)
+    store(tab, notes)
+    expect (count, warnings(tab)) == (count, expected)
+    store(tab, Notes { ..notes, decisions: Map.of(callers, it => (it, Decision.closed(""))) })
+    expect (count, warnings(tab)) == (count, [])
+  }
+
+  expect reasons.size == 2
 }
