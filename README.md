@@ -67,6 +67,7 @@ Each of a curb's credited lifts is tied to a different home there. The lifts kee
 - Logged calls are numbered after the day's own. If one is deleted, those after it move up.
 - A call is open until it's closed or its bin is promised, whatever its answer. Taking either back reopens it. Only an open call can be closed, promised or deleted, and the day's own can't be deleted.
 - A promised bin puts its curb on the return list. If the curb isn't otherwise owed, the stop says "Promised", and is for those bins alone. If it is, it's one stop with all its bins. Either way it gives the promised addresses in driving order, and so does a curb that's out of reach, and the download's last column.
+- An open or promised call says "Out of reach" whenever no open way leads to its curb, whatever that curb's status, with the reason that Return trip gives. That's in Calls and on the curb's panel. The call keeps its answer, and she can still promise.
 - Callers' names and words stay off the driver's sheet.
 
 Three rules always hold:
@@ -146,6 +147,7 @@ These hold for any town, readings, lifts and notes. Their claims are in site/src
 - **Every passed or missed curb is on the return list with all its bins,** whatever the calls and decisions. So are the unknown ones when she asks. Any other planned curb is there just when it has a promised bin, and then counts those bins alone.
 - **Every promised bin is on the return list exactly once.** Its curb is listed once, as a stop or as out of reach, with its promised addresses in the order of the curb's homes, and no others.
 - **A listed curb is a stop if any open way leads to it,** so it's out of reach only when it really is.
+- **A home is found to be out of reach just when a promise to it would be listed so,** whatever its curb's status. That open and promised calls show this, and the reason that they give, is only tested.
 - **The trip goes from the depot and back** along connected streets, and keeps out of blocked ones.
 - **It takes its stops in the order of the driver's list,** each with that curb on its right. Each stop has one approach, and following those in turn, and then the way home, retraces the whole trip. Putting them into words is only tested.
 

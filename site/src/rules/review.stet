@@ -5,7 +5,7 @@ import ./errands { Errand, has_promise, is_promised }
 import ./gaps { Gap, is_driven_unseen, is_silence }
 import ./lifts { Lift, is_too_soon, is_working }
 import ./matching { Pin, is_from_shift, is_usable, may_be_on, runs_along_path }
-import ./notes { Notes }
+import ./notes { Closure, Notes }
 import ./roads { Roads }
 import ./shift { Shift }
 import ./town { Address, Curb, Town }
@@ -26,6 +26,9 @@ pub fn Review.verdict(self, curb: Curb) -> Verdict? { @verdicts.first_where(it =
 
 // The work at a curb, if it's on the return list.
 pub fn Review.errand(self, curb: Curb) -> Errand? { @errands.first_where(it => it.curb == curb) }
+
+// Whether no open way leads to a curb, whatever its status.
+pub fn Review.is_out_of_reach(self, curb: Curb) -> Bool { not @return_trip.in_reach.has(curb) }
 
 spec fn is_ruled(notes: Notes, curb: Curb, finding: Finding) -> Bool {
   notes.rulings.any(ruling => ruling.curb == curb and ruling.finding == finding)
@@ -241,6 +244,9 @@ pub fn review(roads: Roads, planned: [Curb], shift: Shift, notes: Notes) -> Revi
     if is_open_way(town, notes, way) { not result.return_trip.waiting.has(way[way.size - 1]) }
   }
 
+  // What's in reach follows from the closures alone.
+  claim result.return_trip.in_reach == left_open(town, notes.closures).within_reach()
+
   track = matching.match_trail(roads, shift, notes.pins)
   placed = lifts.place_all(track, shift.lifts)
   found = gaps.find(roads, track, shift.lifts)
@@ -387,8 +393,31 @@ pub fn emptied_loses_no_miss_or_finding(
   proof_only(keeps_misses and keeps_findings)
 }
 
-// The depot's own drive is always open, or no trip could start.
+// Nor does anything call this. A home is out of reach just when a promise to it would have to wait.
+// `promising` is any notes that have that promise, and the same closures.
+pub fn out_of_reach_foretells_a_promise(
+  roads: Roads,
+  planned: [Curb],
+  shift: Shift,
+  notes: Notes,
+  promising: Notes,
+  address: Address,
+) -> ProofOnly<Bool> {
+  claim result
+
+  now = review(roads, planned, shift, notes)
+  promised = review(roads, planned, shift, promising)
+  proof_only(
+    if identical(promising.closures, notes.closures) and is_promised(roads.town, promising, address) {
+      now.is_out_of_reach(address.curb) == promised.return_trip.waiting.has(address.curb)
+    } else {
+      true
+    }
+  )
+}
+
 fn plan_return(town: Town, listed: [Errand], notes: Notes) -> Trip {
+  claim result.in_reach == left_open(town, notes.closures).within_reach()
   claim every curb: Curb {
     (result.stops + result.waiting).count(it => it == curb) == listed.count(it => it.curb == curb)
   }
@@ -404,6 +433,10 @@ fn plan_return(town: Town, listed: [Errand], notes: Notes) -> Trip {
     if is_open_way(town, notes, way) { not result.waiting.has(way[way.size - 1]) }
   }
 
-  closed = notes.closures.map(it => it.block).filter(block => block != town.depot.block)
-  trip.plan(Roads(town, closed: closed), listed.map(it => it.curb))
+  trip.plan(left_open(town, notes.closures), listed.map(it => it.curb))
+}
+
+// The depot's own drive is always open, or no trip could start.
+fn left_open(town: Town, closures: [Closure]) -> Roads {
+  Roads(town, closed: closures.map(it => it.block).filter(block => block != town.depot.block))
 }

@@ -6,13 +6,17 @@ import ./town { Curb, Town }
 const improving_rounds = 3
 
 // `stops` are the curbs that the trip serves, in order. `waiting` are those that it can't get to.
+// `in_reach` has every curb that it could get to, whether or not it was asked to serve it.
 pub type Trip {
   pub readonly path: List<Curb>,
   pub readonly stops: List<Curb>,
   pub readonly waiting: List<Curb>,
+  pub readonly in_reach: List<Curb>,
 }
   // Once it has left the depot, the truck comes to every stop in the order of the list.
   claim not @path.is_empty() and ticked_off(@stops, @path[1..]) == @stops.size
+  // A curb waits just when it's out of reach.
+  claim @stops.all(it => @in_reach.has(it)) and @waiting.all(it => not @in_reach.has(it))
 
 // How many stops a driver has done by the end of a path, who only ever looks for the next one.
 pub spec fn ticked_off(stops: [Curb], path: [Curb]) -> Int {
@@ -80,6 +84,9 @@ pub fn plan(roads: Roads, curbs: [Curb]) -> Trip {
     if town.is_way_out(way, roads.closed) { not result.waiting.has(way[way.size - 1]) }
   }
 
+  // What's in reach doesn't depend on which curbs are asked for.
+  claim result.in_reach == roads.within_reach()
+
   // The truck drives along every stop, with that curb on its right.
   claim every stop in result.stops { result.path.has(stop) }
   claim town.connects(result.path)
@@ -102,7 +109,7 @@ pub fn plan(roads: Roads, curbs: [Curb]) -> Trip {
   spec outward = path[1..]
   roads.drive(edit path, depot.opposite())
   proof none_ticked_off(stops, outward, path[1..])
-  Trip { path, stops, waiting }
+  Trip { path, stops, waiting, in_reach: reachable }
 }
 
 // Driving on ticks nothing off until the next stop comes.

@@ -43,7 +43,7 @@ test "a curb waits just when it's closed or cut off" (
 
 test "a stop that's driven along before its turn is part of an earlier stop's approach" {
   path: List<Curb> = [down(0), down(1), down(5), up(5), up(1), down(1), up(1), up(0)]
-  trip = Trip { path, stops: [down(5), down(1)], waiting: [] }
+  trip = Trip { path, stops: [down(5), down(1)], waiting: [], in_reach: hamlet().curbs() }
   expect trip.approaches() == [[down(1)], [up(5), up(1)]]
   expect trip.way_home() == [up(1), up(0)]
 }

@@ -3,10 +3,19 @@ import unicode
 import ../desk
 import ../rules/calls { Decision }
 import ../rules/town { Address }
+import ./reasons
 
 pub view DecisionForm(address: Address) {
+  live decision = desk.noted.decisions.get(address)
+
   <div class="decision" tabindex="-1">
-    if desk.noted.decisions.get(address) is some(decision) {
+    if @decision is none | some(:promised) and desk.findings.is_out_of_reach(address.curb) {
+      <p class="out-of-reach">
+        <span class="badge warning">"Out of reach"</span>
+        " {reasons.out_of_reach(address.curb)}"
+      </p>
+    }
+    if @decision is some(decision) {
       <Decided address={address} decision={decision}/>
     } else {
       <Open address={address}/>

@@ -4,6 +4,7 @@ import test_tabs { BrowserTab, css, open_tab }
 import ../rules/calls { Call, Decision }
 import ../rules/notebook { Notebook, to_text }
 import ../rules/notes { Closure, Notes }
+import ../rules/roads { Roads }
 import ../rules/town { Address }
 import ../sample/days
 import ../sample/wrenfield
@@ -28,10 +29,10 @@ test "a call on a blocked street says so, before and after a promise, until the 
   expect warnings(tab) == ["9 Medlar Close", closed]
   expect tab.texts(css("#call-4 > button .badge")) == ["It was missed"]
   click_curb(tab, 9, "Medlar Close")
-  expect tab.texts(css(".call :is(.status, .out-of-reach)")) == ["Open", closed]
+  expect tab.texts(css(".call :is(.status, .out-of-reach)")) == [closed, "Open"]
 
   tab.click("Promise a return to 9 Medlar Close")
-  expect tab.texts(css(".call :is(.status, .out-of-reach)")) == ["Promised", closed]
+  expect tab.texts(css(".call :is(.status, .out-of-reach)")) == [closed, "Promised"]
   expect warnings(tab) == ["9 Medlar Close", closed] and figures(tab) == "6 31"
 
   tab.click("Reopen 1–12 Medlar Close")
@@ -60,7 +61,7 @@ fn store(tab: BrowserTab, notes: Notes) {
 test "whichever blocks are closed, a call warns just as Return trip would of a promise to it" {
   set_time_limit(120s)
   town = wrenfield.town()
-  planned = town.curbs().filter(curb => town.bins(curb) > 0)
+  planned = wrenfield.route(Roads(town)).stops
   var notes = Notes {
     calls: planned.map(curb => Call { address: Address { curb, home: 0 }, name: "", words: "" }),
   }
@@ -70,8 +71,11 @@ test "whichever blocks are closed, a call warns just as Return trip would of a p
   tab = open_tab("/")
   var rng = random.new(1), reasons = Set<Text>()
   for count in [0, 2, 6, 12, 18, 24, 40] {
-    notes.closures =
-      List.filled_by(count, _ => Closure { block: rng.below(town.blocks.size), reason: "" })
+    notes.closures = []
+    for _ in 0..count {
+      notes.close(Closure { block: rng.below(town.blocks.size), reason: "" })
+    }
+
     store(tab, Notes { ..notes, decisions: promises })
     open_list(tab, "Return trip")
     (waiting, why) = (tab.texts(css(".waiting strong")), tab.texts(css(".waiting .detail")))

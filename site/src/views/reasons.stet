@@ -15,6 +15,14 @@ pub fn rival(stretch: Stretch) -> Text {
   "The path puts {stretch.lifts().with_noun("lift", "lifts")} on {desk.town.street(stretch.curb)} that may belong here."
 }
 
+pub fn out_of_reach(curb: Curb) -> Text {
+  if desk.noted.closure(curb.block) is none {
+    "Every way to it is blocked."
+  } else {
+    "Its block is closed."
+  }
+}
+
 // The cases are in the order in which the rules weigh them.
 pub fn evidence_for(verdict: Verdict) -> Text {
   (curb, evidence) = (verdict.curb, verdict.evidence)

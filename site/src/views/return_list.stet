@@ -55,7 +55,7 @@ pub view ReturnList() {
   if not @trip.waiting.is_empty() {
     <h3>"Still owed, but out of reach"</h3>
     <ul class="cards waiting">
-      for curb in @trip.waiting key curb { <Stop curb={curb} mark="!" detail={why_waiting(curb)}/> }
+      for curb in @trip.waiting key curb { <Stop curb={curb} mark="!" detail={reasons.out_of_reach(curb)}/> }
     </ul>
   }
   <Closures/>
@@ -138,12 +138,4 @@ view Stop(curb: Curb, mark: Str, detail: Str) {
       <span class="detail">{detail}</span>
     </button>
   </li>
-}
-
-fn why_waiting(curb: Curb) -> Text {
-  if desk.noted.closure(curb.block) is none {
-    "Every way to it is blocked."
-  } else {
-    "Its block is closed."
-  }
 }
