@@ -408,7 +408,8 @@ pub fn out_of_reach_foretells_a_promise(
   now = review(roads, planned, shift, notes)
   promised = review(roads, planned, shift, promising)
   proof_only(
-    if identical(promising.closures, notes.closures) and is_promised(roads.town, promising, address) {
+    if identical(promising.closures, notes.closures)
+        and is_promised(roads.town, promising, address) {
       now.is_out_of_reach(address.curb) == promised.return_trip.waiting.has(address.curb)
     } else {
       true

@@ -55,7 +55,9 @@ pub view ReturnList() {
   if not @trip.waiting.is_empty() {
     <h3>"Still owed, but out of reach"</h3>
     <ul class="cards waiting">
-      for curb in @trip.waiting key curb { <Stop curb={curb} mark="!" detail={reasons.out_of_reach(curb)}/> }
+      for curb in @trip.waiting key curb {
+        <Stop curb={curb} mark="!" detail={reasons.out_of_reach(curb)}/>
+      }
     </ul>
   }
   <Closures/>
