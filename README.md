@@ -12,7 +12,7 @@ It's written in Stet, whose pages are experimental. It has no server, and has on
 
 Pick one of twelve Mondays. The latest has one of everything that can go wrong.
 
-- **Calls** answers each resident about their own bin, and counts the calls that are open. Log a call, close it, or promise that the truck will come back. If the resident rings back, "Emptied after all" closes the call, and marks its curb as collected if that's Unknown. Click any curb on the map for its evidence and its homes.
+- **Calls** answers each resident about their own bin, and counts the calls that are open. Log a call, close it, or promise that the truck will come back. If the resident rings back, "Emptied after all" closes the call, and marks its curb as collected if that's Unknown. Click any curb or house on the map for that curb's evidence and its homes.
 - **To check** lists what's in doubt. Move a stretch to any street within 45 m of its readings, or record what you've found out about a curb.
 - **Return trip** covers the curbs that are still owed, and the bins that you've promised. It gives the streets to each stop and then the way home, and says wherever the truck has to turn round. On its map, each promised bin at a stop is a blue dot, and the street names are on plates over the trip's line. Mark streets as blocked, and print it for the driver.
 - **Curbs** has them all, to search, sort or download, and the blocks with no homes below them.
@@ -101,6 +101,7 @@ The first three give no wrong status on the twelve Mondays, but could with a rea
 - **The arm's log doesn't say what was lifted.** One bin that's lifted again counts again, and so does a jolt while the truck stands. A real lift between two moving readings is a jolt.
 - **Some strays can be believed:** a run of four or more, or two near a corner, where the truck might have driven. They can then change a status, and may not be listed under To check.
 - **A lift can be tied to a neighbor's bin,** since positions wobble. A home can then be told "Lifted" when its bin wasn't, and its neighbor "No lift here" when it was.
+- **At a street corner, part of a house can be hidden** by the other street's house or numbered disc. A click goes to whichever is on top.
 - **A half-typed note or call goes** when you leave its curb or its list.
 
 ## What's proved
@@ -168,6 +169,7 @@ These hold for any town, readings, lifts and notes. Their claims are in site/src
 - That the planned route takes in every curb that has homes.
 - Which address her typing means, and what's suggested.
 - That the return trip is short. Its distances are compared with a plain model, but its order is found by a heuristic, and may not be the shortest.
+- That every house on the map opens its own curb. Each is clicked in Chromium, at the corner that's nearest another block.
 - Which saved text counts as unreadable, which days are read from it, and that nothing else in the page overwrites it.
 - Everything that the page draws, says, saves and undoes. The tests press Print, and read the driver's sheet in Chromium's print styles. None sees the browser's own print dialog, or where the pages break.
 

@@ -10,9 +10,13 @@ path { fill: none; stroke-linecap: round; stroke-linejoin: round }
 [data-status="passed"] .strip { stroke-dasharray: 11 4; stroke-linecap: butt }
 [data-status="unknown"] .strip { stroke-dasharray: 0 8 }
 
-.curb { cursor: pointer }
+.curb, .terrace { cursor: pointer }
 .target { stroke: transparent; stroke-width: 28; stroke-linecap: butt; pointer-events: stroke }
-.curb:hover .target { stroke: color-mix(in srgb, var(--route) 14%, transparent) }
+:is(.curb, .terrace):hover .target { stroke: color-mix(in srgb, var(--route) 14%, transparent) }
+
+/* This copy only lights up while a house is pointed at. It would take clicks from other houses. */
+.terrace .target { pointer-events: none }
+
 .halo { stroke: var(--highlight); stroke-width: 38 }
 
 .faded { opacity: 0.35 }

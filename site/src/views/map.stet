@@ -19,7 +19,7 @@ pub view TownMap() {
         <path class="halo" d={shapes.strip(desk.town, curb, offset: 18.0)}/>
       }
       <scenery.Streets/>
-      for curb in desk.town.curbs() key curb { <CurbMark curb={curb}/> }
+      <Curbs/>
       <g class.faded={focus.stretch is not none or focus.tab == :return_trip}><layers.Layers/></g>
       if focus.stretch is some(stretch) {
         <marks.CloseUp stretch={stretch}/>
@@ -35,22 +35,30 @@ pub view TownMap() {
   </camera.Frame>
 }
 
+// A curb's target is wide, and overlaps its neighbors'. Whatever is drawn last gets the click, so
+// the sides with no homes go first, and the houses go over every target.
+view Curbs() {
+  for curb in desk.town.curbs().sorted_by(has_homes) key curb {
+    <CurbPart curb={curb} class="curb" data-curb={curb.index()}>
+      if has_homes(curb) { <path class="strip" d={shapes.strip(desk.town, curb)}/> }
+    </CurbPart>
+  }
+  for curb in desk.town.curbs().filter(has_homes) key curb {
+    <CurbPart curb={curb} class="terrace">
+      <path class="houses" d={shapes.houses(desk.town, curb)}/>
+    </CurbPart>
+  }
+}
+
+fn has_homes(curb: Curb) -> Bool { desk.town.bins(curb) > 0 }
+
 // The keyboard reaches each curb through the list of curbs, so these aren't in the tab order.
-view CurbMark(curb: Curb) {
+view CurbPart(curb: Curb, children: view(), ...g) {
   live status = desk.findings.verdict(curb)?.status
 
-  <g
-    class="curb"
-    role="presentation"
-    data-status={@status}
-    data-curb={curb.index()}
-    on.click={focus.select(curb)}
-  >
+  <g role="presentation" data-status={@status} on.click={focus.select(curb)} ...>
     <title>"{wording.curb(desk.town, curb)}: {@status?.label else "No homes"}"</title>
     <path class="target" d={shapes.strip(desk.town, curb, offset: 14.0)}/>
-    if @status is not none {
-      <path class="houses" d={shapes.houses(desk.town, curb)}/>
-      <path class="strip" d={shapes.strip(desk.town, curb)}/>
-    }
+    children()
   </g>
 }

@@ -30,6 +30,10 @@ test "the houses between Foundry Street and Tanner's Lane open their curb, and t
     expect click_at(tab, Point(x, 465.0)) == ["11–19 Foundry Street", "Missed"]
     expect tab.is_visible("5 bins on the south side")
   }
+
+  // A near miss, between two houses, still goes to their curb.
+  expect click_at(tab, Point(265.0, 487.0)) == ["Tanner’s Lane, south side"]
+  expect click_at(tab, Point(237.0, 465.0)) == ["11–19 Foundry Street", "Missed"]
 }
 
 // A house as it's drawn, with its four corners in order.
