@@ -83,6 +83,21 @@ test "with one bridge closed the trip takes the other, and with both it stays in
     == ["1–11 Medlar Close", "2–12 Medlar Close", "2–8 Orchard Avenue"]
 }
 
+test "spaces at either end of a street's name don't hide its blocks" {
+  tab = open_trip()
+  offered = css(".block-chooser [role=option]")
+  for typed in ["Hill Road ", "  Hill Road", "Hill Road\u{a0}"] {
+    tab.type("Block to close", typed)
+    expect tab.texts(offered) == ["1–10 Hill Road", "11–20 Hill Road", "21–30 Hill Road"]
+  }
+
+  tab.type("Block to close", " Westgate ")
+  expect tab.texts(offered) == ["1–8 Westgate", "9–16 Westgate", "17–24 Westgate"]
+  expect not tab.is_visible("No open block has that name.")
+  tab.type("Block to close", "Hill Roads ")
+  expect tab.texts(offered) == [] and tab.is_visible("No open block has that name.")
+}
+
 test "the trip on the map runs from the depot and back, and is numbered as the list is" {
   tab = open_trip()
   points = (tab.attribute(css(".return-trip .lane"), "d") else "").split('L').list()
