@@ -91,5 +91,5 @@ view BlockChooser() {
 fn can_close(block: Size, typed: Str) -> Bool {
   block != desk.town.depot.block
     and desk.noted.closure(block) is none
-    and text_search.contains(wording.block(desk.town.blocks[block]), typed)
+    and text_search.contains(wording.block(desk.town.blocks[block]), unicode.trim(typed))
 }
