@@ -95,3 +95,20 @@ test "whichever blocks are closed, a call warns just as Return trip would of a p
 
   expect reasons.size == 2
 }
+
+test "with a call from every home and the truck shut in, every call warns" {
+  set_time_limit(120s)
+  town = wrenfield.town()
+  homes = town.all_addresses()
+  tab = open_tab("/")
+  store(tab, Notes {
+    calls: homes.map(address => Call { address, name: "", words: "" }),
+    closures: [(1, "Foundry Street"), (17, "Westgate")].map(((number, street)) => Closure {
+      block: wrenfield.curb_at(town, number, street).block,
+      reason: "",
+    }),
+  })
+
+  tab.click("Promise a return to 26 Willow Drive")
+  expect tab.is_visible("Calls {homes.size - 1}") and tab.count(css(".out-of-reach")) == homes.size
+}
