@@ -102,6 +102,7 @@ The first three give no wrong status on the twelve Mondays, but could with a rea
 - **Some strays can be believed:** a run of four or more, or two near a corner, where the truck might have driven. They can then change a status, and may not be listed under To check.
 - **A lift can be tied to a neighbor's bin,** since positions wobble. A home can then be told "Lifted" when its bin wasn't, and its neighbor "No lift here" when it was.
 - **At a street corner, part of a house can be hidden** by the other street's house or numbered disc. A click goes to whichever is on top.
+- **On a phone with the whole map showing,** the zoom buttons cover a few houses.
 - **A half-typed note or call goes** when you leave its curb or its list.
 
 ## What's proved
