@@ -1,5 +1,5 @@
 import test_tabs { BrowserTab, css, open_tab }
-import ./views/steps { click_curb, enter_call, tally }
+import ./views/steps { click_curb, enter_call, figures, open_with, tally }
 
 with test_tabs
 
@@ -82,13 +82,6 @@ test "notes that couldn't be saved are kept, and go with the next save" {
 // January 4's notes are damaged. December 28's are sound, and have a block of Market Street closed.
 const damaged = `{"days":[[0,{"pins":7}],[1,{"pins":[],"rulings":[],"closures":[{"block":9,"reason":"A tree"}],"revisits_unknown":false}]]}`
 
-fn open_with(saved: Str) -> BrowserTab {
-  tab = open_tab("/")
-  tab.store(:local, "notebook", saved)
-  tab.reload()
-  tab
-}
-
 fn warns(tab: BrowserTab) -> Bool {
   tab.texts(css("[role=alert]")).any(it => it.contains("can’t read saved notes"))
 }
@@ -159,8 +152,7 @@ test "notes from before there were calls open with no warning, and are kept when
     expect not warns(tab) and tab.texts(css(".calls strong"))[6..] == ["17 Orchard Avenue"]
   }
 
-  tab.click("Return trip 8")
-  expect tab.texts(css(".figures dd"))[..2] == ["6", "31"]
+  expect figures(tab) == "6 31" and tab.is_visible("Return trip 8")
   expect tab.texts(css(".closures .recorded")) == ["1–12 Medlar Close A van"]
 }
 

@@ -1,5 +1,5 @@
 import test_tabs { BrowserTab, css, open_tab }
-import ./steps { click_curb, tally }
+import ./steps { click_curb, shown_figures, tally }
 
 with test_tabs
 
@@ -65,7 +65,7 @@ test "a stretch shows its own figures, and how well each street fits" {
 
   // The echo pushes the readings 26 m south of a truck that's 2 m right of Foundry Street's middle.
   // The lane is 42 m away.
-  expect tab.texts(css(".figures dd")) == ["14", "8 km/h", "4"]
+  expect shown_figures(tab) == ["14", "8 km/h", "4"]
   expect tab.texts(css(".options .muted")) == ["27 m away", "15 m away"]
 }
 

@@ -1,9 +1,7 @@
-import test_tabs { BrowserTab, css, open_tab }
-import ./steps { click_curb, close_call, enter_call, tally }
+import test_tabs { css, open_tab }
+import ./steps { click_curb, close_call, enter_call, states, tally }
 
 with test_tabs
-
-fn states(tab: BrowserTab) -> Text { tab.texts(css(".decision .status")).join(" ") }
 
 test "a call is open until it's closed, which changes nothing about its curb" {
   tab = open_tab("/")

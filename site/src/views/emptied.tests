@@ -1,12 +1,11 @@
 // The button "Emptied after all", for a resident who rings back.
 import test_tabs { BrowserTab, css, open_tab }
-import ../rules/calls { Call }
-import ../rules/notebook { Notebook, to_text }
 import ../rules/notes { Notes }
 import ../rules/verdicts { Finding, Ruling }
 import ../sample/wrenfield
 import ./steps {
-  click_curb, close_call, downloaded_rows, encloses, enter_call, figures, open_list, tally,
+  calls_from_every_home, click_curb, close_call, downloaded_rows, encloses, enter_call, figures,
+  open_list, states, store, tally,
 }
 
 with test_tabs
@@ -41,7 +40,7 @@ test "one press closes the call and marks its curb as collected" {
   tab = open_tab("/")
   ring_back(tab, "22 Willow Drive")
   expect call(tab, 3) == ["The truck came", "Closed", "“Emptied after all”"]
-  expect tab.texts(css(".decision .status")).join(" ") == "Open Open Closed Open Open Open"
+  expect states(tab) == "Open Open Closed Open Open Open"
   expect not tab.is_visible("Emptied after all at 22 Willow Drive")
   expect tab.is_visible("Calls 5") and tab.is_visible("To check 4") and tally(tab) == "69 3 5 2"
   expect tab.count(css(".curb[data-status=collected]")) == 69
@@ -208,10 +207,8 @@ test "her finding stays on a curb that had enough lifts, and one Undo only reope
 test "where nothing was lifted, her finding is the reason unless it's set aside, and is kept" {
   (found, reason) = each((Finding.not_collected, her_finding), (Finding.collected, nothing_lifted))
   curb = wrenfield.curb_at(wrenfield.town(), 13, "Hill Road")
-  var notebook = Notebook()
-  notebook.write(0, Notes { rulings: [Ruling { curb, finding: found, note: "Saw a photo" }] })
   tab = open_tab("/")
-  tab.store(:local, "notebook", to_text(notebook))
+  store(tab, Notes { rulings: [Ruling { curb, finding: found, note: "Saw a photo" }] })
   before = finding(tab, "13 Hill Road") else panic("she has made one")
   ring_back(tab, "13 Hill Road")
   expect tab.is_visible(warning("13 Hill Road", reason))
@@ -328,11 +325,9 @@ test "the help opens at its top, and says what the button does" {
 
 test "with a call from every home, a press closes just one, and changes just its curb" {
   set_time_limit(120s)
-  homes = wrenfield.town().all_addresses()
-  var notebook = Notebook()
-  notebook.write(0, Notes { calls: homes.map(address => Call { address, name: "", words: "" }) })
+  calls = calls_from_every_home()
   tab = open_tab("/")
-  tab.store(:local, "notebook", to_text(notebook))
+  store(tab, Notes { calls })
   ring_back(tab, "26 Willow Drive")
-  expect tab.is_visible("Calls {homes.size - 1}") and tally(tab) == "69 3 5 2"
+  expect tab.is_visible("Calls {calls.size - 1}") and tally(tab) == "69 3 5 2"
 }

@@ -3,7 +3,7 @@ import test_tabs { BrowserTab, css, open_tab, wait }
 import ../rules/geometry { Point }
 import ../rules/town { Curb, Town }
 import ../sample/wrenfield
-import ./steps { click_curb, open_list }
+import ./steps { block, open_list }
 
 with test_tabs
 
@@ -78,11 +78,8 @@ test "every house in town opens its own curb, even at its corner" {
 
   // With the truck shut in, the return trip has no numbered discs to hide a house.
   tab = open_tab("/")
-  for (number, street) in [(1, "Foundry Street"), (17, "Westgate")] {
-    click_curb(tab, number, street)
-    tab.click("Mark blocked")
-  }
-
+  block(tab, 1, "Foundry Street")
+  block(tab, 17, "Westgate")
   open_list(tab, "Return trip")
 
   // Each run takes every fourth house, since a click in Chromium is slow.

@@ -1,9 +1,11 @@
 import test_tabs { BrowserTab, css, open_tab }
-import ../rules/calls { Call, Decision }
-import ../rules/notebook { Notebook, to_text }
+import ../rules/calls { Decision }
 import ../rules/notes { Notes }
 import ../sample/wrenfield
-import ./steps { click_curb, close_call, downloaded_rows, enter_call, figures, open_list, tally }
+import ./steps {
+  block, calls_from_every_home, close_call, downloaded_rows, enter_call, figures, open_list, states,
+  store, tally,
+}
 
 with test_tabs
 
@@ -32,8 +34,7 @@ fn promise_two_neighbors() -> BrowserTab {
 
 test "two promised bins on a collected curb are one stop, on the list and the sheet" {
   tab = promise_two_neighbors()
-  expect tab.is_visible("Calls 5")
-    and tab.texts(css(".decision .status"))[4..] == ["Open", "Promised", "Promised"]
+  expect tab.is_visible("Calls 5") and states(tab) == "Open Open Open Open Open Promised Promised"
   expect figures(tab) == "9 45" and tally(tab) == "68 3 5 3"
   tab.set_printing(each(false, true))
   expect promised(tab)
@@ -85,7 +86,7 @@ test "a promise can be taken back and undone, and belongs to its day" {
   tab.type("Day", "Monday, Dec 28, 2026")
   expect promised(tab) == [] and tab.is_visible("Return trip 3")
   open_list(tab, "Calls")
-  expect tab.texts(css(".decision .status")).all(it => it == "Open")
+  expect states(tab) == "Open Open Open"
   expect not tab.texts(css(".calls strong")).has("17 Orchard Avenue")
 }
 
@@ -129,8 +130,7 @@ test "a promised bin in a blocked street waits, and closing a call leaves its cu
   tab = open_tab("/")
   enter_call(tab, "17 Orchard Avenue")
   promise(tab, "17 Orchard Avenue")
-  click_curb(tab, 17, "Orchard Avenue")
-  tab.click("Mark blocked")
+  block(tab, 17, "Orchard Avenue")
   expect figures(tab) == "8 43" and promised(tab) == []
   expect promised(tab, list: "waiting")
     == ["17–25 Orchard Avenue", "Promised", "Only 17 Orchard Avenue"]
@@ -170,14 +170,12 @@ test "every home in town can call and be promised, and each is on the list once"
   set_time_limit(120s)
   town = wrenfield.town()
   homes = town.all_addresses()
-  var notebook = Notebook()
-  notebook.write(0, Notes {
-    calls: homes.map(address => Call { address, name: "", words: "" }),
+  tab = open_tab("/")
+  store(tab, Notes {
+    calls: calls_from_every_home(),
     decisions: Map.of(homes, address => (address, Decision.promised)),
   })
 
-  tab = open_tab("/")
-  tab.store(:local, "notebook", to_text(notebook))
   tab.reload()
   expect tab.count(css(".calls > li")) == homes.size and tab.is_visible("Calls 0")
   expect figures(tab) == "79 {homes.size}" and tally(tab) == "68 3 5 3"

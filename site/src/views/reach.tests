@@ -2,13 +2,14 @@
 import random
 import test_tabs { BrowserTab, css, open_tab }
 import ../rules/calls { Call, Decision }
-import ../rules/notebook { Notebook, to_text }
 import ../rules/notes { Closure, Notes }
 import ../rules/roads { Roads }
 import ../rules/town { Address }
 import ../sample/days
 import ../sample/wrenfield
-import ./steps { click_curb, close_call, enter_call, figures, open_list }
+import ./steps {
+  block, calls_from_every_home, click_curb, close_call, enter_call, figures, open_list, store,
+}
 import ./wording
 
 with test_tabs
@@ -43,18 +44,11 @@ test "a call on a blocked street says so, before and after a promise, until the 
 test "so does one on a collected curb or behind a blocked street, unless it's closed" {
   tab = open_tab("/")
   enter_call(tab, "1 Damson Way")
-  click_curb(tab, 1, "Damson Way")
-  tab.click("Mark blocked")
+  block(tab, 1, "Damson Way")
   expect warnings(tab) == ["9 Medlar Close", cut_off, "1 Damson Way", closed]
   expect tab.texts(css("#call-7 > button .badge")) == ["Lifted"]
   close_call(tab, "9 Medlar Close")
   expect warnings(tab) == ["1 Damson Way", closed]
-}
-
-fn store(tab: BrowserTab, notes: Notes) {
-  var notebook = Notebook()
-  notebook.write(0, notes)
-  tab.store(:local, "notebook", to_text(notebook))
 }
 
 // Every curb has a call, whatever its status. The more blocks are closed, the more are cut off.
@@ -99,10 +93,10 @@ test "whichever blocks are closed, a call warns just as Return trip would of a p
 test "with a call from every home and the truck shut in, every call warns" {
   set_time_limit(120s)
   town = wrenfield.town()
-  homes = town.all_addresses()
+  calls = calls_from_every_home()
   tab = open_tab("/")
   store(tab, Notes {
-    calls: homes.map(address => Call { address, name: "", words: "" }),
+    calls,
     closures: [(1, "Foundry Street"), (17, "Westgate")].map(((number, street)) => Closure {
       block: wrenfield.curb_at(town, number, street).block,
       reason: "",
@@ -110,5 +104,5 @@ test "with a call from every home and the truck shut in, every call warns" {
   })
 
   tab.click("Promise a return to 26 Willow Drive")
-  expect tab.is_visible("Calls {homes.size - 1}") and tab.count(css(".out-of-reach")) == homes.size
+  expect tab.is_visible("Calls {calls.size - 1}") and tab.count(css(".out-of-reach")) == calls.size
 }

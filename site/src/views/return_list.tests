@@ -4,7 +4,8 @@ import ../rules/review
 import ../rules/roads { Roads }
 import ../sample/days
 import ../sample/wrenfield
-import ./steps { click_curb, downloaded_rows, encloses, streets_and_turns, tally, understood }
+import ./retelling { streets_and_turns, understood }
+import ./steps { block, click_curb, downloaded_rows, encloses, open_list, shown_figures, tally }
 
 with test_tabs
 
@@ -12,12 +13,6 @@ fn open_trip() -> BrowserTab {
   tab = open_tab("/")
   tab.click("Return trip 8")
   tab
-}
-
-fn block(tab: BrowserTab, number: Int, street: Str) {
-  click_curb(tab, number, street)
-  tab.click("Mark blocked")
-  tab.click("Back")
 }
 
 test "every passed or missed curb is a stop, and the unknown ones can be added" {
@@ -38,7 +33,7 @@ test "a blocked street leaves the trip, but its curbs stay on the list" {
   tab.click("Medlar Close is still blocked")
 
   // The blocks of this trip, measured from the junctions' positions, come to 3,530 m.
-  expect tab.texts(css(".figures dd")) == ["6", "31", "3.5 km"]
+  expect shown_figures(tab) == ["6", "31", "3.5 km"]
   expect tab.texts(css(".stops .detail"))[3]
     == "Via Quay Road, Mill Bridge, Mill Road, Orchard Avenue. Head north, with 4 bins on the right."
   expect tab.texts(css(".waiting strong")) == ["1–11 Medlar Close", "2–12 Medlar Close"]
@@ -138,7 +133,7 @@ test "the list and the sheet say to check a stop that a doubtful stretch may exp
   tab = open_trip()
   expect tally(tab) == "68 3 5 3"
   tab.set_printing(each(false, true))
-  expect tab.texts(css(".figures dd"))[..2] == ["8", "43"]
+  expect shown_figures(tab)[..2] == ["8", "43"]
   expect warned(tab) == ["11–19 Foundry Street"]
   expect tab.texts(css(".stops li"))[1]
     == "2 11–19 Foundry Street Missed Check first {lane_doubt} Via Baker Street. Head east, with 5 bins on the right."
@@ -169,7 +164,7 @@ test "the warning goes once the stretch is kept or moved" {
   tab.click("Check that stretch")
   tab.click(css("strong", text: choice))
   tab.click("Back")
-  expect tab.texts(css(".figures dd"))[..2] == [stops, bins]
+  expect shown_figures(tab)[..2] == [stops, bins]
   expect warned(tab) == [] and warned_in_download(tab) == []
 }
 
@@ -184,7 +179,7 @@ test "on every Monday, the misses that carry a warning are just those that were 
     // Chromium drops a page's downloads after the tenth, unless it's loaded afresh.
     if number == 6 { tab.reload() }
     tab.type("Day", monday)
-    tab.click(css("[role=tab]", showing: "Return trip"))
+    open_list(tab, "Return trip")
     emptied = days.make(town, planned, number).emptied.map(curb => wording.curb(town, curb))
     needless = tab.texts(css(".stops strong")).filter(name => emptied.has(name))
     expect (number, warned(tab)) == (number, needless)
@@ -226,7 +221,7 @@ test "the driver's sheet has the day, each stop in order with the way to it, and
   tab.click("Medlar Close is still blocked")
   tab.click("Print")
   tab.set_printing(true)
-  expect tab.is_visible("Day") and tab.texts(css(".figures dd")) == ["6", "31", "3.5 km"]
+  expect tab.is_visible("Day") and shown_figures(tab) == ["6", "31", "3.5 km"]
   expect tab.texts(css(".stops .marker")) == ["1", "2", "3", "4", "5", "6"]
   expect tab.texts(css(".stops strong")) == [
     "1–9 Market Street", "11–19 Foundry Street", "11–23 Kiln Road", "2–8 Orchard Avenue",
@@ -258,7 +253,7 @@ test "the list and the sheet say where to turn round, and end with the way home"
   expect tab.texts(css(".stops + .way-home")) == ["The way home Via Westgate, Depot Drive."]
 
   // It isn't a stop.
-  expect tab.count(css(".stops li")) == 8 and tab.texts(css(".figures dd"))[0] == "8"
+  expect tab.count(css(".stops li")) == 8 and shown_figures(tab)[0] == "8"
 }
 
 test "on every Monday, the list's words give the whole trip, with every turn round" {

@@ -1,25 +1,80 @@
-// Steps that the page tests share. They all use the latest Monday, whose incidents are listed in
-// sample/days.stet.
+// What the page tests share: ways to set the page up, to work it, and to read it back. A new tab
+// opens on January 4, whose incidents are listed in sample/days.stet.
 import csv
-import test_tabs { BoundingBox, BrowserTab, css }
-import ../rules/town { Curb, Town }
+import test_tabs { BoundingBox, BrowserTab, css, open_tab }
+import ../rules/calls { Call }
+import ../rules/notebook { Notebook, to_text }
+import ../rules/notes { Notes }
 import ../sample/wrenfield
+
+// Setting up
+
+// Opens the page with this text saved as its notebook.
+pub fn open_with(saved: Str) -> BrowserTab {
+  tab = open_tab("/")
+  tab.store(:local, "notebook", saved)
+  tab.reload()
+  tab
+}
+
+// Saves these as January 4's notes, as another tab would.
+pub fn store(tab: BrowserTab, notes: Notes) {
+  var notebook = Notebook()
+  notebook.write(0, notes)
+  tab.store(:local, "notebook", to_text(notebook))
+}
+
+pub fn calls_from_every_home() -> List<Call> {
+  wrenfield.town().all_addresses().map(address => Call { address, name: "", words: "" })
+}
+
+// Working the page
+
+pub fn open_list(tab: BrowserTab, name: Str) { tab.click(css("[role=tab]", showing: name)) }
 
 // Selects the curb outside an address, by clicking the map.
 pub fn click_curb(tab: BrowserTab, number: Int, street: Str) {
   tab.click(css("[data-curb='{wrenfield.curb_at(wrenfield.town(), number, street).index()}']"))
 }
 
+// Marks the block outside an address as blocked, and goes back to the list that was open.
+pub fn block(tab: BrowserTab, number: Int, street: Str) {
+  click_curb(tab, number, street)
+  tab.click("Mark blocked")
+  tab.click("Back")
+}
+
+// Logs a call from the Calls tab.
+pub fn enter_call(tab: BrowserTab, address: Str, name: Str = "", words: Str = "") {
+  tab.type("Caller’s name", name)
+  tab.type("What they said", words)
+  tab.type("Caller’s address", address)
+  tab.press("enter")
+}
+
+pub fn close_call(tab: BrowserTab, address: Str, note: Str = "") {
+  tab.click("Close the call from {address}")
+  tab.type("Closing note", note)
+  tab.click("Close call")
+}
+
+// Reading it back
+
 // The counts of collected, passed, missed and unknown curbs.
 pub fn tally(tab: BrowserTab) -> Text { tab.texts(css(".tally strong")).join(" ") }
 
-pub fn open_list(tab: BrowserTab, name: Str) { tab.click(css("[role=tab]", showing: name)) }
+// Whether each call that shows is open, closed or promised.
+pub fn states(tab: BrowserTab) -> Text { tab.texts(css(".decision .status")).join(" ") }
 
 // Opens the return trip, and gives its counts of stops and bins.
 pub fn figures(tab: BrowserTab) -> Text {
   open_list(tab, "Return trip")
-  tab.texts(css(".figures dd"))[..2].join(" ")
+  shown_figures(tab)[..2].join(" ")
 }
+
+// All the figures of the trip or the stretch that's showing. This presses nothing, so it also reads
+// the driver's sheet.
+pub fn shown_figures(tab: BrowserTab) -> List<Text> { tab.texts(css(".figures dd")) }
 
 // Downloads the curbs, and gives the file's rows, with the headings first.
 pub fn downloaded_rows(tab: BrowserTab) -> List<List<Text>> {
@@ -35,55 +90,4 @@ pub fn encloses(outer: BoundingBox, inner: BoundingBox) -> Bool {
     and outer.y <= inner.y
     and inner.x + inner.width <= outer.x + outer.width
     and inner.y + inner.height <= outer.y + outer.height
-}
-
-// A path as a driver would tell it: its streets in order, with "turn" wherever it turns round.
-pub fn streets_and_turns(town: Town, path: [Curb]) -> List<Text> {
-  var told = List<Text>()
-  for i in 1..path.size {
-    if path[i].block == path[i - 1].block { told.push("turn") }
-    told.push(town.street(path[i]))
-  }
-
-  without_repeats(told)
-}
-
-// The same, as it's understood by a driver who reads the directions to each stop, and then home.
-pub fn understood(town: Town, stops: [Curb], directions: [Text]) -> List<Text> {
-  var told = List<Text>()
-  for i, words in directions {
-    for sentence in words.split('.').map(it => "{it.trim()}") {
-      if sentence.strip_prefix("Via ") is some(streets) {
-        for street in streets.split_text(", ") { told.push(street) }
-      }
-
-      if sentence.starts_with("Turn round") { told.push("turn") }
-      if sentence.starts_with("Head ") { told.push(town.street(stops[i])) }
-    }
-  }
-
-  without_repeats(told)
-}
-
-fn without_repeats(words: [Text]) -> List<Text> {
-  var kept = List<Text>()
-  for word in words {
-    if kept.last() != word { kept.push(word) }
-  }
-
-  kept
-}
-
-// Logs a call from the Calls tab.
-pub fn enter_call(tab: BrowserTab, address: Str, name: Str = "", words: Str = "") {
-  tab.type("Caller’s name", name)
-  tab.type("What they said", words)
-  tab.type("Caller’s address", address)
-  tab.press("enter")
-}
-
-pub fn close_call(tab: BrowserTab, address: Str, note: Str = "") {
-  tab.click("Close the call from {address}")
-  tab.type("Closing note", note)
-  tab.click("Close call")
 }

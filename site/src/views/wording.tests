@@ -1,7 +1,7 @@
 import ../rules/hamlet { down, hamlet, up }
 import ../rules/roads { Roads }
 import ../rules/trip { plan }
-import ./steps { streets_and_turns, understood }
+import ./retelling { streets_and_turns, understood }
 
 fn told(trip: Trip) -> List<Text> {
   directions(hamlet(), trip, trip.stops.map(it => hamlet().bins(it))) + [way_home(hamlet(), trip)]
