@@ -1,5 +1,5 @@
 import test_tabs { BrowserTab, css, open_tab }
-import ./views/steps { click_curb, enter_call, figures, open_with, tally }
+import ./views/steps { click_curb, enter_call, figures, move_to_foundry_street, open_with, tally }
 
 with test_tabs
 
@@ -194,7 +194,7 @@ test "no control overwrites notes that can't be read, even in a tab that slept a
   tab.store(:local, "notebook", damaged, is_heard: each(false, true))
   match edit_made {
     :finding => tab.click("Mark not collected")
-    :pin => tab.click(css("strong", text: "Move to 11–20 Foundry Street"))
+    :pin => move_to_foundry_street(tab)
     :closure => tab.click("Medlar Close is still blocked")
     :switch => tab.click("Also visit the 3 unknown curbs")
     :undo => tab.press("ctrl+z")
@@ -224,4 +224,12 @@ test "text that has no readable day can be discarded too" {
   tab.click("Discard")
   tab.reload()
   expect not warns(tab)
+}
+
+test "the question before discarding says how many days' notes will be kept" {
+  tab = open_with(`{"days":[[0,{"pins":7}],[1,{}],[2,{"revisits_unknown":true}]]}`)
+  tab.click("Discard what can’t be read")
+  expect tab.is_visible(
+    "The notes for 2 days can be read, and will be kept. Any other day’s will go. This can’t be undone."
+  )
 }

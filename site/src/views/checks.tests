@@ -1,5 +1,5 @@
 import test_tabs { BrowserTab, css, open_tab }
-import ./steps { click_curb, shown_figures, tally }
+import ./steps { click_curb, move_to_foundry_street, shown_figures, tally }
 
 with test_tabs
 
@@ -24,7 +24,7 @@ test "the doubtful stretch, the half-done curb and the curbs in the gap are list
 
 test "moving the stretch gives Foundry Street its lifts back, until the pin is removed" {
   tab = open_the_lane()
-  tab.click(css("strong", text: "Move to 11–20 Foundry Street"))
+  move_to_foundry_street(tab)
   expect tally(tab) == "69 3 4 3" and tab.is_visible("11–19 Foundry Street is now collected.")
   expect tab.texts(css(".subject h2")) == ["Foundry Street"] and tab.is_visible("To check 4")
   tab.click("Remove pin")
@@ -48,7 +48,7 @@ test "the curb in doubt leads to its stretch" {
 
 test "once everything is settled, the list says so" {
   tab = open_the_lane()
-  tab.click(css("strong", text: "Move to 11–20 Foundry Street"))
+  move_to_foundry_street(tab)
   for _ in 0..4 {
     tab.click("Back")
     tab.click(css(".open-checks li:first-child button"))
@@ -83,7 +83,7 @@ test "pinning one reading beside a doubtful stretch doesn't settle the rest of i
   expect tab.texts(css(".calls .badge"))[0] == "Check first"
   click_curb(tab, 11, "Foundry Street")
   tab.click("Check that stretch")
-  tab.click(css("strong", text: "Move to 11–20 Foundry Street"))
+  move_to_foundry_street(tab)
   expect tab.is_visible("11–19 Foundry Street is now collected.") and tab.is_visible("To check 5")
 }
 

@@ -26,6 +26,29 @@ test "a row opens its own curb, and the search is still there afterward" {
   expect tab.count(css(".curb-table .link")) == 4
 }
 
+test "a filtered and sorted row opens its own curb, and the filter and the order stay" {
+  tab = open_tab("/")
+  tab.click("Curbs 79")
+  tab.click("Filter by Status")
+  tab.click(css(".table-tools label", showing: "Missed"))
+  tab.press("escape")
+  expect tab.texts(css(".curb-table td:first-child")) == ["13", "61", "62", "75", "78"]
+  tab.click(css(".curb-table th button", showing: "Curb"))
+  by_name: List<Text> = [
+    "1–9 Market Street",
+    "1–11 Medlar Close",
+    "2–10 Market Street",
+    "2–12 Medlar Close",
+    "11–19 Foundry Street",
+  ]
+
+  expect tab.texts(css(".curb-table .link")) == by_name
+  tab.click("2–12 Medlar Close")
+  expect tab.texts(css(".subject h2")) == ["2–12 Medlar Close"]
+  tab.click("Back")
+  expect tab.texts(css(".curb-table .link")) == by_name
+}
+
 test "the download has every curb once, whatever the search" {
   tab = search("kiln")
   tab.click("Download every curb")

@@ -5,7 +5,7 @@ import ../rules/verdicts { Finding, Ruling }
 import ../sample/wrenfield
 import ./steps {
   calls_from_every_home, click_curb, close_call, downloaded_rows, encloses, enter_call, figures,
-  open_list, states, store, tally,
+  open_list, ring_back, states, store, tally,
 }
 
 with test_tabs
@@ -13,11 +13,6 @@ with test_tabs
 const willow_finding = "You marked this curb as collected. “22 Willow Drive rang back”"
 const nothing_lifted = "The record shows nothing lifted there, so it can’t be marked as collected."
 const her_finding = "You marked it as not collected, and your finding stands."
-
-fn ring_back(tab: BrowserTab, address: Str) {
-  open_list(tab, "Calls")
-  tab.click("Emptied after all at {address}")
-}
 
 // A call's answer, its state and any closing note, from Calls.
 fn call(tab: BrowserTab, number: Int) -> List<Text> {

@@ -3,16 +3,11 @@ import ../rules/calls { Decision }
 import ../rules/notes { Notes }
 import ../sample/wrenfield
 import ./steps {
-  block, calls_from_every_home, close_call, downloaded_rows, enter_call, figures, open_list, states,
-  store, tally,
+  block, calls_from_every_home, close_call, downloaded_rows, enter_call, figures,
+  move_to_foundry_street, open_list, promise, states, store, tally,
 }
 
 with test_tabs
-
-fn promise(tab: BrowserTab, address: Str) {
-  open_list(tab, "Calls")
-  tab.click("Promise a return to {address}")
-}
 
 fn take_back(tab: BrowserTab, address: Str) {
   open_list(tab, "Calls")
@@ -98,7 +93,7 @@ test "a promise on an owed curb keeps its stop once the curb turns out to be col
     == ["11–19 Foundry Street", "Missed", "Every bin, with a promise to 15 Foundry Street"]
   tab.click(css(".stops strong", text: "11–19 Foundry Street"))
   tab.click("Check that stretch")
-  tab.click(css("strong", text: "Move to 11–20 Foundry Street"))
+  move_to_foundry_street(tab)
   expect figures(tab) == "8 39" and tally(tab) == "69 3 4 3"
   expect promised(tab) == ["11–19 Foundry Street", "Promised", "Only 15 Foundry Street"]
   take_back(tab, "15 Foundry Street")

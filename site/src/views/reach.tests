@@ -8,7 +8,8 @@ import ../rules/town { Address }
 import ../sample/days
 import ../sample/wrenfield
 import ./steps {
-  block, calls_from_every_home, click_curb, close_call, enter_call, figures, open_list, store,
+  block, calls_from_every_home, click_curb, close_call, enter_call, figures, open_list, ring_back,
+  store,
 }
 import ./wording
 
@@ -49,6 +50,31 @@ test "so does one on a collected curb or behind a blocked street, unless it's cl
   expect tab.texts(css("#call-7 > button .badge")) == ["Lifted"]
   close_call(tab, "9 Medlar Close")
   expect warnings(tab) == ["1 Damson Way", closed]
+}
+
+test "a call can say both Check first and Out of reach, until its block is reopened" {
+  tab = open_tab("/")
+  block(tab, 15, "Foundry Street")
+  expect warnings(tab) == ["15 Foundry Street", closed]
+  expect tab.texts(css("#call-2 > button .badge")) == ["Check first"] and figures(tab) == "7 38"
+  click_curb(tab, 15, "Foundry Street")
+  tab.click("Reopen block")
+  expect figures(tab) == "8 43"
+}
+
+test "Emptied after all takes an unknown curb that's out of reach off the list, but not its closure" {
+  tab = open_tab("/")
+  block(tab, 22, "Willow Drive")
+  open_list(tab, "Return trip")
+  tab.click("Also visit the 3 unknown curbs")
+  expect tab.is_visible("Return trip 11") and figures(tab) == "10 54"
+  expect tab.texts(css(".waiting :is(strong, .badge)")) == ["20–28 Willow Drive", "Unknown"]
+  expect warnings(tab) == ["22 Willow Drive", closed]
+
+  ring_back(tab, "22 Willow Drive")
+  expect tab.texts(css("#call-3 .status")) == ["Closed"] and warnings(tab) == []
+  expect tab.is_visible("Return trip 10") and figures(tab) == "10 54"
+  expect tab.texts(css(".closures .recorded")) == ["20–28 Willow Drive"]
 }
 
 // Every curb has a call, whatever its status. The more blocks are closed, the more are cut off.

@@ -5,7 +5,10 @@ import ../rules/roads { Roads }
 import ../sample/days
 import ../sample/wrenfield
 import ./retelling { streets_and_turns, understood }
-import ./steps { block, click_curb, downloaded_rows, encloses, open_list, shown_figures, tally }
+import ./steps {
+  block, click_curb, downloaded_rows, encloses, move_to_foundry_street, open_list, shown_figures,
+  tally,
+}
 
 with test_tabs
 
@@ -26,6 +29,21 @@ test "every passed or missed curb is a stop, and the unknown ones can be added" 
   tab.click("Also visit the 3 unknown curbs")
   expect tab.is_visible("Return trip 11")
     and tab.texts(css(".stops strong")).has("20–28 Willow Drive")
+}
+
+test "with no curb owed there's no trip to print, until the unknown curbs are added" {
+  tab = open_tab("/")
+  tab.type("Day", "Monday, Nov 30, 2026")
+  click_curb(tab, 11, "Foundry Street")
+  tab.click("Check that stretch")
+  move_to_foundry_street(tab)
+  open_list(tab, "Return trip")
+  expect tally(tab) == "74 0 0 5" and tab.is_visible("No curb needs a return trip.")
+  expect not tab.is_visible("The way home") and tab.is_disabled("Print")
+
+  tab.click("Also visit the 5 unknown curbs")
+  expect shown_figures(tab) == ["5", "26", "2.6 km"]
+  expect tab.is_visible("The way home") and tab.is_enabled("Print")
 }
 
 test "a blocked street leaves the trip, but its curbs stay on the list" {

@@ -1,5 +1,5 @@
 import test_tabs { css, open_tab }
-import ./steps { click_curb, tally }
+import ./steps { click_curb, move_to_foundry_street, open_list, open_with, tally }
 
 with test_tabs
 
@@ -38,4 +38,25 @@ test "a double click records a finding, and doesn't take it back" {
   click_curb(tab, 22, "Willow Drive")
   tab.double_click("Mark collected")
   expect tally(tab) == "69 3 5 2"
+}
+
+test "a saved finding is set aside while the path shows no lift, and followed once it does" {
+  tab = open_with(
+    `{"days":[[0,{"rulings":[{"curb":{"block":11,"is_forward":true},"finding":"collected","note":"Saw a photo"}]}]]}`
+  )
+  set_aside = "That’s set aside, since the path now shows that nothing was lifted here."
+  expect tab.count(css(".unread-notes")) == 0 and tally(tab) == "68 3 5 3"
+  expect tab.texts(css("#call-2 .badge")) == ["Check first"]
+  click_curb(tab, 11, "Foundry Street")
+  expect tab.texts(css(".subject > *")) == ["11–19 Foundry Street", "Missed"]
+  expect tab.is_visible("You marked this curb as collected. “Saw a photo”")
+  expect tab.is_visible(set_aside)
+
+  tab.click("Check that stretch")
+  move_to_foundry_street(tab)
+  open_list(tab, "Calls")
+  expect tab.texts(css("#call-2 :is(.badge, .detail)"))
+    == ["The truck came", "Your finding: “Saw a photo”"]
+  tab.click(css("#call-2 strong"))
+  expect tab.is_visible("Withdraw finding") and not tab.is_visible(set_aside)
 }

@@ -58,6 +58,22 @@ pub fn close_call(tab: BrowserTab, address: Str, note: Str = "") {
   tab.click("Close call")
 }
 
+pub fn promise(tab: BrowserTab, address: Str) {
+  open_list(tab, "Calls")
+  tab.click("Promise a return to {address}")
+}
+
+// Presses "Emptied after all" in Calls.
+pub fn ring_back(tab: BrowserTab, address: Str) {
+  open_list(tab, "Calls")
+  tab.click("Emptied after all at {address}")
+}
+
+// Moves the open stretch from Tanner's Lane to the street that the truck was really on.
+pub fn move_to_foundry_street(tab: BrowserTab) {
+  tab.click(css("strong", text: "Move to 11–20 Foundry Street"))
+}
+
 // Reading it back
 
 // The counts of collected, passed, missed and unknown curbs.
