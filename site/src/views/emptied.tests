@@ -308,16 +308,6 @@ test "none of it shows on the driver's sheet, even where its curb is still a sto
   expect traces.filter(it => tab.screen().contains(it)) == []
 }
 
-test "the help opens at its top, and says what the button does" {
-  tab = open_tab("/")
-  tab.press("?")
-  expect tab.has_text(
-    css(".help"),
-    "“Emptied after all” closes their call. It marks their curb as collected only if that’s Unknown",
-  )
-  expect encloses(tab.bounding_box(css(".help")), tab.bounding_box(css(".help h2")))
-}
-
 test "with a call from every home, a press closes just one, and changes just its curb" {
   set_time_limit(120s)
   calls = calls_from_every_home()

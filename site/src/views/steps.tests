@@ -17,6 +17,13 @@ pub fn open_with(saved: Str) -> BrowserTab {
   tab
 }
 
+// Opens the page on its return trip.
+pub fn open_trip() -> BrowserTab {
+  tab = open_tab("/")
+  tab.click("Return trip 8")
+  tab
+}
+
 // Saves these as January 4's notes, as another tab would.
 pub fn store(tab: BrowserTab, notes: Notes) {
   var notebook = Notebook()
