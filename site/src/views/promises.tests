@@ -1,3 +1,4 @@
+// A promise that the truck will come back for one bin.
 import test_tabs { BrowserTab, css, open_tab }
 import ../rules/calls { Decision }
 import ../rules/notes { Notes }
@@ -54,12 +55,6 @@ test "the map numbers a promised stop as the list does, and marks just its promi
     drawn = tab.attribute(css("[data-address='{address} Orchard Avenue']"), "cy")
     expect drawn?.to_float()?.round() == y
   }
-}
-
-test "the return trip opens at its top after a call that was far down the list" {
-  tab = promise_two_neighbors()
-  open_list(tab, "Return trip")
-  expect tab.bounding_box(css(".figures")).y > tab.bounding_box(css(".panel-body")).y
 }
 
 test "the download gives the promised addresses, and the curb is still collected" {

@@ -1,5 +1,7 @@
 import test_tabs { css, open_tab }
-import ./steps { click_curb, move_to_foundry_street, open_list, open_with, tally }
+import ./steps {
+  click_curb, move_to_foundry_street, open_list, open_with, tally, warns_of_unread_notes,
+}
 
 with test_tabs
 
@@ -45,7 +47,7 @@ test "a saved finding is set aside while the path shows no lift, and followed on
     `{"days":[[0,{"rulings":[{"curb":{"block":11,"is_forward":true},"finding":"collected","note":"Saw a photo"}]}]]}`
   )
   set_aside = "That’s set aside, since the path now shows that nothing was lifted here."
-  expect tab.count(css(".unread-notes")) == 0 and tally(tab) == "68 3 5 3"
+  expect not warns_of_unread_notes(tab) and tally(tab) == "68 3 5 3"
   expect tab.texts(css("#call-2 .badge")) == ["Check first"]
   click_curb(tab, 11, "Foundry Street")
   expect tab.texts(css(".subject > *")) == ["11–19 Foundry Street", "Missed"]

@@ -31,6 +31,13 @@ pub fn store(tab: BrowserTab, notes: Notes) {
   tab.store(:local, "notebook", to_text(notebook))
 }
 
+// The notebook as another tab would save it, after marking 22 Willow Drive as collected.
+pub fn saved_elsewhere() -> Text? {
+  other = open_tab("/", browser: "elsewhere")
+  mark_collected(other, 22, "Willow Drive")
+  other.stored(:local, "notebook")
+}
+
 pub fn calls_from_every_home() -> List<Call> {
   wrenfield.town().all_addresses().map(address => Call { address, name: "", words: "" })
 }
@@ -42,6 +49,11 @@ pub fn open_list(tab: BrowserTab, name: Str) { tab.click(css("[role=tab]", showi
 // Selects the curb outside an address, by clicking the map.
 pub fn click_curb(tab: BrowserTab, number: Int, street: Str) {
   tab.click(css("[data-curb='{wrenfield.curb_at(wrenfield.town(), number, street).index()}']"))
+}
+
+pub fn mark_collected(tab: BrowserTab, number: Int, street: Str) {
+  click_curb(tab, number, street)
+  tab.click("Mark collected")
 }
 
 // Marks the block outside an address as blocked, and goes back to the list that was open.
@@ -98,6 +110,10 @@ pub fn figures(tab: BrowserTab) -> Text {
 // All the figures of the trip or the stretch that's showing. This presses nothing, so it also reads
 // the driver's sheet.
 pub fn shown_figures(tab: BrowserTab) -> List<Text> { tab.texts(css(".figures dd")) }
+
+pub fn warns_of_unread_notes(tab: BrowserTab) -> Bool {
+  tab.texts(css("[role=alert]")).any(it => it.contains("can’t read saved notes"))
+}
 
 // Downloads the curbs, and gives the file's rows, with the headings first.
 pub fn downloaded_rows(tab: BrowserTab) -> List<List<Text>> {
