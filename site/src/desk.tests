@@ -40,7 +40,7 @@ test "a tab that slept through another's finding doesn't erase it" {
   expect tally(tab) == "70 2 5 2"
 }
 
-test "nor does its Undo or Redo" {
+test "Undo and Redo don't erase a finding that their tab slept through" {
   tab = open_tab("/")
   mark_collected(tab, 11, "Kiln Road")
   step = each("Undo", "Redo")

@@ -62,7 +62,9 @@ fn choices(count: Int, first: Int, homes: Int) -> List<List<Int>> {
   all
 }
 
-// The ticket's words, by trying every choice. Places are whole numbers, so its ties are exact.
+// A slow model of `lift_times`, which shares no code with it. It keeps the earliest lifts, tries
+// every choice of homes for them, and takes the first whose total distance is least. Places are
+// whole numbers, so its ties are exact.
 fn slowly_tied(lifts: List<(Int, Int)>, homes: List<Int>) -> List<Int> {
   var kept = lifts.sorted_by(((time, _)) => time)
   while kept.size > homes.size { _ = kept.pop() }

@@ -11,11 +11,11 @@ test "a reading that leaps away and back is put between its neighbors" {
   expect tidied([(5, 0), (10, 25), (15, 200), (20, 75)]) == [(5, 0), (10, 25), (15, 50), (20, 75)]
 }
 
-test "so are two in a row" {
+test "two strays in a row are put between their neighbors" {
   expect tidied([(5, 0), (10, 200), (15, 210), (20, 75)]) == [(5, 0), (10, 25), (15, 50), (20, 75)]
 }
 
-test "and three in a row, while no other reading moves" {
+test "three strays in a row are put between their neighbors, while no other reading moves" {
   logged: List<F64> = [0, 25, 50, 300, 325, 350, 150, 175, 200, 225, 250, 275]
   expect tidied(List.filled_by(12, i => (Time(5 + 5 * i), logged[i])))
     == List.filled_by(12, i => (Time(5 + 5 * i), F64(25 * i)))

@@ -38,7 +38,7 @@ test "keeping the stretch where it is confirms the miss" {
   expect tally(tab) == "68 3 5 3" and tab.texts(css(".calls .badge"))[1] == "It was missed"
 }
 
-test "the curb in doubt leads to its stretch" {
+test "a curb in doubt leads to its stretch" {
   tab = open_tab("/")
   click_curb(tab, 11, "Foundry Street")
   expect tab.texts(css(".visits strong")) == ["7:24, far side"]
@@ -46,7 +46,7 @@ test "the curb in doubt leads to its stretch" {
   expect tab.is_visible("The truck lifted 4 bins here, but nobody lives on this side.")
 }
 
-test "once everything is settled, the list says so" {
+test "once everything is settled, To check says so" {
   tab = open_the_lane()
   move_to_foundry_street(tab)
   for _ in 0..4 {

@@ -31,7 +31,7 @@ fn warning(address: Str, reason: Str = nothing_lifted) -> Text {
   "The call from {address} is closed, but its curb stays on the return list. {reason}"
 }
 
-test "one press closes the call and marks its curb as collected" {
+test "Emptied after all closes the call, and marks its unknown curb as collected" {
   tab = open_tab("/")
   ring_back(tab, "22 Willow Drive")
   expect call(tab, 3) == ["The truck came", "Closed", "“Emptied after all”"]
@@ -45,7 +45,7 @@ test "one press closes the call and marks its curb as collected" {
   expect figures(tab) == "8 43"
 }
 
-test "the download changes in that curb's row alone" {
+test "Emptied after all changes the download in its curb's row alone" {
   tab = open_tab("/")
   before = downloaded_rows(tab)
   ring_back(tab, "22 Willow Drive")
@@ -53,7 +53,7 @@ test "the download changes in that curb's row alone" {
   expect changed.map(row => row[..2].join("|")) == ["20–28 Willow Drive|Collected"]
 }
 
-test "a press is one step, which lasts through a reload and belongs to its day" {
+test "Emptied after all is one step, which lasts through a reload and belongs to its day" {
   tab = open_tab("/")
   open_list(tab, "Return trip")
   tab.click("Also visit the 3 unknown curbs")
@@ -75,7 +75,7 @@ test "a press is one step, which lasts through a reload and belongs to its day" 
   expect tally(tab) == "73 3 0 3"
 }
 
-test "on a collected curb it only closes the call, and the homes keep their own answers" {
+test "Emptied after all on a collected curb only closes the call, and the homes keep their answers" {
   tab = open_tab("/")
   ring_back(tab, "19 Orchard Avenue")
   expect call(tab, 6) == ["Lifted", "Closed", "“Emptied after all”"]
@@ -84,7 +84,7 @@ test "on a collected curb it only closes the call, and the homes keep their own 
   expect tab.texts(css(".homes .answer"))[..2] == ["No lift here", "Lifted at 7:59"]
 }
 
-test "it can be pressed on the curb's panel, for a call that she logged" {
+test "Emptied after all can be pressed on the curb's panel, for a call that she logged" {
   tab = open_tab("/")
   enter_call(tab, "1 Linden Street")
   click_curb(tab, 1, "Linden Street")
@@ -95,7 +95,7 @@ test "it can be pressed on the curb's panel, for a call that she logged" {
   expect call(tab, 3) == ["Can’t tell yet", "Open"]
 }
 
-test "reopening the call leaves the finding" {
+test "reopening a call leaves the finding that Emptied after all made" {
   tab = open_tab("/")
   ring_back(tab, "22 Willow Drive")
   tab.click("Reopen the call from 22 Willow Drive")
@@ -103,7 +103,7 @@ test "reopening the call leaves the finding" {
   expect finding(tab, "22 Willow Drive") == willow_finding
 }
 
-test "withdrawing the finding leaves the call closed" {
+test "withdrawing the finding that Emptied after all made leaves the call closed" {
   tab = open_tab("/")
   ring_back(tab, "22 Willow Drive")
   click_curb(tab, 22, "Willow Drive")
@@ -112,7 +112,7 @@ test "withdrawing the finding leaves the call closed" {
   expect call(tab, 3) == ["Can’t tell yet", "Closed", "“Emptied after all”"]
 }
 
-test "a neighbor's call stays open, and closing it too keeps the first finding" {
+test "Emptied after all leaves a neighbor's call open, and a press on that keeps the first finding" {
   tab = open_tab("/")
   enter_call(tab, "26 Willow Drive")
   ring_back(tab, "22 Willow Drive")
@@ -123,7 +123,7 @@ test "a neighbor's call stays open, and closing it too keeps the first finding" 
   expect call(tab, 7) == ["The truck came", "Open"] and tally(tab) == "69 3 5 2"
 }
 
-test "a call that's closed or promised doesn't have the button" {
+test "a call that's closed or promised doesn't offer Emptied after all" {
   tab = open_tab("/")
   buttons = css(".decision button", text: "Emptied after all")
   expect tab.count(buttons) == 6
@@ -132,7 +132,7 @@ test "a call that's closed or promised doesn't have the button" {
   expect tab.count(buttons) == 4
 }
 
-test "a curb with no lift and no gap stays on the return list, and she's told why" {
+test "Emptied after all leaves a curb with no lift and no gap on the return list, and says why" {
   (number, address, answer) = each(
     (1, "13 Hill Road", "It only passed"),
     (2, "15 Foundry Street", "Check first"),
@@ -147,7 +147,7 @@ test "a curb with no lift and no gap stays on the return list, and she's told wh
   expect finding(tab, address) is none
 }
 
-test "a curb with too few lifts stays on the return list, until she marks it by hand" {
+test "Emptied after all leaves a curb with too few lifts on the list, until she marks it by hand" {
   tab = open_tab("/")
   enter_call(tab, "11 Kiln Road")
   enter_call(tab, "13 Kiln Road")
@@ -162,7 +162,7 @@ test "a curb with too few lifts stays on the return list, until she marks it by 
   expect tally(tab) == "69 2 5 3" and figures(tab) == "7 36"
 }
 
-test "an unknown curb is marked as collected, even if too few of its lifts were seen" {
+test "Emptied after all marks an unknown curb as collected, even if too few of its lifts were seen" {
   tab = open_tab("/")
   tab.type("Day", "Monday, Nov 23, 2026")
   enter_call(tab, "11 Kiln Road")
@@ -174,7 +174,7 @@ test "an unknown curb is marked as collected, even if too few of its lifts were 
   expect tab.has_text(css(".reason"), "Outside that gap, 4 of 7 bins were lifted")
 }
 
-test "her finding of not collected stays, with its note, and so does its stop" {
+test "Emptied after all keeps her finding of not collected, with its note and its stop" {
   tab = open_tab("/")
   click_curb(tab, 22, "Willow Drive")
   tab.type("How you know", "Went and saw 26 still full")
@@ -187,7 +187,7 @@ test "her finding of not collected stays, with its note, and so does its stop" {
     == "You marked this curb as not collected. “Went and saw 26 still full”"
 }
 
-test "her finding stays on a curb that had enough lifts, and one Undo only reopens the call" {
+test "Emptied after all keeps her finding over enough lifts, and Undo only reopens the call" {
   tab = open_tab("/")
   click_curb(tab, 19, "Orchard Avenue")
   tab.click("Mark not collected")
@@ -199,7 +199,7 @@ test "her finding stays on a curb that had enough lifts, and one Undo only reope
   expect finding(tab, "19 Orchard Avenue") == "You marked this curb as not collected."
 }
 
-test "where nothing was lifted, her finding is the reason unless it's set aside, and is kept" {
+test "with no lift, Emptied after all keeps her finding, and cites it unless it's set aside" {
   (found, reason) = each((Finding.not_collected, her_finding), (Finding.collected, nothing_lifted))
   curb = wrenfield.curb_at(wrenfield.town(), 13, "Hill Road")
   tab = open_tab("/")
@@ -210,7 +210,7 @@ test "where nothing was lifted, her finding is the reason unless it's set aside,
   expect finding(tab, "13 Hill Road") == before and figures(tab) == "8 43"
 }
 
-test "a neighbor's promised bin keeps its stop" {
+test "Emptied after all keeps the stop for a neighbor's promised bin" {
   tab = open_tab("/")
   enter_call(tab, "26 Willow Drive")
   tab.click("Promise a return to 26 Willow Drive")
@@ -226,7 +226,7 @@ fn asleep_beside(other: BrowserTab) -> BrowserTab {
   tab
 }
 
-test "a tab that slept through another's decision on the call does neither half" {
+test "Emptied after all does nothing in a tab that slept through another's decision on the call" {
   address = each("22 Willow Drive", "13 Hill Road")
   other = open_tab("/", browser: "elsewhere")
   if each(true, false) {
@@ -242,7 +242,7 @@ test "a tab that slept through another's decision on the call does neither half"
   expect tab.stored(:local, "notebook") == other.stored(:local, "notebook")
 }
 
-test "a tab that slept through another's finding of collected leaves it alone" {
+test "Emptied after all keeps a finding of collected that its tab slept through" {
   other = open_tab("/", browser: "elsewhere")
   enter_call(other, "26 Willow Drive")
   ring_back(other, "26 Willow Drive")
@@ -253,7 +253,7 @@ test "a tab that slept through another's finding of collected leaves it alone" {
     == "You marked this curb as collected. “26 Willow Drive rang back”"
 }
 
-test "a tab that slept through another's finding of not collected leaves that alone too" {
+test "Emptied after all keeps a finding of not collected that its tab slept through" {
   other = open_tab("/", browser: "elsewhere")
   click_curb(other, 19, "Orchard Avenue")
   other.click("Mark not collected")
@@ -263,7 +263,7 @@ test "a tab that slept through another's finding of not collected leaves that al
   expect tab.is_visible(warning("19 Orchard Avenue", her_finding))
 }
 
-test "it changes nothing while there are saved notes that can't be read" {
+test "Emptied after all changes nothing while there are saved notes that can't be read" {
   tab = open_tab("/")
   tab.store(:local, "notebook", "Not JSON")
   ring_back(tab, "22 Willow Drive")
@@ -271,7 +271,7 @@ test "it changes nothing while there are saved notes that can't be read" {
   expect tab.is_visible("Calls 6") and tab.stored(:local, "notebook") == "Not JSON"
 }
 
-test "a double click is one press" {
+test "a double click on Emptied after all is one press" {
   tab = open_tab("/")
   if each(false, true) { click_curb(tab, 22, "Willow Drive") }
   tab.double_click("Emptied after all at 22 Willow Drive")
@@ -293,7 +293,7 @@ test "a call's four buttons fit on a phone, in Calls and on its curb's panel" {
   }
 }
 
-test "none of it shows on the driver's sheet, even where its curb is still a stop" {
+test "nothing of Emptied after all shows on the driver's sheet, even where its curb is still a stop" {
   set_time_limit(120s)
   tab = open_tab("/")
   enter_call(tab, "26 Willow Drive")
@@ -308,7 +308,7 @@ test "none of it shows on the driver's sheet, even where its curb is still a sto
   expect traces.filter(it => tab.screen().contains(it)) == []
 }
 
-test "with a call from every home, a press closes just one, and changes just its curb" {
+test "with a call from every home, Emptied after all closes just one, and changes just its curb" {
   set_time_limit(120s)
   calls = calls_from_every_home()
   tab = open_tab("/")

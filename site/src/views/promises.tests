@@ -108,7 +108,7 @@ test "a promise on an unknown curb is for that bin, until the unknown curbs are 
     == ["20–28 Willow Drive", "Unknown", "Every bin, with a promise to 22 Willow Drive"]
 }
 
-test "the addresses are in driving order where the numbers count down" {
+test "promised addresses are in driving order where the numbers count down" {
   tab = open_tab("/")
   enter_call(tab, "26 Willow Drive")
   promise(tab, "22 Willow Drive")

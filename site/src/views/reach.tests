@@ -24,7 +24,7 @@ fn warnings(tab: BrowserTab) -> List<Text> {
   tab.texts(css(".calls > li:has(.out-of-reach) :is(strong, .out-of-reach)"))
 }
 
-test "a call on a blocked street says so, before and after a promise, until the block is open" {
+test "a call on a blocked street says Out of reach, promised or not, until the block is open" {
   tab = open_tab("/")
   open_list(tab, "Return trip")
   tab.click("Medlar Close is still blocked")
@@ -42,7 +42,7 @@ test "a call on a blocked street says so, before and after a promise, until the 
   expect tab.texts(css("#call-4 .status")) == ["Promised"]
 }
 
-test "so does one on a collected curb or behind a blocked street, unless it's closed" {
+test "a call on a collected curb or behind a blocked street says Out of reach, unless it's closed" {
   tab = open_tab("/")
   enter_call(tab, "1 Damson Way")
   block(tab, 1, "Damson Way")

@@ -81,7 +81,7 @@ test "a call isn't logged over notes that can't be read, and her typing stays" {
     and tab.value("What they said") == "Full"
 }
 
-test "nor is a call promised, closed or deleted over them" {
+test "a call isn't promised, closed or deleted over notes that can't be read" {
   tab = open_tab("/")
   enter_call(tab, "17 Orchard Avenue")
   tab.store(:local, "notebook", damaged, is_heard: false)
@@ -125,7 +125,7 @@ test "no control overwrites notes that can't be read, even in a tab that slept a
   expect tab.count(css(".roadblock, .trip-tools :checked")) == 0
 }
 
-test "her yes doesn't cover what another tab saved while she was being asked" {
+test "her yes to discarding doesn't cover what another tab saved while she was being asked" {
   tab = open_with(damaged)
   tab.click("Discard what can’t be read")
   saved = each(some(`{"days":[[2,{"pins":7}]]}`), saved_elsewhere())
@@ -134,7 +134,7 @@ test "her yes doesn't cover what another tab saved while she was being asked" {
   expect tab.stored(:local, "notebook") == saved
 }
 
-test "text that has no readable day can be discarded too" {
+test "saved text that has no readable day can be discarded" {
   tab = open_with("Not JSON")
   tab.click("Discard what can’t be read")
   expect tab.has_text(css("dialog"), "No day’s notes can be read")
