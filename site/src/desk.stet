@@ -60,7 +60,7 @@ pub live can_redo = @history.can_redo()
 
 // A doubtful stretch that may really have been on this curb's block.
 pub fn stretch_that_may_explain(verdict: Verdict) -> Stretch? {
-  if verdict.status == :collected or verdict.ruling is not none { return none }
+  if verdict.status == :collected or verdict.finding is not none { return none }
   @doubtful_stretches.first_where(
     it => it.lifts() > 0 and it.other_blocks(@town).has(verdict.curb.block)
   )
@@ -130,7 +130,7 @@ pub fn close_as_emptied(address: Address) {
 
 // The reason for a passed or missed curb. Her finding comes first, whatever the record shows.
 fn why_owed(verdict: Verdict) -> Text {
-  if verdict.ruling is not none {
+  if verdict.finding is not none {
     "You marked it as not collected, and your finding stands."
   } else if verdict.evidence.lifts > 0 {
     "Too few bins were lifted there: {verdict.evidence.lifts} of {verdict.evidence.bins}."

@@ -21,13 +21,13 @@ pub fn answers(town: Town, verdict: Verdict, lifts: [Lift], is_in_doubt: Bool) -
   }
 
   // Unless a doubt or a finding comes first, a lift is left over only if every home has one.
-  claim if not is_in_doubt and verdict.ruling is none {
+  claim if not is_in_doubt and verdict.finding is none {
     result.count(it => it is :lifted(_))
       == min(result.size, lifts.count(it => it.place == :at(verdict.curb)))
   }
 
   // Nobody is told that there was no lift where the truck may have worked unseen.
-  claim if verdict.evidence.is_in_gap and verdict.ruling is none {
+  claim if verdict.evidence.is_in_gap and verdict.finding is none {
     every answer in result { answer is :check_first | :lifted(_) | :in_gap }
   }
 
@@ -37,7 +37,7 @@ pub fn answers(town: Town, verdict: Verdict, lifts: [Lift], is_in_doubt: Bool) -
 
 fn answer(verdict: Verdict, lifted_at: Time?, is_in_doubt: Bool) -> Answer {
   if is_in_doubt { return :check_first }
-  if verdict.ruling is not none { return :as_curb(verdict.status) }
+  if verdict.finding is not none { return :as_curb(verdict.status) }
   if lifted_at is some(time) { return :lifted(time) }
   if verdict.evidence.is_in_gap { return :in_gap }
   if verdict.evidence.lifts > 0 { :no_lift } else { :as_curb(verdict.status) }

@@ -45,7 +45,7 @@ expect tied([lift_at(10, 34.0)], places: []) == []
 
 test "a doubt comes before a home's own lift" {
   evidence = Evidence { bins: 4, lifts: 1, jolts: 0, is_driven: true, is_in_gap: false }
-  verdict = Verdict { curb: down(1), status: :passed, evidence, ruling: none }
+  verdict = Verdict { curb: down(1), status: :passed, evidence, finding: none }
   lifts = [lift_at(10, 50.0)]
   expect answers(hamlet(), verdict, lifts, false) == [:no_lift, :lifted(10), :no_lift, :no_lift]
   expect answers(hamlet(), verdict, lifts, true) == List.filled(4, Answer.check_first)

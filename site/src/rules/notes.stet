@@ -3,7 +3,7 @@ import json { Json }
 import ./calls { Call, Decision }
 import ./matching { Pin }
 import ./town { Address, Curb, Town }
-import ./verdicts { Evidence, Ruling, Verdict, followed }
+import ./verdicts { Evidence, Finding, Verdict, followed }
 
 // A block that the return trip can't use.
 pub data Closure { block: Size, reason: Text }
@@ -13,14 +13,15 @@ pub Closure is Json
 // call can't touch what the curbs are judged by. Only `close_as_emptied` changes two.
 pub data Notes {
   pins: List<Pin> = [],
-  rulings: List<Ruling> = [],
+  findings: List<Finding> = [],
   closures: List<Closure> = [],
   revisits_unknown: Bool = false,
   calls: List<Call> = [],
   decisions: Map<Address, Decision> = Map(),
 }
 
-pub Notes is Json
+// Saved notes keep the field names that they were first written with.
+pub Notes is Json { findings as "rulings" }
 
 // A new pin replaces any that it overlaps.
 pub fn Notes.pin(edit self, pin: Pin) {
@@ -46,34 +47,35 @@ pub fn Notes.unpin(edit self, pin: Pin) {
   @pins.retain(other => other != pin)
 }
 
-pub fn Notes.rule(edit self, take ruling: Ruling) {
-  claim identical(self, Notes { ..old self, rulings: @rulings })
-  claim every it: Ruling {
-    @rulings.has(it) == if it.curb == ruling.curb { it == ruling } else { (old @rulings).has(it) }
+pub fn Notes.record_finding(edit self, take finding: Finding) {
+  claim identical(self, Notes { ..old self, findings: @findings })
+  claim every it: Finding {
+    @findings.has(it)
+      == if it.curb == finding.curb { it == finding } else { (old @findings).has(it) }
   }
 
-  // Saved notes could have several rulings on one curb, so the others' order matters too.
+  // Saved notes could have several findings on one curb, so the others' order matters too.
   claim every curb: Curb {
     every evidence: Evidence {
-      if curb != ruling.curb {
-        followed(@rulings, curb, evidence) == followed(old @rulings, curb, evidence)
+      if curb != finding.curb {
+        followed(@findings, curb, evidence) == followed(old @findings, curb, evidence)
       }
     }
   }
 
-  claim every curb: Curb { curb == ruling.curb or @ruling(curb) == old @ruling(curb) }
+  claim every curb: Curb { curb == finding.curb or @finding(curb) == old @finding(curb) }
 
-  @withdraw(ruling.curb)
-  @rulings.push(ruling)
+  @withdraw_finding(finding.curb)
+  @findings.push(finding)
 }
 
-pub fn Notes.withdraw(edit self, curb: Curb) {
-  claim identical(self, Notes { ..old self, rulings: @rulings })
-  claim every it: Ruling {
-    @rulings.has(it) == (it.curb != curb and (old @rulings).has(it))
+pub fn Notes.withdraw_finding(edit self, curb: Curb) {
+  claim identical(self, Notes { ..old self, findings: @findings })
+  claim every it: Finding {
+    @findings.has(it) == (it.curb != curb and (old @findings).has(it))
   }
 
-  @rulings.retain(ruling => ruling.curb != curb)
+  @findings.retain(finding => finding.curb != curb)
 }
 
 pub fn Notes.close(edit self, take closure: Closure) {
@@ -96,14 +98,14 @@ pub fn Notes.reopen(edit self, block: Size) {
   @closures.retain(closure => closure.block != block)
 }
 
-pub fn Notes.ruling(self, curb: Curb) -> Ruling? {
+pub fn Notes.finding(self, curb: Curb) -> Finding? {
   claim if result is some(found) {
-    @rulings.has(found) and found.curb == curb
+    @findings.has(found) and found.curb == curb
   } else {
-    @rulings.all(it => it.curb != curb)
+    @findings.all(it => it.curb != curb)
   }
 
-  @rulings.last_where(it => it.curb == curb)
+  @findings.last_where(it => it.curb == curb)
 }
 
 pub fn Notes.closure(self, block: Size) -> Closure? {
@@ -183,7 +185,7 @@ pub fn Notes.close_as_emptied(
   require verdict.curb == address.curb
 
   spec was_open = old @has_call(own, address) and not (old @decisions).has(address)
-  claim identical(self, Notes { ..old self, decisions: @decisions, rulings: @rulings })
+  claim identical(self, Notes { ..old self, decisions: @decisions, findings: @findings })
   claim if was_open {
     @decisions.get(address) == :closed("Emptied after all")
   } else {
@@ -195,24 +197,24 @@ pub fn Notes.close_as_emptied(
   }
 
   claim if was_open and verdict.status == :unknown {
-    @ruling(address.curb) is some(made)
-      and made.finding == :collected
+    @finding(address.curb) is some(made)
+      and made.outcome == :collected
       and made.note == "{town.name(address)} rang back"
   } else {
-    identical(@rulings, old @rulings)
+    identical(@findings, old @findings)
   }
 
-  claim every it: Ruling {
-    it.curb == address.curb or @rulings.has(it) == (old @rulings).has(it)
+  claim every it: Finding {
+    it.curb == address.curb or @findings.has(it) == (old @findings).has(it)
   }
 
-  claim every curb: Curb { curb == address.curb or @ruling(curb) == old @ruling(curb) }
+  claim every curb: Curb { curb == address.curb or @finding(curb) == old @finding(curb) }
 
   if not @has_call(own, address) or @decisions.has(address) { return }
   @decide(own, address, :closed("Emptied after all"))
   if verdict.status == :unknown {
     note = "{town.name(address)} rang back"
-    @rule(Ruling { curb: address.curb, finding: :collected, note })
+    @record_finding(Finding { curb: address.curb, outcome: :collected, note })
   }
 }
 

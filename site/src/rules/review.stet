@@ -11,7 +11,7 @@ import ./shift { Shift }
 import ./town { Address, Curb, Town }
 import ./track { Track }
 import ./trip { Trip }
-import ./verdicts { Finding, Ruling, Verdict }
+import ./verdicts { Finding, Outcome, Verdict }
 
 pub data Review {
   track: Track,
@@ -30,8 +30,8 @@ pub fn Review.errand(self, curb: Curb) -> Errand? { @errands.first_where(it => i
 // Whether no open way leads to a curb, whatever its status.
 pub fn Review.is_out_of_reach(self, curb: Curb) -> Bool { not @return_trip.in_reach.has(curb) }
 
-spec fn is_ruled(notes: Notes, curb: Curb, finding: Finding) -> Bool {
-  notes.rulings.any(ruling => ruling.curb == curb and ruling.finding == finding)
+spec fn is_marked(notes: Notes, curb: Curb, outcome: Outcome) -> Bool {
+  notes.findings.any(finding => finding.curb == curb and finding.outcome == outcome)
 }
 
 // Whether the shift logged a reading of 0 km/h that was matched to this curb.
@@ -49,11 +49,11 @@ spec fn judged_by(
   planned: [Curb],
   shift: Shift,
   pins: [Pin],
-  rulings: [Ruling],
+  findings: [Finding],
 ) -> [Verdict] {
   track = matching.match_trail(roads, shift, pins)
   (placed, found) = (lifts.place_all(track, shift.lifts), gaps.find(roads, track, shift.lifts))
-  verdicts.judge_all(roads.town, planned, track, placed, found, rulings)
+  verdicts.judge_all(roads.town, planned, track, placed, found, findings)
 }
 
 spec fn is_open_way(town: Town, notes: Notes, way: [Curb]) -> Bool {
@@ -91,7 +91,7 @@ pub fn review(roads: Roads, planned: [Curb], shift: Shift, notes: Notes) -> Revi
   }
 
   // Calls and decisions change no curb's status.
-  claim result.verdicts == judged_by(roads, planned, shift, notes.pins, notes.rulings)
+  claim result.verdicts == judged_by(roads, planned, shift, notes.pins, notes.findings)
 
   // The review's lifts are the shift's, one for one, and a curb only gets those that were its own.
   claim result.lifts.map(lift => lift.time) == shift.lifts
@@ -122,7 +122,7 @@ pub fn review(roads: Roads, planned: [Curb], shift: Shift, notes: Notes) -> Revi
     if verdict.status == :collected {
       (any time in shift.lifts { is_working(result.track, verdict.curb, time) })
         or (result.gaps.any(gap => gap.reach.has(verdict.curb))
-          and is_ruled(notes, verdict.curb, :collected))
+          and is_marked(notes, verdict.curb, :collected))
     }
   }
 
@@ -130,28 +130,30 @@ pub fn review(roads: Roads, planned: [Curb], shift: Shift, notes: Notes) -> Revi
   claim every verdict in result.verdicts {
     if verdict.status == :collected and not was_seen_standing(result.track, shift, verdict.curb) {
       result.gaps.any(gap => gap.reach.has(verdict.curb))
-        and is_ruled(notes, verdict.curb, :collected)
+        and is_marked(notes, verdict.curb, :collected)
     }
   }
 
-  // A ruling that's followed is the supervisor's own, on that curb. Her word that it was collected
+  // A finding that's followed is the supervisor's own, on that curb. Her word that it was collected
   // is taken if it had a lift or is in a gap.
   claim every verdict in result.verdicts {
-    if verdict.ruling is some(ruling) { notes.rulings.has(ruling) and ruling.curb == verdict.curb }
+    if verdict.finding is some(finding) {
+      notes.findings.has(finding) and finding.curb == verdict.curb
+    }
   }
 
   claim every verdict in result.verdicts {
     is_credible = result.lifts.count(lift => lift.place == :at(verdict.curb)) > 0
       or result.gaps.any(gap => gap.reach.has(verdict.curb))
-    if is_credible and notes.ruling(verdict.curb)?.finding == :collected {
+    if is_credible and notes.finding(verdict.curb)?.outcome == :collected {
       verdict.status == :collected
     }
   }
 
-  // Without a ruling, a curb is collected just when two in three of its bins were lifted there, and
-  // it's never called missed if the path runs along it.
+  // Without a finding, a curb is collected just when two in three of its bins were lifted there,
+  // and it's never called missed if the path runs along it.
   claim every verdict in result.verdicts {
-    if verdict.ruling is none {
+    if verdict.finding is none {
       lifted = result.lifts.count(lift => lift.place == :at(verdict.curb))
       (verdict.status == :collected) == (lifted > 0 and 3 * lifted >= 2 * town.bins(verdict.curb))
         and (verdict.status != :missed or not result.track.path.has(verdict.curb))
@@ -161,20 +163,20 @@ pub fn review(roads: Roads, planned: [Curb], shift: Shift, notes: Notes) -> Revi
   // However the lifts are placed, it takes the supervisor's word to call a curb collected when the
   // arm's own log has too few of them there.
   claim every verdict in result.verdicts {
-    if verdict.status == :collected and not is_ruled(notes, verdict.curb, :collected) {
+    if verdict.status == :collected and not is_marked(notes, verdict.curb, :collected) {
       logged = shift.lifts.count(time => is_working(result.track, verdict.curb, time))
       3 * logged >= 2 * town.bins(verdict.curb)
     }
   }
 
-  // A curb in a gap is unknown, unless its lifts were seen or the supervisor has ruled on it.
+  // A curb in a gap is unknown, unless its lifts were seen or the supervisor has made a finding.
   claim every verdict in result.verdicts {
     if is_driven_unseen(result.track, verdict.curb)
         or result.gaps.any(gap => gap.reach.has(verdict.curb)) {
       verdict.status == :unknown
         or (verdict.status == :collected
           and 3 * verdict.evidence.lifts >= 2 * town.bins(verdict.curb))
-        or notes.rulings.any(ruling => ruling.curb == verdict.curb)
+        or notes.findings.any(finding => finding.curb == verdict.curb)
     }
   }
 
@@ -228,7 +230,7 @@ pub fn review(roads: Roads, planned: [Curb], shift: Shift, notes: Notes) -> Revi
   // A planned curb is missed if the supervisor says that it wasn't collected, whatever the record
   // shows.
   claim every verdict in result.verdicts {
-    if notes.ruling(verdict.curb)?.finding == :not_collected { verdict.status == :missed }
+    if notes.finding(verdict.curb)?.outcome == :not_collected { verdict.status == :missed }
   }
 
   // The return trip follows connected streets from the depot and back, drives along each stop, and
@@ -250,7 +252,7 @@ pub fn review(roads: Roads, planned: [Curb], shift: Shift, notes: Notes) -> Revi
   track = matching.match_trail(roads, shift, notes.pins)
   placed = lifts.place_all(track, shift.lifts)
   found = gaps.find(roads, track, shift.lifts)
-  judged = verdicts.judge_all(roads.town, planned, track, placed, found, notes.rulings)
+  judged = verdicts.judge_all(roads.town, planned, track, placed, found, notes.findings)
   listed = errands.list(roads.town, judged, notes)
   return_trip = plan_return(roads.town, listed, notes)
   Review { track, lifts: placed, gaps: found, verdicts: judged, errands: listed, return_trip }
@@ -276,7 +278,7 @@ pub fn emptied_settles_only_its_curb(
   is_closed = changed.decisions.has(address) and not notes.decisions.has(address)
   is_unknown = verdict.status == :unknown
 
-  // Each curb keeps its evidence, so its status changes only with the ruling that's followed.
+  // Each curb keeps its evidence, so its status changes only with the finding that's followed.
   prove every was in before.verdicts {
     every now in after.verdicts {
       if now.curb == was.curb { now.evidence == was.evidence }
@@ -284,11 +286,11 @@ pub fn emptied_settles_only_its_curb(
   }
 
   prove every was in before.verdicts {
-    was.ruling == verdicts.followed(notes.rulings, was.curb, was.evidence)
+    was.finding == verdicts.followed(notes.findings, was.curb, was.evidence)
   }
 
   prove every now in after.verdicts {
-    now.ruling == verdicts.followed(changed.rulings, now.curb, now.evidence)
+    now.finding == verdicts.followed(changed.findings, now.curb, now.evidence)
   }
 
   prove every now in after.verdicts {
@@ -298,14 +300,14 @@ pub fn emptied_settles_only_its_curb(
   prove every was in before.verdicts {
     every now in after.verdicts {
       if now.curb == was.curb and not (now.curb == address.curb and is_closed and is_unknown) {
-        now.ruling == was.ruling
+        now.finding == was.finding
       }
     }
   }
 
   prove every was in before.verdicts {
     every now in after.verdicts {
-      if now.curb == was.curb and now.ruling == was.ruling { now.status == was.status }
+      if now.curb == was.curb and now.finding == was.finding { now.status == was.status }
     }
   }
 
@@ -339,14 +341,14 @@ pub fn emptied_loses_no_miss_or_finding(
   after = review(roads, planned, shift, changed)
 
   // An unknown curb has no finding to lose.
-  prove every made in notes.rulings { made.curb != address.curb or verdict.status != :unknown }
+  prove every made in notes.findings { made.curb != address.curb or verdict.status != :unknown }
 
-  // Each curb that was passed or missed follows the same ruling as before, on the same evidence.
+  // Each curb that was passed or missed follows the same finding as before, on the same evidence.
   prove every was in before.verdicts { was.curb != address.curb or was.status == verdict.status }
   prove every was in before.verdicts {
     if was.status != :unknown {
-      verdicts.followed(changed.rulings, was.curb, was.evidence)
-        == verdicts.followed(notes.rulings, was.curb, was.evidence)
+      verdicts.followed(changed.findings, was.curb, was.evidence)
+        == verdicts.followed(notes.findings, was.curb, was.evidence)
     }
   }
 
@@ -384,8 +386,8 @@ pub fn emptied_loses_no_miss_or_finding(
   }
 
   // Each of her findings is still there, even one that's set aside, and none is overruled.
-  spec keeps_findings = every made in notes.rulings {
-    changed.rulings.has(made) and changed.ruling(made.curb) == notes.ruling(made.curb)
+  spec keeps_findings = every made in notes.findings {
+    changed.findings.has(made) and changed.finding(made.curb) == notes.finding(made.curb)
   }
 
   prove keeps_misses

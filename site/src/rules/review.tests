@@ -4,7 +4,7 @@ import ./hamlet { Leg, clockwise, down, hamlet, shift_of, up }
 import ./matching { Pin }
 import ./notes { Closure }
 import ./shift { Reading, Time }
-import ./verdicts { Ruling, Status }
+import ./verdicts { Finding, Status }
 
 // The truck goes clockwise. It collects West Street, tears down North Street with its arm rattling,
 // collects East Street in the dark and Far Close in the light, and lifts one bin on South Street.
@@ -60,7 +60,7 @@ test "a truck that never stops has only passed, whatever its arm logs or the sup
   shift = crawl([45, 60, 75], [])
   expect judged(shift) == (:passed, 0)
 
-  vouched = Notes { rulings: [Ruling { curb: down(2), finding: :collected, note: "" }] }
+  vouched = Notes { findings: [Finding { curb: down(2), outcome: :collected, note: "" }] }
   found = review(Roads(hamlet()), [down(2)], shift, each(Notes {}, vouched))
   expect statuses(found) == [(down(2), :passed)] and found.return_trip.stops == [down(2)]
   expect not found.verdicts[0].evidence.allows(:collected)
@@ -91,8 +91,8 @@ test "the return trip takes in unknown curbs only when it's asked to" {
 }
 
 test "a miss that the supervisor confirms joins the return trip" {
-  ruling = Ruling { curb: down(4), finding: :not_collected, note: "" }
-  expect a_bad_day(Notes { rulings: [ruling] }).return_trip.stops.has(down(4))
+  finding = Finding { curb: down(4), outcome: :not_collected, note: "" }
+  expect a_bad_day(Notes { findings: [finding] }).return_trip.stops.has(down(4))
 }
 
 test "a miss on a blocked street stays on the list" {
@@ -142,7 +142,7 @@ type Step =
   | promise(Spot, Door)
   | reopen(Spot, Door)
   | take_back(Spot, Door)
-  | rule(Spot, Finding)
+  | mark(Spot, Outcome)
   | block(Spot)
   | pin(Spot)
   | switch
@@ -178,7 +178,7 @@ test "whatever she does, each promised bin is listed once, and her calls move no
         notes.take_back(at, if is_promise { :promised } else { :closed("") })
         if states.get(at) == if is_promise { "promised" } else { "closed" } { states[at] = "open" }
       }
-      :rule(spot, finding) => notes.rule(Ruling { curb: spot.curb, finding, note: "" })
+      :mark(spot, outcome) => notes.record_finding(Finding { curb: spot.curb, outcome, note: "" })
       :block(spot) => notes.close(Closure { block: spot.curb.block, reason: "" })
       :pin(spot) => notes.pin(Pin { from: 20, to: 70, block: spot.curb.block })
       :switch => notes.revisits_unknown = not notes.revisits_unknown

@@ -1,4 +1,4 @@
-// Gives each planned curb its status, from the evidence and the supervisor's rulings.
+// Gives each planned curb its status, from the evidence and the supervisor's findings.
 import json { Json }
 import ./gaps { Gap }
 import ./lifts { Lift }
@@ -12,12 +12,14 @@ pub table Status | label: Str  | needs_service: Bool {
   unknown        | "Unknown"   | false
 }
 
-// What the supervisor found out about a curb, as by ringing a resident.
-pub type Finding = collected | not_collected
-pub Finding is Json
+pub type Outcome = collected | not_collected
+pub Outcome is Json
 
-pub data Ruling { curb: Curb, finding: Finding, note: Text }
-pub Ruling is Json
+// What the supervisor found out about a curb, as by ringing a resident.
+pub data Finding { curb: Curb, outcome: Outcome, note: Text }
+
+// Saved notes keep the field names that they were first written with.
+pub Finding is Json { outcome as "finding" }
 
 // `lifts` leaves out the jolts, and `is_driven` counts only the curb's own direction.
 pub data Evidence { bins: Size, lifts: Size, jolts: Size, is_driven: Bool, is_in_gap: Bool }
@@ -54,12 +56,12 @@ fn gather(town: Town, track: Track, lifts: [Lift], gaps: [Gap], curb: Curb) -> E
 pub fn Evidence.has_enough_lifts(self) -> Bool { @lifts > 0 and 3 * @lifts >= 2 * @bins }
 
 // Nobody can call a curb collected if the record shows that nothing was lifted there.
-pub fn Evidence.allows(self, finding: Finding) -> Bool {
-  finding == :not_collected or @lifts > 0 or @is_in_gap
+pub fn Evidence.allows(self, outcome: Outcome) -> Bool {
+  outcome == :not_collected or @lifts > 0 or @is_in_gap
 }
 
 table status_of(
-  finding: Finding?,
+  outcome: Outcome?,
   has_enough_lifts: Bool,
   is_in_gap: Bool,
   is_driven: Bool,
@@ -72,28 +74,28 @@ table status_of(
   none                 | _    | _    | _    => :missed
 }
 
-// `ruling` is the one that was followed, if any.
-pub data Verdict { curb: Curb, status: Status, evidence: Evidence, ruling: Ruling? }
+// `finding` is the one that was followed, if any.
+pub data Verdict { curb: Curb, status: Status, evidence: Evidence, finding: Finding? }
 
 // Whether the record leaves a question that the supervisor hasn't yet answered.
 pub fn Verdict.is_unsettled(self) -> Bool {
-  @ruling is none and (@status == :unknown or (@status == :passed and @evidence.lifts > 0))
+  @finding is none and (@status == :unknown or (@status == :passed and @evidence.lifts > 0))
 }
 
-// A ruling that the evidence doesn't allow, as after the path has been corrected, is set aside.
-fn judge(curb: Curb, evidence: Evidence, rulings: [Ruling]) -> Verdict {
+// A finding that the evidence doesn't allow, as after the path has been corrected, is set aside.
+fn judge(curb: Curb, evidence: Evidence, findings: [Finding]) -> Verdict {
   claim result.curb == curb and result.evidence == evidence
-  claim if result.ruling is some(ruling) { rulings.has(ruling) and ruling.curb == curb }
+  claim if result.finding is some(finding) { findings.has(finding) and finding.curb == curb }
 
-  ruling = rulings.last_where(it => it.curb == curb and evidence.allows(it.finding))
+  finding = findings.last_where(it => it.curb == curb and evidence.allows(it.outcome))
   has_enough = evidence.has_enough_lifts()
-  status = status_of(ruling?.finding, has_enough, evidence.is_in_gap, evidence.is_driven)
-  Verdict { curb, status, evidence, ruling }
+  status = status_of(finding?.outcome, has_enough, evidence.is_in_gap, evidence.is_driven)
+  Verdict { curb, status, evidence, finding }
 }
 
-// The ruling that a curb's verdict follows.
-pub spec fn followed(rulings: [Ruling], curb: Curb, evidence: Evidence) -> Ruling? {
-  rulings.last_where(it => it.curb == curb and evidence.allows(it.finding))
+// The finding that a curb's verdict follows.
+pub spec fn followed(findings: [Finding], curb: Curb, evidence: Evidence) -> Finding? {
+  findings.last_where(it => it.curb == curb and evidence.allows(it.outcome))
 }
 
 // A curb that's planned twice is judged once.
@@ -103,7 +105,7 @@ pub fn judge_all(
   track: Track,
   lifts: [Lift],
   gaps: [Gap],
-  rulings: [Ruling],
+  findings: [Finding],
 ) -> List<Verdict> {
   claim every curb: Curb {
     result.count(it => it.curb == curb) == if planned.has(curb) { 1 } else { 0 }
@@ -114,12 +116,12 @@ pub fn judge_all(
   }
 
   claim every it in result { it.evidence.is_true_of(it.curb, town, track, lifts, gaps) }
-  claim every it in result { identical(it, judge(it.curb, it.evidence, rulings)) }
+  claim every it in result { identical(it, judge(it.curb, it.evidence, findings)) }
 
   var verdicts = List<Verdict>()
   for curb in planned {
     if verdicts.any(it => it.curb == curb) { continue }
-    verdicts.push(judge(curb, gather(town, track, lifts, gaps, curb), rulings))
+    verdicts.push(judge(curb, gather(town, track, lifts, gaps, curb), findings))
   }
 
   verdicts

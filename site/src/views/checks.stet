@@ -11,7 +11,7 @@ live pinned = desk.stretches.filter(it => {
   it.pin(desk.noted.pins) is not none and not it.is_doubtful(desk.town, desk.noted.pins)
 })
 
-live ruled = desk.findings.verdicts.filter(it => it.ruling is not none)
+live marked = desk.findings.verdicts.filter(it => it.finding is not none)
 
 pub live count = desk.doubtful_stretches.size + desk.unsettled.size
 
@@ -27,7 +27,7 @@ pub view Checks() {
       for verdict in desk.unsettled key verdict.curb { <CurbCard verdict={verdict}/> }
     </ul>
   }
-  if not @pinned.is_empty() or not @ruled.is_empty() {
+  if not @pinned.is_empty() or not @marked.is_empty() {
     <h3>"Settled by you"</h3>
     <ul class="cards settled-checks">
       for stretch in @pinned key stretch.from() {
@@ -37,7 +37,7 @@ pub view Checks() {
           detail="You chose the street for this stretch."
         />
       }
-      for verdict in @ruled key verdict.curb { <CurbCard verdict={verdict}/> }
+      for verdict in @marked key verdict.curb { <CurbCard verdict={verdict}/> }
     </ul>
   }
 }

@@ -8,7 +8,7 @@ import ./decision_form { DecisionForm }
 import ./home_list { HomeList }
 import ./parts { StatusBadge }
 import ./reasons
-import ./ruling_form { RulingForm }
+import ./finding_form { FindingForm }
 import ./wording
 
 pub view CurbPanel(curb: Curb) {
@@ -39,7 +39,7 @@ pub view CurbPanel(curb: Curb) {
   }
   if @verdict is some(verdict) { <HomeList verdict={verdict}/> }
   <Visits curb={curb}/>
-  if @verdict is some(verdict) { <RulingForm verdict={verdict}/> }
+  if @verdict is some(verdict) { <FindingForm verdict={verdict}/> }
   if curb.block != desk.town.depot.block { <ClosureForm block={curb.block}/> }
 }
 

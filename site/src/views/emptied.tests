@@ -1,7 +1,7 @@
 // The button "Emptied after all", for a resident who rings back.
 import test_tabs { BrowserTab, css, open_tab }
 import ../rules/notes { Notes }
-import ../rules/verdicts { Finding, Ruling }
+import ../rules/verdicts { Finding, Outcome }
 import ../sample/wrenfield
 import ./steps {
   calls_from_every_home, click_curb, close_call, downloaded_rows, encloses, enter_call, figures,
@@ -200,10 +200,11 @@ test "Emptied after all keeps her finding over enough lifts, and Undo only reope
 }
 
 test "with no lift, Emptied after all keeps her finding, and cites it unless it's set aside" {
-  (found, reason) = each((Finding.not_collected, her_finding), (Finding.collected, nothing_lifted))
+  (outcome, reason) =
+    each((Outcome.not_collected, her_finding), (Outcome.collected, nothing_lifted))
   curb = wrenfield.curb_at(wrenfield.town(), 13, "Hill Road")
   tab = open_tab("/")
-  store(tab, Notes { rulings: [Ruling { curb, finding: found, note: "Saw a photo" }] })
+  store(tab, Notes { findings: [Finding { curb, outcome, note: "Saw a photo" }] })
   before = finding(tab, "13 Hill Road") else panic("she has made one")
   ring_back(tab, "13 Hill Road")
   expect tab.is_visible(warning("13 Hill Road", reason))

@@ -5,10 +5,14 @@ import ../rules/stretches { Stretch }
 import ../rules/town { Curb }
 import ./wording { clock }
 
-// A ruling is the reason for a status, whatever the record shows.
+// A finding is the reason for a status, whatever the record shows.
 pub fn reason_for(verdict: Verdict) -> Text {
-  ruling = verdict.ruling else return evidence_for(verdict)
-  if ruling.note.is_empty() { "This is your own finding." } else { "Your finding: “{ruling.note}”" }
+  finding = verdict.finding else return evidence_for(verdict)
+  if finding.note.is_empty() {
+    "This is your own finding."
+  } else {
+    "Your finding: “{finding.note}”"
+  }
 }
 
 pub fn rival(stretch: Stretch) -> Text {

@@ -1,18 +1,18 @@
 // Where the supervisor records what she has found out about a curb.
 import unicode
 import ../desk
-import ../rules/verdicts { Finding, Ruling, Verdict }
+import ../rules/verdicts { Finding, Outcome, Verdict }
 
-table phrase(finding: Finding) -> Str {
+table phrase(outcome: Outcome) -> Str {
   :collected     => "collected"
   :not_collected => "not collected"
 }
 
-pub view RulingForm(verdict: Verdict) {
+pub view FindingForm(verdict: Verdict) {
   <section class="task" tabindex="-1">
     <h3>"Your finding"</h3>
-    if desk.noted.ruling(verdict.curb) is some(ruling) {
-      <Recorded ruling={ruling} is_followed={verdict.ruling is not none}/>
+    if desk.noted.finding(verdict.curb) is some(finding) {
+      <Recorded finding={finding} is_followed={verdict.finding is not none}/>
     } else if verdict.status.needs_service and not verdict.evidence.allows(:collected) {
       <p class="muted">
         "Nothing was lifted here, so this curb can’t be marked as collected. It’s on the return list."
@@ -23,10 +23,10 @@ pub view RulingForm(verdict: Verdict) {
   </section>
 }
 
-view Recorded(ruling: Ruling, is_followed: Bool) {
+view Recorded(finding: Finding, is_followed: Bool) {
   <p class="recorded">
-    "You marked this curb as {phrase(ruling.finding)}."
-    if not ruling.note.is_empty() { " “{ruling.note}”" }
+    "You marked this curb as {phrase(finding.outcome)}."
+    if not finding.note.is_empty() { " “{finding.note}”" }
   </p>
   if not is_followed {
     <p class="alert warning">
@@ -34,16 +34,18 @@ view Recorded(ruling: Ruling, is_followed: Bool) {
     </p>
   }
   <div class="row">
-    <button on.click={desk.change(notes => notes.withdraw(ruling.curb))}>"Withdraw finding"</button>
+    <button on.click={desk.change(notes => notes.withdraw_finding(finding.curb))}>
+      "Withdraw finding"
+    </button>
   </div>
 }
 
 view Choices(verdict: Verdict) {
   var note = ""
 
-  fn record(finding: Finding) {
-    ruling = Ruling { curb: verdict.curb, finding, note: unicode.trim(@note) }
-    desk.change(notes => notes.rule(ruling))
+  fn record(outcome: Outcome) {
+    finding = Finding { curb: verdict.curb, outcome, note: unicode.trim(@note) }
+    desk.change(notes => notes.record_finding(finding))
   }
 
   <input
