@@ -124,7 +124,7 @@ view Tally() {
   <ul class="tally" aria-label="Curbs by status">
     for status in Status.all {
       <li data-status={status}>
-        <strong>"{desk.findings.verdicts.count(it => it.status == status)}"</strong>
+        <strong>"{desk.review.verdicts.count(it => it.status == status)}"</strong>
         " {status.label}"
       </li>
     }

@@ -11,7 +11,7 @@ import ./rules/notebook { Notebook, from_text, to_text }
 import ./rules/notes { Notes }
 import ./rules/review
 import ./rules/roads { Roads }
-import ./rules/stretches as legs { Stretch }
+import ./rules/stretches { Stretch }
 import ./rules/town { Address, Curb }
 import ./rules/verdicts { Verdict }
 import ./sample/days { DayNumber }
@@ -39,19 +39,19 @@ pub live route = wrenfield.route(@open_roads)
 
 pub live day_number = @open_day.value
 pub live day = days.make(@town, @route.stops, @day_number)
-pub live noted = @notebook.value.days.get(@day_number) else Notes {}
-pub live findings = review.review(@open_roads, @route.stops, @day.shift, @noted)
-pub live stretches = legs.of(@findings.track, @findings.lifts)
+pub live notes = @notebook.value.days.get(@day_number) else Notes {}
+pub live review = review.review(@open_roads, @route.stops, @day.shift, @notes)
+pub live stretches = stretches.of(@review.track, @review.lifts)
 
-pub live doubtful_stretches = @stretches.filter(it => it.is_doubtful(@town, @noted.pins))
+pub live doubtful_stretches = @stretches.filter(it => it.is_doubtful(@town, @notes.pins))
 
-pub live unsettled = @findings.verdicts.filter(it => it.is_unsettled())
+pub live unsettled = @review.verdicts.filter(it => it.is_unsettled())
 
-pub live calls = @noted.all_calls(@town, @day.calls)
-pub live open_calls = @calls.count(it => not @noted.decisions.has(it.address))
+pub live calls = @notes.all_calls(@town, @day.calls)
+pub live open_calls = @calls.count(it => not @notes.decisions.has(it.address))
 
 // Saved notes could name a block that the town doesn't have.
-pub live closures = @noted.closures.filter(it => it.block < @town.blocks.size)
+pub live closures = @notes.closures.filter(it => it.block < @town.blocks.size)
 
 pub live has_unread_notes = @notebook.value.unread is not none
 
@@ -68,17 +68,17 @@ pub fn stretch_that_may_explain(verdict: Verdict) -> Stretch? {
 
 // The route takes in every home, so every home's curb has a verdict.
 pub fn verdict_at(address: Address) -> Verdict {
-  @findings.verdict(address.curb) else panic("every curb that has homes is planned")
+  @review.verdict(address.curb) else panic("every curb that has homes is planned")
 }
 
 pub fn answer(address: Address) -> Answer {
   verdict = verdict_at(address)
   is_in_doubt = stretch_that_may_explain(verdict) is not none
-  homes.answers(@town, verdict, @findings.lifts, is_in_doubt)[address.home]
+  homes.answers(@town, verdict, @review.lifts, is_in_doubt)[address.home]
 }
 
 // The work at a curb that's on the return list.
-pub fn errand_at(curb: Curb) -> Errand { @findings.errand(curb) else panic("it's on the list") }
+pub fn errand_at(curb: Curb) -> Errand { @review.errand(curb) else panic("it's on the list") }
 
 // The number of the call from a home, if it has one.
 pub fn call_number(address: Address) -> Int? {
@@ -94,8 +94,8 @@ pub fn open(number: DayNumber) {
 pub fn change(make_change: fn(edit Notes)) -> ignorable Bool {
   var next = notes_to_change() else return false
   make_change(edit next)
-  is_changed = next != @noted
-  if is_changed { @history.record(@noted) }
+  is_changed = next != @notes
+  if is_changed { @history.record(@notes) }
   save(next)
   is_changed
 }
@@ -109,13 +109,13 @@ pub fn log_call(address: Address, name: Str, words: Str) -> ignorable Bool {
 
 pub fn decide(address: Address, decision: Decision) {
   own = copy @day.calls
-  change_call(notes => notes.decide(own, address, decision))
+  change_call(notes => notes.decide_call(own, address, decision))
 }
 
 pub fn close_as_emptied(address: Address) {
   // The verdict is read inside the change, which first catches up with what other tabs have saved.
   is_closed = change_call(notes => {
-    notes.close_as_emptied(@town, @day.calls, address, verdict_at(address))
+    notes.close_call_as_emptied(@town, @day.calls, address, verdict_at(address))
   })
 
   verdict = verdict_at(address)
@@ -163,7 +163,7 @@ pub fn step_forward() {
 fn notes_to_change() -> Notes? {
   // A tab that was frozen hasn't heard what the others saved meanwhile.
   @notebook.read_again()
-  if not @has_unread_notes { return @noted }
+  if not @has_unread_notes { return @notes }
   toasts.show("Nothing was changed, since there are saved notes that can’t be read.")
   none
 }

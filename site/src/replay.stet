@@ -21,7 +21,7 @@ pub live second: Time? = @time.map(it => Time(it.floor().to_int_clamped(0, desk.
 
 // The latest fix that the replay has come to.
 pub live fix: Fix? = if @second is some(now) {
-  desk.findings.track.fixes.last_where(it => it.reading.time <= now)
+  desk.review.track.fixes.last_where(it => it.reading.time <= now)
 } else {
   none
 }

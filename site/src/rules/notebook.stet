@@ -29,8 +29,8 @@ fn readable_days(saved: Str) -> Map<Int, Notes> {
   parsed = json.parse(saved) catch _ { return days }
   entries = parsed.at("days").as_list() else return days
   for entry in entries {
-    (day, noted) = entry.decode_strict<(Int, Notes)>() catch _ { continue }
-    if not days.has(day) { days[day] = noted }
+    (day, notes) = entry.decode_strict<(Int, Notes)>() catch _ { continue }
+    if not days.has(day) { days[day] = notes }
   }
 
   days
@@ -43,12 +43,12 @@ pub fn to_text(notebook: Notebook) -> Text {
   notebook.unread else json.encode(notebook)
 }
 
-pub fn Notebook.write(edit self, day: Int, take noted: Notes) {
+pub fn Notebook.write(edit self, day: Int, take notes: Notes) {
   claim @unread == old @unread
-  claim if @unread is none { @days.get(day) == noted }
+  claim if @unread is none { @days.get(day) == notes }
   claim every other, kept in old @days { other == day or @days.get(other) == kept }
 
-  if @unread is none { @days[day] = noted }
+  if @unread is none { @days[day] = notes }
 }
 
 // `agreed` is the text that she was asked about. Another tab may have saved something else since.

@@ -4,7 +4,7 @@ const flooded = Notes { closures: [Closure { block: 9, reason: "Flooded" }] }
 
 test "any notes that are saved read back, with nothing left unread" (days: List<(Int, Notes)>) {
   var notebook = Notebook()
-  for (day, noted) in days { notebook.write(day, noted) }
+  for (day, notes) in days { notebook.write(day, notes) }
   expect from_text(to_text(notebook)) == notebook
 }
 

@@ -10,7 +10,7 @@ pub data Closure { block: Size, reason: Text }
 pub Closure is Json
 
 // Each method claims to change just one of these, so that a correction can't lose a promise, and a
-// call can't touch what the curbs are judged by. Only `close_as_emptied` changes two.
+// call can't touch what the curbs are judged by. Only `close_call_as_emptied` changes two.
 pub data Notes {
   pins: List<Pin> = [],
   findings: List<Finding> = [],
@@ -78,18 +78,18 @@ pub fn Notes.withdraw_finding(edit self, curb: Curb) {
   @findings.retain(finding => finding.curb != curb)
 }
 
-pub fn Notes.close(edit self, take closure: Closure) {
+pub fn Notes.close_block(edit self, take closure: Closure) {
   claim identical(self, Notes { ..old self, closures: @closures })
   claim every it: Closure {
     @closures.has(it)
       == if it.block == closure.block { it == closure } else { (old @closures).has(it) }
   }
 
-  @reopen(closure.block)
+  @reopen_block(closure.block)
   @closures.push(closure)
 }
 
-pub fn Notes.reopen(edit self, block: Size) {
+pub fn Notes.reopen_block(edit self, block: Size) {
   claim identical(self, Notes { ..old self, closures: @closures })
   claim every it: Closure {
     @closures.has(it) == (it.block != block and (old @closures).has(it))
@@ -156,8 +156,9 @@ pub fn Notes.delete_call(edit self, address: Address) {
   if not @decisions.has(address) { @calls.retain(call => call.address != address) }
 }
 
-// Only an open call can be decided. A tab that's out of date may offer one that no longer is.
-pub fn Notes.decide(edit self, own: [Call], address: Address, take decision: Decision) {
+// Closes an open call, or promises its bin. A tab that's out of date may offer a call that's no
+// longer open.
+pub fn Notes.decide_call(edit self, own: [Call], address: Address, take decision: Decision) {
   claim identical(self, Notes { ..old self, decisions: @decisions })
   claim if old @has_call(own, address) and not (old @decisions).has(address) {
     @decisions.get(address) == decision
@@ -175,7 +176,7 @@ pub fn Notes.decide(edit self, own: [Call], address: Address, take decision: Dec
 // A resident has rung back to say that their bin was emptied after all. That closes their call, and
 // marks their curb as collected only if it's unknown, since one home's word can't outweigh the
 // record or her own finding. `verdict` is that curb's, as these notes give it.
-pub fn Notes.close_as_emptied(
+pub fn Notes.close_call_as_emptied(
   edit self,
   town: Town,
   own: [Call],
@@ -211,15 +212,16 @@ pub fn Notes.close_as_emptied(
   claim every curb: Curb { curb == address.curb or @finding(curb) == old @finding(curb) }
 
   if not @has_call(own, address) or @decisions.has(address) { return }
-  @decide(own, address, :closed("Emptied after all"))
+  @decide_call(own, address, :closed("Emptied after all"))
   if verdict.status == :unknown {
     note = "{town.name(address)} rang back"
     @record_finding(Finding { curb: address.curb, outcome: :collected, note })
   }
 }
 
-// `decision` is the one that she was shown. Another tab may have made a different one since.
-pub fn Notes.take_back(edit self, address: Address, decision: Decision) {
+// Takes back a closing or a promise. `decision` is the one that she was shown. Another tab may have
+// made a different one since.
+pub fn Notes.reopen_call(edit self, address: Address, decision: Decision) {
   claim identical(self, Notes { ..old self, decisions: @decisions })
   claim every other: Address {
     was = (old @decisions).get(other)

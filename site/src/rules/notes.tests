@@ -30,15 +30,15 @@ test "a decided call can't be deleted or decided again until that decision is ta
   (first, second) = each((Decision.promised, Decision.closed("Rang")), (:closed("Rang"), :promised))
   call = call_from(1)
   var notes = Notes { calls: [call] }
-  notes.decide([], call.address, first)
+  notes.decide_call([], call.address, first)
   decided = copy notes
   notes.delete_call(call.address)
-  notes.decide([], call.address, second)
-  notes.take_back(call.address, second)
+  notes.decide_call([], call.address, second)
+  notes.reopen_call(call.address, second)
   expect notes == decided and notes.decisions.get(call.address) == first
 
-  notes.take_back(call.address, first)
+  notes.reopen_call(call.address, first)
   notes.delete_call(call.address)
-  notes.decide([], call.address, second)
+  notes.decide_call([], call.address, second)
   expect notes == Notes {}
 }

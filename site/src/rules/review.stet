@@ -273,7 +273,7 @@ pub fn emptied_settles_only_its_curb(
   before = review(roads, planned, shift, notes)
   verdict = before.verdict(address.curb) else return proof_only(true)
   var changed = notes
-  changed.close_as_emptied(roads.town, own, address, verdict)
+  changed.close_call_as_emptied(roads.town, own, address, verdict)
   after = review(roads, planned, shift, changed)
   is_closed = changed.decisions.has(address) and not notes.decisions.has(address)
   is_unknown = verdict.status == :unknown
@@ -337,7 +337,7 @@ pub fn emptied_loses_no_miss_or_finding(
   before = review(roads, planned, shift, notes)
   verdict = before.verdict(address.curb) else return proof_only(true)
   var changed = notes
-  changed.close_as_emptied(roads.town, own, address, verdict)
+  changed.close_call_as_emptied(roads.town, own, address, verdict)
   after = review(roads, planned, shift, changed)
 
   // An unknown curb has no finding to lose.

@@ -23,8 +23,8 @@ fn a_bad_day(notes: Notes) -> Review {
   review(Roads(hamlet()), [up(3), down(3), down(4), up(5), up(1), up(3)], shift, notes)
 }
 
-fn statuses(found: Review) -> List<(Curb, Status)> {
-  found.verdicts.map(it => (it.curb, it.status))
+fn statuses(reviewed: Review) -> List<(Curb, Status)> {
+  reviewed.verdicts.map(it => (it.curb, it.status))
 }
 
 test "each planned curb is judged once, and the far side of a street gets no credit" {
@@ -61,9 +61,9 @@ test "a truck that never stops has only passed, whatever its arm logs or the sup
   expect judged(shift) == (:passed, 0)
 
   vouched = Notes { findings: [Finding { curb: down(2), outcome: :collected, note: "" }] }
-  found = review(Roads(hamlet()), [down(2)], shift, each(Notes {}, vouched))
-  expect statuses(found) == [(down(2), :passed)] and found.return_trip.stops == [down(2)]
-  expect not found.verdicts[0].evidence.allows(:collected)
+  reviewed = review(Roads(hamlet()), [down(2)], shift, each(Notes {}, vouched))
+  expect statuses(reviewed) == [(down(2), :passed)] and reviewed.return_trip.stops == [down(2)]
+  expect not reviewed.verdicts[0].evidence.allows(:collected)
 }
 
 test "only the lifts beside a reading of 0 km/h count" {
@@ -107,17 +107,17 @@ fn promising(addresses: List<Address>) -> Notes {
 }
 
 test "promised bins on a collected curb make one stop for them alone, in driving order" {
-  found = a_bad_day(promising([home_at(up(3), 2), home_at(up(3), 0)]))
-  expect found.return_trip.stops.map(it => it.index()).sorted() == [3, 6, 7]
-  expect found.errand(up(3))?.promised == [home_at(up(3), 0), home_at(up(3), 2)]
-  expect found.errand(up(3))?.bins(hamlet()) == 2
+  reviewed = a_bad_day(promising([home_at(up(3), 2), home_at(up(3), 0)]))
+  expect reviewed.return_trip.stops.map(it => it.index()).sorted() == [3, 6, 7]
+  expect reviewed.errand(up(3))?.promised == [home_at(up(3), 0), home_at(up(3), 2)]
+  expect reviewed.errand(up(3))?.bins(hamlet()) == 2
 }
 
 test "a promise on a curb that's owed anyway leaves the trip and its bins as they were" {
-  found = a_bad_day(promising([home_at(up(1), 1)]))
-  expect found.return_trip == a_bad_day(Notes {}).return_trip
-  expect found.errand(up(1))?.promised == [home_at(up(1), 1)]
-  expect found.errand(up(1))?.bins(hamlet()) == 4
+  reviewed = a_bad_day(promising([home_at(up(1), 1)]))
+  expect reviewed.return_trip == a_bad_day(Notes {}).return_trip
+  expect reviewed.errand(up(1))?.promised == [home_at(up(1), 1)]
+  expect reviewed.errand(up(1))?.bins(hamlet()) == 4
 }
 
 test "a saved promise for a home that the town lacks adds no stop" {
@@ -168,35 +168,35 @@ test "whatever she does, each promised bin is listed once, and her calls move no
       }
       :close(spot, door) | :promise(spot, door) => {
         (at, is_promise) = (home_at(spot.curb, door), step is :promise(_, _))
-        notes.decide(own, at, if is_promise { :promised } else { :closed("") })
+        notes.decide_call(own, at, if is_promise { :promised } else { :closed("") })
         if states.get(at) == "open" {
           states[at] = if is_promise { "promised" } else { "closed" }
         }
       }
       :reopen(spot, door) | :take_back(spot, door) => {
         (at, is_promise) = (home_at(spot.curb, door), step is :take_back(_, _))
-        notes.take_back(at, if is_promise { :promised } else { :closed("") })
+        notes.reopen_call(at, if is_promise { :promised } else { :closed("") })
         if states.get(at) == if is_promise { "promised" } else { "closed" } { states[at] = "open" }
       }
       :mark(spot, outcome) => notes.record_finding(Finding { curb: spot.curb, outcome, note: "" })
-      :block(spot) => notes.close(Closure { block: spot.curb.block, reason: "" })
+      :block(spot) => notes.close_block(Closure { block: spot.curb.block, reason: "" })
       :pin(spot) => notes.pin(Pin { from: 20, to: 70, block: spot.curb.block })
       :switch => notes.revisits_unknown = not notes.revisits_unknown
     }
   }
 
-  found = a_bad_day(notes)
-  listed = found.return_trip.stops + found.return_trip.waiting
-  promised = listed.flat_map(curb => found.errand(curb)?.promised else [])
+  reviewed = a_bad_day(notes)
+  listed = reviewed.return_trip.stops + reviewed.return_trip.waiting
+  promised = listed.flat_map(curb => reviewed.errand(curb)?.promised else [])
   for address in hamlet().all_addresses() {
     expect promised.count(it => it == address) == Int(states.get(address) == "promised")
     expect notes.all_calls(hamlet(), own).any(it => it.address == address) == states.has(address)
   }
 
   plain = a_bad_day(Notes { ..notes, calls: [], decisions: Map() })
-  expect found.verdicts == plain.verdicts
+  expect reviewed.verdicts == plain.verdicts
   for curb in plain.return_trip.stops + plain.return_trip.waiting {
-    expect listed.has(curb) and found.errand(curb)?.bins(hamlet()) == 4
+    expect listed.has(curb) and reviewed.errand(curb)?.bins(hamlet()) == 4
   }
 }
 
@@ -233,7 +233,8 @@ test "a review finishes on any jumble of readings, lifts, pins and closures" (
     revisits_unknown: true,
   }
 
-  found = review(Roads(hamlet()), hamlet().curbs(), shift, notes)
-  collected = found.verdicts.count(it => it.status == :collected)
-  expect collected + found.return_trip.approaches().size + found.return_trip.waiting.size == 12
+  reviewed = review(Roads(hamlet()), hamlet().curbs(), shift, notes)
+  collected = reviewed.verdicts.count(it => it.status == :collected)
+  expect collected + reviewed.return_trip.approaches().size + reviewed.return_trip.waiting.size
+    == 12
 }

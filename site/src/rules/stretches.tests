@@ -6,8 +6,8 @@ import ./roads { Roads }
 import ./shift { Shift }
 
 fn stretches_in(shift: Shift) -> List<Stretch> {
-  found = review.review(Roads(hamlet()), [], shift, Notes {})
-  of(found.track, found.lifts)
+  reviewed = review.review(Roads(hamlet()), [], shift, Notes {})
+  of(reviewed.track, reviewed.lifts)
 }
 
 fn lifting_on(lifted: Curb) -> Shift {

@@ -42,8 +42,8 @@ test "once the doubtful stretches are corrected, every status but unknown is the
 fn judged_on(number: Int, house: Int, street: Str) -> (Status, Size) {
   roads = Roads(wrenfield.town())
   stops = wrenfield.route(roads).stops
-  found = review.review(roads, stops, make(roads.town, stops, number).shift, Notes {})
-  verdict = found.verdict(curb_at(roads.town, house, street)) else panic("it's planned")
+  reviewed = review.review(roads, stops, make(roads.town, stops, number).shift, Notes {})
+  verdict = reviewed.verdict(curb_at(roads.town, house, street)) else panic("it's planned")
   (verdict.status, verdict.evidence.lifts)
 }
 
@@ -63,8 +63,8 @@ test "a strong echo can still be moved back to Foundry Street" {
   roads = Roads(wrenfield.town())
   town = roads.town
   stops = wrenfield.route(roads).stops
-  found = review.review(roads, stops, make(town, stops, each(2213, 3030)).shift, Notes {})
-  [echo] = stretches.of(found.track, found.lifts).filter(it => it.is_doubtful(town, []))
+  reviewed = review.review(roads, stops, make(town, stops, each(2213, 3030)).shift, Notes {})
+  [echo] = stretches.of(reviewed.track, reviewed.lifts).filter(it => it.is_doubtful(town, []))
     else panic("one stretch is doubtful")
   expect echo.other_blocks(town).has(beside_the_foundry(town).block)
 }
@@ -74,13 +74,13 @@ const mondays: [u8] = embed "mondays.txt"
 // The statuses are initials, and they and the lifts are in the planned order. The return trip's
 // curbs are given by their indexes.
 fn summary(roads: Roads, stops: [Curb], number: DayNumber) -> Text {
-  found = review.review(roads, stops, make(roads.town, stops, number).shift, Notes {})
+  reviewed = review.review(roads, stops, make(roads.town, stops, number).shift, Notes {})
   """
     {date_of(number)}
-    statuses {found.verdicts.map(it => "{it.status.label.first_bytes(1)}").join("")}
-    lifts {found.verdicts.map(it => "{it.evidence.lifts}").join(" ")}
-    stops {found.return_trip.stops.map(it => "{it.index()}").join(" ")}
-    path {found.return_trip.path.map(it => "{it.index()}").join(" ")}
+    statuses {reviewed.verdicts.map(it => "{it.status.label.first_bytes(1)}").join("")}
+    lifts {reviewed.verdicts.map(it => "{it.evidence.lifts}").join(" ")}
+    stops {reviewed.return_trip.stops.map(it => "{it.index()}").join(" ")}
+    path {reviewed.return_trip.path.map(it => "{it.index()}").join(" ")}
     """
 }
 

@@ -10,8 +10,8 @@ fn trouble_after(mishap: Mishap?, seed: Int) -> List<(Text, Status)> {
   curb = wrenfield.curb_at(roads.town, 1, "Market Street")
   incidents: List<Incident> = if mishap is some(it) { [Incident { mishap: it, curb }] } else { [] }
   outing = drive(roads.town, stops, incidents, 25_200, seed)
-  found = review.review(roads, stops, outing.shift, Notes {})
-  found.verdicts
+  reviewed = review.review(roads, stops, outing.shift, Notes {})
+  reviewed.verdicts
     .filter(it => it.status != :collected)
     .map(it => {
       ("{roads.town.street(it.curb)} {roads.town.compass(it.curb).name}", it.status)

@@ -30,7 +30,7 @@ pub fn tone(answer: Answer, verdict: Verdict) -> Status {
 pub fn detail(answer: Answer, verdict: Verdict) -> Text {
   match answer {
     :check_first =>
-      reasons.rival(desk.stretch_that_may_explain(verdict) else panic("it's in doubt"))
+      reasons.check_first(desk.stretch_that_may_explain(verdict) else panic("it's in doubt"))
     :lifted(time) => "A lift at {clock(time)} is tied to this bin."
     :in_gap => reasons.in_gap(verdict.curb, verdict.evidence)
     :no_lift => "{reasons.evidence_for(verdict)} No lift is tied to this one."

@@ -8,10 +8,10 @@ import ./stretch_panel
 import ./wording { clock }
 
 live pinned = desk.stretches.filter(it => {
-  it.pin(desk.noted.pins) is not none and not it.is_doubtful(desk.town, desk.noted.pins)
+  it.pin(desk.notes.pins) is not none and not it.is_doubtful(desk.town, desk.notes.pins)
 })
 
-live marked = desk.findings.verdicts.filter(it => it.finding is not none)
+live marked = desk.review.verdicts.filter(it => it.finding is not none)
 
 pub live count = desk.doubtful_stretches.size + desk.unsettled.size
 

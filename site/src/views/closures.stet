@@ -9,13 +9,13 @@ import ./wording
 pub view ClosureForm(block: Size) {
   <section class="task" tabindex="-1">
     <h3>"Is this block open?"</h3>
-    if desk.noted.closure(block) is some(closure) {
+    if desk.notes.closure(block) is some(closure) {
       <p class="recorded">
         "It’s blocked, so the return trip keeps out."
         if not closure.reason.is_empty() { " “{closure.reason}”" }
       </p>
       <div class="row">
-        <button on.click={desk.change(notes => notes.reopen(block))}>"Reopen block"</button>
+        <button on.click={desk.change(notes => notes.reopen_block(block))}>"Reopen block"</button>
       </div>
     } else {
       <NewClosure block={block}/>
@@ -28,7 +28,7 @@ view NewClosure(block: Size) {
 
   fn close() {
     closure = Closure { block, reason: unicode.trim(@reason) }
-    desk.change(notes => notes.close(closure))
+    desk.change(notes => notes.close_block(closure))
   }
 
   <form class="one-line" on.submit={close()}>
@@ -53,7 +53,7 @@ pub view Closures() {
           <button
             class="small"
             aria-label="Reopen {name}"
-            on.click={desk.change(notes => notes.reopen(closure.block))}
+            on.click={desk.change(notes => notes.reopen_block(closure.block))}
           >
             "Reopen"
           </button>
@@ -69,7 +69,7 @@ view BlockChooser() {
   live matches = desk.town.curbs().filter(curb => curb.is_forward and can_close(curb.block, @typed))
 
   fn close(block: Size) {
-    desk.change(notes => notes.close(Closure { block, reason: "" }))
+    desk.change(notes => notes.close_block(Closure { block, reason: "" }))
     @typed = ""
   }
 
@@ -90,6 +90,6 @@ view BlockChooser() {
 
 fn can_close(block: Size, typed: Str) -> Bool {
   block != desk.town.depot.block
-    and desk.noted.closure(block) is none
+    and desk.notes.closure(block) is none
     and text_search.contains(wording.block(desk.town.blocks[block]), unicode.trim(typed))
 }

@@ -12,7 +12,7 @@ import ./finding_form { FindingForm }
 import ./wording
 
 pub view CurbPanel(curb: Curb) {
-  live verdict = desk.findings.verdict(curb)
+  live verdict = desk.review.verdict(curb)
 
   <header class="subject">
     <h2>{wording.curb(desk.town, curb)}</h2>
@@ -25,7 +25,7 @@ pub view CurbPanel(curb: Curb) {
     <p class="reason">{reasons.evidence_for(verdict)}</p>
     if desk.stretch_that_may_explain(verdict) is some(stretch) {
       <div class="doubt">
-        <p>{reasons.rival(stretch)}</p>
+        <p>{reasons.check_first(stretch)}</p>
         <button class="primary" on.click={focus.go_to_stretch(stretch)}>
           "Check that stretch"
         </button>

@@ -16,8 +16,7 @@ import ./wording
 pub data Row { stop: Size, name: Text, lifts: Size, bins: Size, status: Status }
 pub Row is fields.Fields
 
-live rows =
-  List.filled_by(desk.findings.verdicts.size, i => row_for(i + 1, desk.findings.verdicts[i]))
+live rows = List.filled_by(desk.review.verdicts.size, i => row_for(i + 1, desk.review.verdicts[i]))
 
 fn row_for(stop: Size, verdict: Verdict) -> Row {
   Row {
@@ -60,7 +59,7 @@ pub view CurbTable() {
       match field {
         "name" => <button
           class="link"
-          on.click={focus.go_to(desk.findings.verdicts[row.stop - 1].curb)}
+          on.click={focus.go_to(desk.review.verdicts[row.stop - 1].curb)}
         >
           {row.name}
         </button>
@@ -91,11 +90,12 @@ fn download() {
   var sheet = csv.Writer.for_people(',')
   sheet.write_row(["Curb", "Status", "Lifts", "Bins", "Reason", "Warning", "Promised"])
   for i, row in @rows {
-    verdict = desk.findings.verdicts[i]
+    verdict = desk.review.verdicts[i]
     reason = reasons.reason_for(verdict)
-    warning =
-      desk.stretch_that_may_explain(verdict).map(it => "Check first. {reasons.rival(it)}") else ""
-    promised = wording.addresses(desk.town, desk.findings.errand(verdict.curb)?.promised else [])
+    warning = desk.stretch_that_may_explain(verdict)
+        .map(it => "Check first. {reasons.check_first(it)}")
+      else ""
+    promised = wording.addresses(desk.town, desk.review.errand(verdict.curb)?.promised else [])
     sheet.write_row([
       row.name,
       row.status.label,

@@ -6,10 +6,10 @@ import ../rules/town { Address }
 import ./reasons
 
 pub view DecisionForm(address: Address) {
-  live decision = desk.noted.decisions.get(address)
+  live decision = desk.notes.decisions.get(address)
 
   <div class="decision" tabindex="-1">
-    if @decision is none | some(:promised) and desk.findings.is_out_of_reach(address.curb) {
+    if @decision is none | some(:promised) and desk.review.is_out_of_reach(address.curb) {
       <p class="out-of-reach">
         <span class="badge warning">"Out of reach"</span>
         " {reasons.out_of_reach(address.curb)}"
@@ -26,21 +26,21 @@ pub view DecisionForm(address: Address) {
 view Decided(address: Address, decision: Decision) {
   live name = desk.town.name(address)
 
-  fn take_back() {
-    desk.change_call(notes => notes.take_back(address, decision))
+  fn reopen() {
+    desk.change_call(notes => notes.reopen_call(address, decision))
   }
 
   match decision {
     :closed(note) => {
       <span class="status">"Closed"</span>
-      <button class="small" aria-label="Reopen the call from {@name}" on.click={take_back()}>
+      <button class="small" aria-label="Reopen the call from {@name}" on.click={reopen()}>
         "Reopen"
       </button>
       if not note.is_empty() { <p class="recorded">"“{note}”"</p> }
     }
     :promised => {
       <span class="status primary">"Promised"</span>
-      <button class="small" aria-label="Take back the promise to {@name}" on.click={take_back()}>
+      <button class="small" aria-label="Take back the promise to {@name}" on.click={reopen()}>
         "Take back"
       </button>
     }

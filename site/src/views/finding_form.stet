@@ -11,7 +11,7 @@ table phrase(outcome: Outcome) -> Str {
 pub view FindingForm(verdict: Verdict) {
   <section class="task" tabindex="-1">
     <h3>"Your finding"</h3>
-    if desk.noted.finding(verdict.curb) is some(finding) {
+    if desk.notes.finding(verdict.curb) is some(finding) {
       <Recorded finding={finding} is_followed={verdict.finding is not none}/>
     } else if verdict.status.needs_service and not verdict.evidence.allows(:collected) {
       <p class="muted">

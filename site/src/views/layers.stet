@@ -19,7 +19,7 @@ table Layer | label: Str {
 var shown: List<Layer> = [:plan, :readings, :lifts]
 
 // A replay draws the day only as far as it has come.
-live latest = replay.fix else desk.findings.track.fixes[desk.findings.track.fixes.size - 1]
+live latest = replay.fix else desk.review.track.fixes[desk.review.track.fixes.size - 1]
 
 fn has_happened(time: Time) -> Bool { time <= @latest.reading.time }
 
@@ -63,8 +63,8 @@ view Plan() {
 
 // The way across a gap is only a guess, so it's dashed.
 view MatchedPath() {
-  live track = desk.findings.track
-  live gaps = desk.findings.gaps.filter(it => has_happened(it.to.reading.time))
+  live track = desk.review.track
+  live gaps = desk.review.gaps.filter(it => has_happened(it.to.reading.time))
   live finished = desk.stretches.filter(it => has_happened(it.to()))
 
   <g data-layer="matched">
@@ -105,7 +105,7 @@ fn unbroken_runs(readings: [Reading]) -> List<List<Point>> {
 }
 
 view Lifts() {
-  live lifts = desk.findings.lifts.filter(it => has_happened(it.time))
+  live lifts = desk.review.lifts.filter(it => has_happened(it.time))
 
   <g data-layer="lifts">
     <path
@@ -120,5 +120,5 @@ view Lifts() {
 }
 
 fn spot(lift: Lift) -> Point? {
-  desk.findings.track.pose(desk.town, try lift.fix).beside(shapes.curb_offset)
+  desk.review.track.pose(desk.town, try lift.fix).beside(shapes.curb_offset)
 }

@@ -1,4 +1,4 @@
-// The map, with the day's findings drawn over the town.
+// The map, with the day's review drawn over the town.
 import ../camera
 import ../desk
 import ../focus
@@ -54,7 +54,7 @@ fn has_homes(curb: Curb) -> Bool { desk.town.bins(curb) > 0 }
 
 // The keyboard reaches each curb through the list of curbs, so these aren't in the tab order.
 view CurbPart(curb: Curb, children: view(), ...g) {
-  live status = desk.findings.verdict(curb)?.status
+  live status = desk.review.verdict(curb)?.status
 
   <g role="presentation" data-status={@status} on.click={focus.select(curb)} ...>
     <title>"{wording.curb(desk.town, curb)}: {@status?.label else "No homes"}"</title>

@@ -47,14 +47,14 @@ fn is_crowded(address: Address) -> Bool {
 }
 
 pub view ReturnTrip() {
-  live trip = desk.findings.return_trip
+  live trip = desk.review.return_trip
 
   if @trip.stops.is_empty() { return }
   <g class="return-trip">
     <path class="lane" d={shapes.lane(desk.town, @trip.path)}/>
     <path class="flow" d={shapes.lane(desk.town, @trip.path)}/>
     for i, curb in @trip.stops key curb {
-      errand = desk.findings.errand(curb) else continue
+      errand = desk.review.errand(curb) else continue
 
       // A stop that's only for promised bins is numbered at the first of them.
       pose = if errand.is_owed { desk.town.middle(curb) } else { outside(errand.promised[0]) }
@@ -96,7 +96,7 @@ pub view Roadblocks() {
 
 // The selected stretch, with a thread from each reading to the place that it's matched to.
 pub view CloseUp(stretch: Stretch) {
-  live track = desk.findings.track
+  live track = desk.review.track
   live fixes = @track.fixes.filter(fix => stretch.covers(fix.reading.time))
 
   <g class="close-up">

@@ -53,6 +53,6 @@ fn count_in(tab: Tab) -> Int {
     :calls => desk.open_calls
     :checks => checks.count
     :return_trip => return_list.count
-    :curbs => desk.findings.verdicts.size
+    :curbs => desk.review.verdicts.size
   }
 }

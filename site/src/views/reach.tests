@@ -93,7 +93,7 @@ test "whichever blocks are closed, a call warns just as Return trip would of a p
   for count in [0, 2, 6, 12, 18, 24, 40] {
     notes.closures = []
     for _ in 0..count {
-      notes.close(Closure { block: rng.below(town.blocks.size), reason: "" })
+      notes.close_block(Closure { block: rng.below(town.blocks.size), reason: "" })
     }
 
     store(tab, Notes { ..notes, decisions: promises })

@@ -15,12 +15,12 @@ pub fn reason_for(verdict: Verdict) -> Text {
   }
 }
 
-pub fn rival(stretch: Stretch) -> Text {
+pub fn check_first(stretch: Stretch) -> Text {
   "The path puts {stretch.lifts().with_noun("lift", "lifts")} on {desk.town.street(stretch.curb)} that may belong here."
 }
 
 pub fn out_of_reach(curb: Curb) -> Text {
-  if desk.noted.closure(curb.block) is none {
+  if desk.notes.closure(curb.block) is none {
     "Every way to it is blocked."
   } else {
     "Its block is closed."
@@ -34,7 +34,7 @@ pub fn evidence_for(verdict: Verdict) -> Text {
   if evidence.is_in_gap { return in_gap(curb, evidence) }
   if evidence.lifts > 0 { return "Only {lifted(curb, evidence)}." }
   if evidence.is_driven { return drove_past(curb, evidence) }
-  if desk.findings.track.path.has(curb.opposite()) {
+  if desk.review.track.path.has(curb.opposite()) {
     "The truck only went the other way, so its arm was on the far side of the street."
   } else {
     "The truck never came down this block."
@@ -42,13 +42,13 @@ pub fn evidence_for(verdict: Verdict) -> Text {
 }
 
 fn lifted(curb: Curb, evidence: Evidence) -> Text {
-  first = desk.findings.lifts.first_where(it => it.place == :at(curb)) else panic("it has a lift")
+  first = desk.review.lifts.first_where(it => it.place == :at(curb)) else panic("it has a lift")
   verb = if evidence.lifts == 1 { "was" } else { "were" }
   "{evidence.lifts} of {wording.bins(evidence.bins)} {verb} lifted at {clock(first.time)}"
 }
 
 pub fn in_gap(curb: Curb, evidence: Evidence) -> Text {
-  gap = desk.findings.gaps.first_where(it => it.reach.has(curb)) else panic("it's in a gap")
+  gap = desk.review.gaps.first_where(it => it.reach.has(curb)) else panic("it's in a gap")
   (from, to) = (clock(gap.from.reading.time), clock(gap.to.reading.time))
   silence = "There are no readings from {from} to {to}, when the truck could have been here."
   if evidence.lifts == 0 {

@@ -12,7 +12,7 @@ import ./parts { StatusBadge }
 import ./reasons
 import ./wording
 
-live trip = desk.findings.return_trip
+live trip = desk.review.return_trip
 live bin_counts = @trip.stops.map(curb => desk.errand_at(curb).bins(desk.town))
 live directions = wording.directions(desk.town, @trip, @bin_counts)
 
@@ -85,14 +85,14 @@ action print_sheet() {
 }
 
 view UnknownSwitch() {
-  live unknown = desk.findings.verdicts.count(it => it.status == :unknown)
+  live unknown = desk.review.verdicts.count(it => it.status == :unknown)
 
   if @unknown == 0 { return }
   <label>
     <input
       type="checkbox"
       role="switch"
-      checked={desk.noted.revisits_unknown}
+      checked={desk.notes.revisits_unknown}
       on.change={desk.change(notes => notes.revisits_unknown = checked)}
     />
     "Also visit the {@unknown.with_noun("unknown curb", "unknown curbs")}"
@@ -107,15 +107,15 @@ view ObstacleHint(obstacle: Obstacle) {
   if not @trip.path.any(curb => curb.block == obstacle.block) { return }
   <div class="doubt">
     <p>"The driver couldn’t get into {@street}. {obstacle.reason}."</p>
-    <button class="small" on.click={desk.change(notes => notes.close(@closure))}>
+    <button class="small" on.click={desk.change(notes => notes.close_block(@closure))}>
       "{@street} is still blocked"
     </button>
   </div>
 }
 
 view Stop(curb: Curb, mark: Str, detail: Str) {
-  verdict = desk.findings.verdict(curb) else return
-  errand = desk.findings.errand(curb) else return
+  verdict = desk.review.verdict(curb) else return
+  errand = desk.review.errand(curb) else return
   promised = wording.addresses(desk.town, errand.promised)
 
   <li>
@@ -134,7 +134,7 @@ view Stop(curb: Curb, mark: Str, detail: Str) {
       if desk.stretch_that_may_explain(verdict) is some(stretch) {
         <span class="caution">
           <span class="badge warning">"Check first"</span>
-          " {reasons.rival(stretch)}"
+          " {reasons.check_first(stretch)}"
         </span>
       }
       <span class="detail">{detail}</span>

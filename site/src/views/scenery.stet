@@ -50,7 +50,7 @@ pub view StreetNames(has_plates: Bool) {
       width = name_width(name)
 
       // On a blocked street, a plate moves along to clear the roadblock.
-      is_moved = has_plates and desk.noted.closure(curb.block) is not none
+      is_moved = has_plates and desk.notes.closure(curb.block) is not none
       along = if is_moved { 36.0 + width / 2.0 } else { min(desk.town.length(curb) / 2.0, 80.0) }
       pose = desk.town.pose(curb, along)
 

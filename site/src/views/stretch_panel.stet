@@ -8,8 +8,8 @@ import ../rules/stretches { Stretch }
 import ./wording { clock }
 
 pub view StretchPanel(stretch: Stretch) {
-  live pin = stretch.pin(desk.noted.pins)
-  live is_doubtful = stretch.is_doubtful(desk.town, desk.noted.pins)
+  live pin = stretch.pin(desk.notes.pins)
+  live is_doubtful = stretch.is_doubtful(desk.town, desk.notes.pins)
   live others = stretch.other_blocks(desk.town)
 
   <header class="subject">
@@ -78,9 +78,9 @@ pub fn doubt(stretch: Stretch) -> Text {
 
 // A correction can change curbs that she isn't looking at, so each change is announced.
 fn correct(make_change: fn(edit Notes)) {
-  before = copy desk.findings.verdicts
+  before = copy desk.review.verdicts
   desk.change(make_change)
-  for verdict in desk.findings.verdicts {
+  for verdict in desk.review.verdicts {
     if before.any(it => it.curb == verdict.curb and it.status != verdict.status) {
       toasts.show("{wording.curb(desk.town, verdict.curb)} is now {verdict.status.name}.")
     }

@@ -43,13 +43,13 @@ pub fn toggle() {
 }
 
 fn caption() -> Text {
-  (shift, track) = (desk.day.shift, desk.findings.track)
+  (shift, track) = (desk.day.shift, desk.review.track)
   (some(now), some(fix)) = (replay.second, replay.fix) else {
     counts = "{shift.readings.size.with_commas()} readings and {shift.lifts.size} lifts"
     return "{counts}, {clock(shift.start)} to {clock(shift.end)}. Taller bars are faster."
   }
 
-  if desk.findings.gaps.any(gap => gap.from.reading.time <= now < gap.to.reading.time) {
+  if desk.review.gaps.any(gap => gap.from.reading.time <= now < gap.to.reading.time) {
     return "{clock(now)} · No signal"
   }
 
@@ -78,7 +78,7 @@ view Chart() {
         height={height}
       />
     }
-    for i, gap in desk.findings.gaps key i {
+    for i, gap in desk.review.gaps key i {
       <rect
         class="gap"
         x={gap.from.reading.time}
@@ -93,7 +93,7 @@ view Chart() {
 
 // A run that's only on the way to somewhere else has no color.
 fn color_of(stretch: Stretch) -> Status? {
-  status = try desk.findings.verdict(stretch.curb)?.status
+  status = try desk.review.verdict(stretch.curb)?.status
   if stretch.lifts() > 0 or status == :passed { status } else { none }
 }
 

@@ -11,7 +11,7 @@ pub view Truck() {
 
   <g class="truck" aria-hidden="true">
     <Tail latest={fix}/>
-    if desk.findings.track.pose_at(desk.town, time) is some(pose) {
+    if desk.review.track.pose_at(desk.town, time) is some(pose) {
       at = pose.beside(shapes.lane_offset)
       <g class="body" transform="translate({at.x} {at.y}) rotate({pose.degrees()})">
         <circle r="19"/>
@@ -21,7 +21,7 @@ pub view Truck() {
       </g>
     } else {
       // Nobody knows where the truck is, so this marks where it was last seen.
-      at = desk.findings.track.pose(desk.town, fix).at
+      at = desk.review.track.pose(desk.town, fix).at
       <g class="last-seen" transform="translate({at.x} {at.y})">
         <circle r="11"/>
         <text>"?"</text>
@@ -31,7 +31,7 @@ pub view Truck() {
 }
 
 view Tail(latest: Fix) {
-  live track = desk.findings.track
+  live track = desk.review.track
   live fixes = @track.fixes.filter(it => 0 <= latest.reading.time - it.reading.time <= tail_seconds)
 
   <path class="threads" d={shapes.threads(desk.town, @track, @fixes)}/>
