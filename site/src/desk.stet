@@ -58,12 +58,8 @@ pub live has_unread_notes = @notebook.value.unread is not none
 pub live can_undo = @history.can_undo()
 pub live can_redo = @history.can_redo()
 
-// A doubtful stretch that may really have been on this curb's block.
 pub fn stretch_that_may_explain(verdict: Verdict) -> Stretch? {
-  if verdict.status == :collected or verdict.finding is not none { return none }
-  @doubtful_stretches.first_where(
-    it => it.lifts() > 0 and it.other_blocks(@town).has(verdict.curb.block)
-  )
+  stretches.that_may_explain(@town, @doubtful_stretches, verdict)
 }
 
 // The route takes in every home, so every home's curb has a verdict.

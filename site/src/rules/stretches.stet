@@ -4,6 +4,7 @@ import ./matching { Pin, search_meters }
 import ./shift { Reading, Time }
 import ./town { Curb, Town }
 import ./track { Track }
+import ./verdicts { Verdict }
 
 // Readings that average more than this from their street don't fit it well.
 const drift_meters = 10.0
@@ -63,6 +64,13 @@ pub fn Stretch.is_doubtful(self, town: Town, pins: [Pin]) -> Bool {
     loose.size >= least_readings and average_meters(loose, town, @curb.block) > drift_meters
   has_loose_lift = loose.any(it => @lifted_at.has(it.time))
   is_adrift or (has_loose_lift and town.bins(@curb) == 0)
+}
+
+// The first doubtful stretch whose lifts may really have been on a curb's block. If there is one,
+// the curb says "Check first". A curb that's collected, or has her finding, needs no explaining.
+pub fn that_may_explain(town: Town, doubtful: [Stretch], verdict: Verdict) -> Stretch? {
+  if verdict.status == :collected or verdict.finding is not none { return none }
+  doubtful.first_where(it => it.lifts() > 0 and it.other_blocks(town).has(verdict.curb.block))
 }
 
 // A leg that has no readings, as in a gap, has no stretch.

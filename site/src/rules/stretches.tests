@@ -4,6 +4,7 @@ import ./notes { Notes }
 import ./review
 import ./roads { Roads }
 import ./shift { Shift }
+import ./verdicts { Evidence, Finding, Status }
 
 fn stretches_in(shift: Shift) -> List<Stretch> {
   reviewed = review.review(Roads(hamlet()), [], shift, Notes {})
@@ -68,4 +69,24 @@ test "a stretch can be moved to any street that its readings could have been mat
   readings =
     ([first] + others).map(((x, y)) => Reading { time: 0, at: Point(F64(x), F64(y)), speed: 0 })
   expect Stretch { curb: down(1), readings, lifted_at: [] }.other_blocks(hamlet()).has(2)
+}
+
+test "a stretch's lift may explain a nearby curb, unless that's collected or has a finding" {
+  // This was matched to South Street, but is 20 m from North Street and 60 m from West Street.
+  readings: List<Reading> = [Reading { time: 5, at: Point(60, 20), speed: 0 }]
+  adrift = Stretch { curb: down(1), readings, lifted_at: [5] }
+  evidence = Evidence { bins: 4, lifts: 0, jolts: 0, is_driven: false, is_in_gap: false }
+  status = each(Status.passed, Status.missed, Status.unknown)
+  north = Verdict { curb: each(down(2), up(2)), status, evidence, finding: none }
+  expect that_may_explain(hamlet(), [adrift], north) == adrift
+  expect that_may_explain(hamlet(), [Stretch { ..adrift, lifted_at: [] }], north) is none
+
+  finding = Finding { curb: north.curb, outcome: :not_collected, note: "" }
+  for other in [
+    Verdict { ..north, curb: down(3) },
+    Verdict { ..north, status: :collected },
+    Verdict { ..north, status: :missed, finding },
+  ] {
+    expect that_may_explain(hamlet(), [adrift], other) is none
+  }
 }
