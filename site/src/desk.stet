@@ -1,10 +1,7 @@
 // The supervisor's desk: the day that's open, her notes on it, and the review that they give.
 import storage
-import unicode
 import extra/undo
-import widgets/dialog
 import widgets/toasts
-import ./rules/calls { Call, Decision }
 import ./rules/errands { Errand }
 import ./rules/homes { Answer }
 import ./rules/notebook { Notebook, from_text, to_text }
@@ -16,6 +13,7 @@ import ./rules/town { Address, Curb }
 import ./rules/verdicts { Verdict }
 import ./sample/days { DayNumber }
 import ./sample/wrenfield
+import ./views/wording
 
 // If another tab writes in the notebook, Undo here would erase its work.
 live notebook = storage.slot(
@@ -53,7 +51,10 @@ pub live open_calls = @calls.count(it => not @notes.decisions.has(it.address))
 // Saved notes could name a block that the town doesn't have.
 pub live closures = @notes.closures.filter(it => it.block < @town.blocks.size)
 
-pub live has_unread_notes = @notebook.value.unread is not none
+// The saved text, if it can't all be read, and how many days' notes can be.
+pub live unread_text = @notebook.value.unread
+pub live has_unread_notes = @unread_text is not none
+pub live readable_days = @notebook.value.days.size
 
 pub live can_undo = @history.can_undo()
 pub live can_redo = @history.can_redo()
@@ -96,55 +97,6 @@ pub fn change(make_change: fn(edit Notes)) -> ignorable Bool {
   is_changed
 }
 
-// Returns false if the home already has a call, or the notes can't be changed.
-pub fn log_call(address: Address, name: Str, words: Str) -> ignorable Bool {
-  own = copy @day.calls
-  call = Call { address, name: unicode.trim(name), words: unicode.trim(words) }
-  change(notes => notes.log_call(own, call))
-}
-
-pub fn decide(address: Address, decision: Decision) {
-  own = copy @day.calls
-  change_call(notes => notes.decide_call(own, address, decision))
-}
-
-pub fn close_as_emptied(address: Address) {
-  // The verdict is read inside the change, which first catches up with what other tabs have saved.
-  is_closed = change_call(notes => {
-    notes.close_call_as_emptied(@town, @day.calls, address, verdict_at(address))
-  })
-
-  verdict = verdict_at(address)
-  if is_closed and verdict.status.needs_service {
-    toasts.show(
-      "The call from {@town.name(address)} is closed, but its curb stays on the return list. {why_owed(verdict)}",
-      kind: :warning,
-      duration: 12s,
-    )
-  }
-}
-
-// The reason for a passed or missed curb. Her finding comes first, whatever the record shows.
-fn why_owed(verdict: Verdict) -> Text {
-  if verdict.finding is not none {
-    "You marked it as not collected, and your finding stands."
-  } else if verdict.evidence.lifts > 0 {
-    "Too few bins were lifted there: {verdict.evidence.lifts} of {verdict.evidence.bins}."
-  } else {
-    "The record shows nothing lifted there, so it can’t be marked as collected."
-  }
-}
-
-// The page offers only what a call's state allows, so if nothing changes, this tab was out of date.
-pub fn change_call(make_change: fn(edit Notes)) -> ignorable Bool {
-  is_changed = change(make_change)
-  if not is_changed and not @has_unread_notes {
-    toasts.show("Nothing was changed, since another tab has changed that call.")
-  }
-
-  is_changed
-}
-
 pub fn step_back() {
   var next = notes_to_change() else return
   if @history.undo(edit next) { save(next) }
@@ -160,7 +112,7 @@ fn notes_to_change() -> Notes? {
   // A tab that was frozen hasn't heard what the others saved meanwhile.
   @notebook.read_again()
   if not @has_unread_notes { return @notes }
-  toasts.show("Nothing was changed, since there are saved notes that can’t be read.")
+  toasts.show(wording.refused_for_unread_notes)
   none
 }
 
@@ -169,19 +121,5 @@ fn save(next: Notes) {
   @notebook.change(it => it.write(number, next))
 }
 
-pub action ask_to_discard() {
-  skip if running
-
-  unread = copy @notebook.value.unread else return
-  readable = @notebook.value.days.size
-  detail = if readable == 0 {
-    "No day’s notes can be read, so they’ll all go. This can’t be undone."
-  } else {
-    "The notes for {readable.with_noun("day", "days")} can be read, and will be kept. Any other day’s will go. This can’t be undone."
-  }
-
-  question = "Discard the notes that can’t be read?"
-  if await dialog.confirm(question, detail: detail, accept: "Discard", is_destructive: true) {
-    @notebook.change(it => it.discard(unread))
-  }
-}
+// `agreed` is the unread text that she said could go.
+pub fn discard_unread(agreed: Str) { @notebook.change(it => it.discard(agreed)) }

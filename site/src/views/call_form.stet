@@ -3,6 +3,7 @@ import widgets/combobox
 import ../desk
 import ../rules/calls { find_address, suggestions }
 import ../rules/town { Address }
+import ./call_changes
 
 // The combobox draws every option, and one letter can match most of the town.
 const most_suggestions = 100
@@ -31,7 +32,7 @@ pub view CallForm(on.enter: Entry) {
       return
     }
 
-    is_new = desk.log_call(address, @name, @words)
+    is_new = call_changes.log(address, @name, @words)
     if desk.call_number(address) is none { return }
     (@typed, @name, @words) = ("", "", "")
     on.enter(Entry { address, is_new })
@@ -68,7 +69,7 @@ pub view HomeCallForm(address: Address, on.done) {
   var words = ""
 
   fn submit() {
-    desk.log_call(address, @name, @words)
+    call_changes.log(address, @name, @words)
     if desk.call_number(address) is not none { on.done() }
   }
 

@@ -3,6 +3,7 @@ import unicode
 import ../desk
 import ../rules/calls { Decision }
 import ../rules/town { Address }
+import ./call_changes
 import ./reasons
 
 pub view DecisionForm(address: Address) {
@@ -26,9 +27,7 @@ pub view DecisionForm(address: Address) {
 view Decided(address: Address, decision: Decision) {
   live name = desk.town.name(address)
 
-  fn reopen() {
-    desk.change_call(notes => notes.reopen_call(address, decision))
-  }
+  fn reopen() { call_changes.reopen(address, decision) }
 
   match decision {
     :closed(note) => {
@@ -57,7 +56,7 @@ view Open(address: Address) {
     class="small"
     aria-label="Promise a return to {@name}"
     data-tip="Promise that the truck will come back for this bin"
-    on.click={desk.decide(address, :promised)}
+    on.click={call_changes.decide(address, :promised)}
   >
     "Promise"
   </button>
@@ -72,7 +71,7 @@ view Open(address: Address) {
   <button
     class="small"
     aria-label="Emptied after all at {@name}"
-    on.click={desk.close_as_emptied(address)}
+    on.click={call_changes.close_as_emptied(address)}
   >
     "Emptied after all"
   </button>
@@ -80,13 +79,13 @@ view Open(address: Address) {
     <button
       class="small"
       aria-label="Delete the call from {@name}"
-      on.click={desk.change_call(notes => notes.delete_call(address))}
+      on.click={call_changes.delete(address)}
     >
       "Delete"
     </button>
   }
   if @is_closing {
-    <form class="one-line" on.submit={desk.decide(address, :closed(unicode.trim(@note)))}>
+    <form class="one-line" on.submit={call_changes.decide(address, :closed(unicode.trim(@note)))}>
       <input aria-label="Closing note" placeholder="Note (optional)" autofocus value={edit @note}/>
       <button>"Close call"</button>
     </form>

@@ -19,6 +19,18 @@ pub fn check_first(stretch: Stretch) -> Text {
   "The path puts {stretch.lifts().with_noun("lift", "lifts")} on {desk.town.street(stretch.curb)} that may belong here."
 }
 
+// Why a passed or missed curb stays on the list. Her finding comes first, whatever the record
+// shows.
+pub fn still_owed(verdict: Verdict) -> Text {
+  if verdict.finding is not none {
+    "You marked it as not collected, and your finding stands."
+  } else if verdict.evidence.lifts > 0 {
+    "Too few bins were lifted there: {verdict.evidence.lifts} of {verdict.evidence.bins}."
+  } else {
+    "The record shows nothing lifted there, so it can’t be marked as collected."
+  }
+}
+
 pub fn out_of_reach(curb: Curb) -> Text {
   if desk.notes.closure(curb.block) is none {
     "Every way to it is blocked."

@@ -1,9 +1,14 @@
-// How the page names days, times and places.
+// How the page names days, times and places, gives directions, and refuses a change.
 import locale
 import ../rules/shift { Time }
 import ../rules/town { Address, Block, Compass, Curb, Home, Town }
 import ../rules/trip { Trip }
 import ../sample/days { DayNumber }
+
+pub const refused_for_unread_notes =
+  "Nothing was changed, since there are saved notes that can’t be read."
+
+pub const refused_for_other_tab = "Nothing was changed, since another tab has changed that call."
 
 pub fn day(number: DayNumber) -> Text { "Monday, {locale.date(days.date_of(number))}" }
 
