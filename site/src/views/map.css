@@ -11,11 +11,10 @@ path { fill: none; stroke-linecap: round; stroke-linejoin: round }
 [data-status="unknown"] .strip { stroke-dasharray: 0 8 }
 
 .curb, .terrace { cursor: pointer }
-.target { stroke: transparent; stroke-width: 28; stroke-linecap: butt; pointer-events: stroke }
-:is(.curb, .terrace):hover .target { stroke: color-mix(in srgb, var(--route) 14%, transparent) }
-
-/* This copy only lights up while a house is pointed at. It would take clicks from other houses. */
-.terrace .target { pointer-events: none }
+.target, .glow { stroke: transparent; stroke-width: 28; stroke-linecap: butt }
+.target { pointer-events: stroke }
+.glow { pointer-events: none }
+.curb:hover .target, .terrace:hover .glow { stroke: color-mix(in srgb, var(--route) 14%, transparent) }
 
 .halo { stroke: var(--highlight); stroke-width: 38 }
 

@@ -8,6 +8,7 @@ import ./layers
 import ./marks
 import ./scenery
 import ./shapes
+import ./street_names { StreetNames }
 import ./truck { Truck }
 import ./wording
 
@@ -28,37 +29,44 @@ pub view TownMap() {
       } else {
         <marks.Calls/>
       }
-      <scenery.StreetNames has_plates={focus.stretch is none and focus.tab == :return_trip}/>
+      <StreetNames has_plates={focus.stretch is none and focus.tab == :return_trip}/>
       <marks.Roadblocks/>
       <Truck/>
     </svg>
   </camera.Frame>
 }
 
-// A curb's target is wide, and overlaps its neighbors'. Whatever is drawn last gets the click, so
-// the sides with no homes go first, and the houses go over every target.
+// Each curb has an unseen target, which is wide so that it's easy to hit, and so overlaps other
+// curbs' targets and houses. Whatever is drawn last gets the click. So the sides with no homes go
+// first, and all the houses go over all the targets.
 view Curbs() {
   for curb in desk.town.curbs().sorted_by(has_homes) key curb {
-    <CurbPart curb={curb} class="curb" data-curb={curb.index()}>
+    <CurbGroup curb={curb} class="curb" data-curb={curb.index()}>
+      <path class="target" d={target(curb)}/>
       if has_homes(curb) { <path class="strip" d={shapes.strip(desk.town, curb)}/> }
-    </CurbPart>
+    </CurbGroup>
   }
   for curb in desk.town.curbs().filter(has_homes) key curb {
-    <CurbPart curb={curb} class="terrace">
+    <CurbGroup curb={curb} class="terrace">
+      // Pointing at a house should light up its curb's target, but that's in the other group. So
+      // this glows in its place. It takes no clicks, or it would take them from other houses.
+      <path class="glow" d={target(curb)}/>
       <path class="houses" d={shapes.houses(desk.town, curb)}/>
-    </CurbPart>
+    </CurbGroup>
   }
 }
 
 fn has_homes(curb: Curb) -> Bool { desk.town.bins(curb) > 0 }
 
-// The keyboard reaches each curb through the list of curbs, so these aren't in the tab order.
-view CurbPart(curb: Curb, children: view(), ...g) {
+fn target(curb: Curb) -> Text { shapes.strip(desk.town, curb, offset: 14.0) }
+
+// Shapes that take a curb's color and name, and select it when they're clicked. The keyboard
+// reaches each curb through the list of curbs, so these aren't in the tab order.
+view CurbGroup(curb: Curb, children: view(), ...g) {
   live status = desk.review.verdict(curb)?.status
 
   <g role="presentation" data-status={@status} on.click={focus.select(curb)} ...>
     <title>"{wording.curb(desk.town, curb)}: {@status?.label else "No homes"}"</title>
-    <path class="target" d={shapes.strip(desk.town, curb, offset: 14.0)}/>
     children()
   </g>
 }

@@ -1,7 +1,6 @@
 // The parts of Wrenfield's map that never change.
 import ../desk
 import ../rules/geometry { Point }
-import ../rules/town { Curb, Town }
 import ./shapes
 
 const river = "M548 -400C560 -100 540 40 556 140S556 300 572 380S600 560 596 680S620 900 600 1060"
@@ -40,43 +39,4 @@ pub view Streets() {
     <path class="street-edge" d={@all}/>
     <path class="street" d={@all}/>
   </g>
-}
-
-// On plates, the names hide whatever runs under them, as the return trip does.
-pub view StreetNames(has_plates: Bool) {
-  <g class="street-names" class.plated={has_plates} aria-hidden="true">
-    for curb in named_curbs(desk.town) key curb {
-      name = desk.town.street(curb)
-      width = name_width(name)
-
-      // On a blocked street, a plate moves along to clear the roadblock.
-      is_moved = has_plates and desk.notes.closure(curb.block) is not none
-      along = if is_moved { 36.0 + width / 2.0 } else { min(desk.town.length(curb) / 2.0, 80.0) }
-      pose = desk.town.pose(curb, along)
-
-      // A name is turned over if it would be upside down.
-      degrees = (pose.degrees() + 100.0).floor_mod(180.0) - 100.0
-      <g transform="translate({pose.at.x} {pose.at.y}) rotate({degrees})">
-        if has_plates {
-          <rect x={-width / 2.0 - 3.0} y="-7.5" width={width + 6.0} height="15" rx="3"/>
-          <text textLength={width} lengthAdjust="spacingAndGlyphs">{name}</text>
-        } else {
-          <text>{name}</text>
-        }
-      </g>
-    }
-  </g>
-}
-
-// About how wide a name is. It's stretched to just this, so it fits its plate in any font.
-fn name_width(name: Str) -> F64 {
-  6.7 * F64(name.char_count()) - 3.2 * F64(name.bytes.count(it => " Iiflrt".has(it)))
-}
-
-// Each street is named on its first block, and on its third if it's long.
-fn named_curbs(town: Town) -> List<Curb> {
-  town.curbs().filter(curb => {
-    earlier = town.blocks[..curb.block].count(block => block.street == town.street(curb))
-    curb.is_forward and earlier is 0 | 2
-  })
 }
