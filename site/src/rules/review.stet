@@ -13,6 +13,8 @@ import ./track { Track }
 import ./trip { Trip }
 import ./verdicts { Finding, Outcome, Verdict }
 
+part review_comparisons
+
 pub data Review {
   track: Track,
   lifts: List<Lift>,
@@ -256,167 +258,6 @@ pub fn review(roads: Roads, planned: [Curb], shift: Shift, notes: Notes) -> Revi
   listed = errands.list(roads.town, judged, notes)
   return_trip = plan_return(roads.town, listed, notes)
   Review { track, lifts: placed, gaps: found, verdicts: judged, errands: listed, return_trip }
-}
-
-// Nothing calls this. It compares the reviews from before and after "Emptied after all", which a
-// lemma can't do, since that edits the notes.
-pub fn emptied_settles_only_its_curb(
-  roads: Roads,
-  planned: [Curb],
-  shift: Shift,
-  notes: Notes,
-  own: [Call],
-  address: Address,
-) -> ProofOnly<Bool> {
-  claim result
-
-  before = review(roads, planned, shift, notes)
-  verdict = before.verdict(address.curb) else return proof_only(true)
-  var changed = notes
-  changed.close_call_as_emptied(roads.town, own, address, verdict)
-  after = review(roads, planned, shift, changed)
-  is_closed = changed.decisions.has(address) and not notes.decisions.has(address)
-  is_unknown = verdict.status == :unknown
-
-  // Each curb keeps its evidence, so its status changes only with the finding that's followed.
-  prove every was in before.verdicts {
-    every now in after.verdicts {
-      if now.curb == was.curb { now.evidence == was.evidence }
-    }
-  }
-
-  prove every was in before.verdicts {
-    was.finding == verdicts.followed(notes.findings, was.curb, was.evidence)
-  }
-
-  prove every now in after.verdicts {
-    now.finding == verdicts.followed(changed.findings, now.curb, now.evidence)
-  }
-
-  prove every now in after.verdicts {
-    if now.curb == address.curb and is_closed and is_unknown { now.status == :collected }
-  }
-
-  prove every was in before.verdicts {
-    every now in after.verdicts {
-      if now.curb == was.curb and not (now.curb == address.curb and is_closed and is_unknown) {
-        now.finding == was.finding
-      }
-    }
-  }
-
-  prove every was in before.verdicts {
-    every now in after.verdicts {
-      if now.curb == was.curb and now.finding == was.finding { now.status == was.status }
-    }
-  }
-
-  proof_only(
-    every now in after.verdicts {
-      if now.curb == address.curb and is_closed and is_unknown {
-        now.status == :collected
-      } else {
-        every was in before.verdicts { was.curb != now.curb or was.status == now.status }
-      }
-    }
-  )
-}
-
-// Nothing calls this either. It says what a resident's word must never cost the neighbors or the
-// supervisor, whichever curbs the button is meant to mark.
-pub fn emptied_loses_no_miss_or_finding(
-  roads: Roads,
-  planned: [Curb],
-  shift: Shift,
-  notes: Notes,
-  own: [Call],
-  address: Address,
-) -> ProofOnly<Bool> {
-  claim result
-
-  before = review(roads, planned, shift, notes)
-  verdict = before.verdict(address.curb) else return proof_only(true)
-  var changed = notes
-  changed.close_call_as_emptied(roads.town, own, address, verdict)
-  after = review(roads, planned, shift, changed)
-
-  // An unknown curb has no finding to lose.
-  prove every made in notes.findings { made.curb != address.curb or verdict.status != :unknown }
-
-  // Each curb that was passed or missed follows the same finding as before, on the same evidence.
-  prove every was in before.verdicts { was.curb != address.curb or was.status == verdict.status }
-  prove every was in before.verdicts {
-    if was.status != :unknown {
-      verdicts.followed(changed.findings, was.curb, was.evidence)
-        == verdicts.followed(notes.findings, was.curb, was.evidence)
-    }
-  }
-
-  prove every was in before.verdicts {
-    every now in after.verdicts {
-      if now.curb == was.curb and was.status != :unknown { now.status == was.status }
-    }
-  }
-
-  prove every was in before.verdicts { planned.has(was.curb) }
-  prove every was in before.verdicts { after.verdicts.count(now => now.curb == was.curb) == 1 }
-
-  prove every now in after.verdicts {
-    if now.status is :passed | :missed { is_listed(after.return_trip, now.curb) }
-  }
-
-  prove every now in after.verdicts {
-    if now.status is :passed | :missed {
-      after.errand(now.curb)?.bins(roads.town) == roads.town.bins(now.curb)
-    }
-  }
-
-  prove every was in before.verdicts {
-    if was.status != :unknown {
-      after.verdict(was.curb) is some(now) and now.curb == was.curb and now.status == was.status
-    }
-  }
-
-  // Every passed or missed curb is still on the return list, with all its bins.
-  spec keeps_misses = every was in before.verdicts {
-    if was.status is :passed | :missed {
-      is_listed(after.return_trip, was.curb)
-        and after.errand(was.curb)?.bins(roads.town) == roads.town.bins(was.curb)
-    }
-  }
-
-  // Each of her findings is still there, even one that's set aside, and none is overruled.
-  spec keeps_findings = every made in notes.findings {
-    changed.findings.has(made) and changed.finding(made.curb) == notes.finding(made.curb)
-  }
-
-  prove keeps_misses
-  prove keeps_findings
-  proof_only(keeps_misses and keeps_findings)
-}
-
-// Nor does anything call this. A home is out of reach just when a promise to it would have to wait.
-// `promising` is any notes that have that promise, and the same closures.
-pub fn out_of_reach_foretells_a_promise(
-  roads: Roads,
-  planned: [Curb],
-  shift: Shift,
-  notes: Notes,
-  promising: Notes,
-  address: Address,
-) -> ProofOnly<Bool> {
-  claim result
-
-  now = review(roads, planned, shift, notes)
-  promised = review(roads, planned, shift, promising)
-  proof_only(
-    if identical(promising.closures, notes.closures)
-        and is_promised(roads.town, promising, address) {
-      now.is_out_of_reach(address.curb) == promised.return_trip.waiting.has(address.curb)
-    } else {
-      true
-    }
-  )
 }
 
 fn plan_return(town: Town, listed: [Errand], notes: Notes) -> Trip {
