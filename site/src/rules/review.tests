@@ -4,7 +4,7 @@ import ./hamlet { Leg, clockwise, down, hamlet, shift_of, up }
 import ./matching { Pin }
 import ./notes { Closure }
 import ./shift { Reading, Time }
-import ./verdicts { Finding, Status }
+import ./verdicts { Finding, Outcome, Status }
 
 // The truck goes clockwise. It collects West Street, tears down North Street with its arm rattling,
 // collects East Street in the dark and Far Close in the light, and lifts one bin on South Street.
