@@ -93,7 +93,7 @@ fn judge(curb: Curb, evidence: Evidence, findings: [Finding]) -> Verdict {
   Verdict { curb, status, evidence, finding }
 }
 
-// The finding that a curb's verdict follows.
+// The finding that a curb's verdict follows. This checks `judge`, so the two stay apart.
 pub spec fn followed(findings: [Finding], curb: Curb, evidence: Evidence) -> Finding? {
   findings.last_where(it => it.curb == curb and evidence.allows(it.outcome))
 }
